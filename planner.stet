@@ -1,0 +1,122 @@
+// Chooses which pieces to pay an amount with.
+//
+// Taking the largest piece first isn't enough: 30 kuruş can't be paid with a 25 once the 5s have
+// run out. So this searches all the ways that could be best, a tube at a time.
+
+import ./money { Amount, Count, PieceValue, max_tubes }
+
+// What one tube can pay out. Its last `reserve` pieces are scarce.
+pub data Supply { value: PieceValue, count: Count, reserve: Count }
+pub type Supplies = List<Supply> where it.size <= max_tubes
+
+// How many pieces to take from each supply, and what they add up to.
+pub data Plan { counts: List<Count>, total: Amount }
+
+// Says that the supplies hold these pieces, and that the pieces add up to the amount.
+pub spec fn pays(counts: [Count], supplies: [Supply], amount: Int) -> Bool {
+  counts.size == supplies.size
+    and (every i in 0..counts.size { counts[i] <= supplies[i].count })
+    and range_list(0, counts.size).sum(i => counts[i] * supplies[i].value) == amount
+}
+
+// Returns the cheapest plan that pays the amount, or else as much of it as any plan can.
+pub fn plan(supplies: Supplies, amount: Amount) -> Plan {
+  claim pays(result.counts, supplies, result.total) and result.total <= amount
+
+  counts = search(supplies, amount)
+  total = total_of(counts, supplies) else panic("a plan takes pieces that aren't there")
+  if total > amount { panic("a plan pays too much") }
+  Plan { counts, total }
+}
+
+// Returns none if the supplies don't hold these pieces.
+fn total_of(counts: [Count], supplies: Supplies) -> Size? {
+  claim if result is some(total) { pays(counts, supplies, total) }
+
+  if counts.size != supplies.size { return none }
+  var total = 0
+  for i in 0..counts.size {
+    if counts[i] > supplies[i].count { return none }
+    total += counts[i] * supplies[i].value
+  }
+
+  total
+}
+
+// What a tube's very last piece costs, where a plentiful piece costs 1. If scarcity always came
+// first, a customer could be handed a hundred coins to save one note.
+const last_piece_cost = 10
+
+// Returns the cost of taking the piece that leaves `left` in the tube.
+fn piece_cost(left: Count, reserve: Count) -> Int {
+  if left >= reserve { return 1 }
+  1 + ((last_piece_cost - 1) * (reserve - left)).ceil_div(reserve)
+}
+
+// Returns the cost of taking no pieces, one piece and so on, up to as many as fit in the amount.
+fn running_costs(supply: Supply, amount: Amount) -> List<Int> {
+  var costs: List<Int> = [0], cost = 0
+  for taken in 1..=min(supply.count, amount / supply.value) {
+    cost += piece_cost(supply.count - taken, supply.reserve)
+    costs.push(cost)
+  }
+
+  costs
+}
+
+// The cheapest known way to get down to some amount: its whole cost, and how many pieces it takes
+// from the latest supply.
+data Way { cost: Int, count: Count }
+
+// The ways that use the supplies so far, by the amount that each leaves to pay.
+type Ways = Map<Amount, Way>
+
+fn search(supplies: Supplies, amount: Amount) -> List<Count> {
+  // With the large pieces first, few different amounts are left after each supply.
+  order = List.filled_by(supplies.size, i => i).sorted_by(i => -supplies[i].value)
+  sorted = order.map(i => supplies[i])
+
+  shortfall = greedy_shortfall(sorted, amount)
+  var layers: List<Ways> = [Map.of_pairs([(amount, Way { cost: 0, count: 0 })])]
+  for at, supply in sorted {
+    later_worth = sorted[at + 1..].sum(later => later.value * later.count)
+    layers.push(extend(layers[at], supply, amount, later_worth + shortfall))
+  }
+
+  var left = layers[sorted.size].keys().min() else panic("the greedy way is always kept")
+  var counts = List.filled(supplies.size, Count(0))
+  for at, supply in reverse sorted {
+    way = layers[at + 1].get(left) else panic("each way extends an earlier one")
+    counts[order[at]] = way.count
+    left += way.count * supply.value
+  }
+
+  counts
+}
+
+// Returns what's left unpaid by taking all that fits from each supply in turn. The best plan leaves
+// no more than that.
+fn greedy_shortfall(supplies: [Supply], amount: Amount) -> Amount {
+  var left = amount
+  for supply in supplies {
+    left -= min(supply.count, left / supply.value) * supply.value
+  }
+
+  left
+}
+
+// Extends each way by every count from the supply that leaves at most `most_left` to pay.
+fn extend(ways: Ways, supply: Supply, amount: Amount, most_left: Int) -> Ways {
+  costs = running_costs(supply, amount)
+  var extended = Ways()
+  for left, way in ways {
+    fewest = max(left - most_left, 0).ceil_div(supply.value)
+    for count in fewest..=min(supply.count, left / supply.value) {
+      next = Way { cost: way.cost + costs[count], count }
+      edit best = extended.get_or_insert(left - count * supply.value, next)
+      if next.cost < best.cost { best = next }
+    }
+  }
+
+  extended
+}

@@ -1,0 +1,81 @@
+import random
+
+fn supply(value: PieceValue, count: Count, reserve: Count = 0) -> Supply {
+  Supply { value, count, reserve }
+}
+
+test "plentiful change is paid with the fewest pieces" {
+  supplies: Supplies = [supply(5, 50), supply(100, 50), supply(25, 50), supply(10, 50)]
+  expect plan(supplies, 240) == Plan { counts: [1, 2, 1, 1], total: 240 }
+}
+
+test "30 kuruş is paid in 10s when a 25 would leave a gap" {
+  expect plan([supply(25, 9), supply(10, 9)], 30) == Plan { counts: [0, 3], total: 30 }
+}
+
+test "as much as possible is paid when the amount can't be made, and never more" {
+  expect plan([supply(25, 1), supply(10, 3)], 34) == Plan { counts: [0, 3], total: 30 }
+  expect plan([supply(100, 5)], 99).total == 0
+  expect plan([], 99).total == 0
+}
+
+test "a scarce coin is spared if a few plentiful ones will do" {
+  expect plan([supply(100, 40, 20), supply(50, 40, 20)], 100).counts == [1, 0]
+  expect plan([supply(100, 10, 20), supply(50, 40, 20)], 100).counts == [0, 2]
+}
+
+test "a scarce coin is spent if nothing else will do, or only a heap of coins" {
+  expect plan([supply(100, 1, 20)], 100).counts == [1]
+  expect plan([supply(100, 1, 20), supply(5, 90, 20)], 100).counts == [1, 0]
+}
+
+test "of two scarce tubes, the emptier is spared" {
+  expect plan([supply(100, 2, 20), supply(100, 15, 20)], 300).counts == [0, 3]
+}
+
+test "the check rejects pieces that aren't there" {
+  expect total_of([2], [supply(5, 2)]) == 10
+  expect total_of([3], [supply(5, 2)]) is none
+  expect total_of([], [supply(5, 2)]) is none
+}
+
+// The cost that README.md gives, worked out a piece at a time.
+fn model_cost(from: Supply, count: Int) -> Int {
+  var cost = 0
+  for taken in 1..=count {
+    depth = from.reserve - (from.count - taken)
+    cost += if depth > 0 { 1 + (9 * depth + from.reserve - 1) / from.reserve } else { 1 }
+  }
+
+  cost
+}
+
+// Tries every plan, and returns the least that can be left unpaid, with the least cost of that.
+fn model_best(supplies: [Supply], amount: Int) -> (Int, Int) {
+  first = supplies.first() else return (amount, 0)
+  var best = model_best(supplies[1..], amount)
+  for count in 1..=first.count {
+    if count * first.value > amount { break }
+    (left, cost) = model_best(supplies[1..], amount - count * first.value)
+    other = (left, cost + model_cost(first, count))
+    if other < best { best = other }
+  }
+
+  best
+}
+
+test "a plan is as good as the best of all plans" (seed: u32) {
+  var rng = random.new(seed)
+  values: [PieceValue; 10] = [1, 3, 5, 7, 10, 20, 25, 50, 100, 500]
+  for _ in 0..40 {
+    supplies = List.filled_by(rng.below(6), _ => {
+      supply(values[rng.below(values.size)], rng.below(8), rng.below(8))
+    })
+
+    amount = rng.below(supplies.sum(each => each.value * each.count) + 20)
+    found = plan(supplies, amount)
+    var cost = 0
+    for i, count in found.counts { cost += model_cost(supplies[i], count) }
+    expect (amount - found.total, cost) == model_best(supplies, amount)
+  }
+}
