@@ -11,3 +11,7 @@ pub type Count = Int where 0 <= it <= max_capacity
 
 // A customer can overpay by less than one piece, so this holds all that one sale can take.
 pub type Amount = Int where 0 <= it <= max_price + max_piece_value
+
+// The form matters as well as the value, since 5 TL is both a coin and a note.
+pub type Form = coin | note
+pub data Piece { form: Form, value: PieceValue }

@@ -1,0 +1,158 @@
+// Knows what's in the till's tubes and cashboxes, and how much of that can be relied on.
+
+import ./money { Amount, Count, Form, Piece, max_tubes }
+import ./planner { Supplies, Supply }
+
+// Anything that stores one kind of piece and can pay it out: a coin tube, a hopper or a note
+// recycler. Its last `reserve` pieces are scarce. Below that, staff are asked to bring it up to
+// `refill_to`.
+pub data TubeSetup { piece: Piece, capacity: Count, reserve: Count, refill_to: Count }
+  where reserve <= refill_to <= capacity
+
+// A till's hardware. It takes the pieces that it has tubes for, and `cashbox_pieces` too. A
+// cashbox's capacity is a number of pieces, and is 0 if the till has no such box.
+pub data Setup {
+  tubes: List<TubeSetup>,
+  cashbox_pieces: List<Piece>,
+  coin_box_capacity: Count,
+  note_box_capacity: Count,
+} where tubes.size <= max_tubes
+
+// Where a piece is stored. Tubes are numbered from 0, in the order of the setup. Nothing is ever
+// paid out of a cashbox.
+pub type Place = tube(Int) | cashbox(Form)
+
+// Why a tube is out of service until staff have counted it.
+pub type Fault =
+  // It found nothing to pay, whatever its count says.
+  | empty
+  | stuck
+  // A piece may or may not be in it, so its count may be one too low.
+  | unsure
+
+pub data Tube {
+  setup: TubeSetup,
+  count: Count = 0,
+  fault: Fault? = none,
+  // It let a piece fall through to the cashbox. It can still pay out.
+  is_diverting: Bool = false,
+}
+
+// A piece that a tube diverts can take `count` past `capacity`.
+pub data Cashbox { capacity: Count, count: Size = 0, value: Size = 0, is_jammed: Bool = false }
+
+pub data Stock {
+  tubes: List<Tube>,
+  // Each kind of piece that the till takes.
+  pieces: List<Piece>,
+  coin_box: Cashbox,
+  note_box: Cashbox,
+} where tubes.size <= max_tubes
+
+pub fn Stock.new(setup: Setup) -> Stock {
+  var pieces = List<Piece>()
+  for tube in setup.tubes { pieces.push_unique(tube.piece) }
+  for piece in setup.cashbox_pieces { pieces.push_unique(piece) }
+
+  Stock {
+    tubes: setup.tubes.map(tube => Tube { setup: tube }),
+    pieces,
+    coin_box: Cashbox { capacity: setup.coin_box_capacity },
+    note_box: Cashbox { capacity: setup.note_box_capacity },
+  }
+}
+
+pub fn Stock.cashbox(self, form: Form) -> edit Cashbox {
+  if form is :coin { @coin_box } else { @note_box }
+}
+
+// Says that these counts, one for each tube, add up to the amount, and only use pieces that are
+// known to be in working tubes.
+pub spec fn is_payout(counts: [Count], tubes: [Tube], amount: Int) -> Bool {
+  counts.size == tubes.size
+    and (every i in 0..counts.size {
+      counts[i] == 0 or (tubes[i].fault is none and counts[i] <= tubes[i].count)
+    })
+    and range_list(0, counts.size).sum(i => counts[i] * tubes[i].setup.piece.value) == amount
+}
+
+pub spec fn has_payout(tubes: [Tube], amount: Int) -> Bool {
+  any counts: [Count] { is_payout(counts, tubes, amount) }
+}
+
+pub fn Stock.can_pay(self, amount: Amount) -> Bool {
+  claim if result { has_payout(@tubes, amount) }
+
+  plan = planner.plan(@supplies(), amount)
+  prove is_payout(plan.counts, @tubes, plan.total)
+  plan.total == amount
+}
+
+// Returns the tube to pay the next piece of the amount from, or none if no piece can help. Large
+// pieces go first, so that the small ones are still there if a jam calls for a new plan.
+pub fn Stock.next_tube(self, amount: Amount) -> Size? {
+  claim if result is some(at) {
+    at < @tubes.size
+      and @tubes[at].fault is none
+      and @tubes[at].count > 0
+      and @tubes[at].setup.piece.value <= amount
+  }
+
+  plan = planner.plan(@supplies(), amount)
+  @tube_numbers().filter(at => plan.counts[at] > 0).max_by(at => @tubes[at].setup.piece.value)
+}
+
+fn Stock.supplies(self) -> Supplies {
+  @tubes.map(tube => Supply {
+    value: tube.setup.piece.value,
+    count: if tube.fault is none { tube.count } else { 0 },
+    reserve: tube.setup.reserve,
+  })
+}
+
+fn Stock.tube_numbers(self) -> List<Size> { List.filled_by(@tubes.size, at => at) }
+
+// Says that the place is of the right kind for the piece, and that a tube has room for it.
+pub spec fn fits(piece: Piece, place: Place, tubes: [Tube]) -> Bool {
+  match place {
+    :tube(at) => {
+      0 <= at < tubes.size
+        and tubes[at].setup.piece == piece
+        and tubes[at].count < tubes[at].setup.capacity
+    }
+    :cashbox(form) => form == piece.form
+  }
+}
+
+// Returns the emptiest tube that can take the piece, so that it becomes change, or else a cashbox
+// with room.
+pub fn Stock.place_for(self, piece: Piece) -> Place? {
+  claim if result is some(place) { fits(piece, place, @tubes) }
+
+  open = @tube_numbers().filter(at => @tubes[at].can_take(piece))
+  if open.min_by(at => @tubes[at].count) is some(at) { return :tube(at) }
+
+  box = @cashbox(piece.form)
+  if box.is_jammed or box.count >= box.capacity { none } else { :cashbox(piece.form) }
+}
+
+fn Tube.can_take(self, piece: Piece) -> Bool {
+  @setup.piece == piece and @fault is none and not @is_diverting and @count < @setup.capacity
+}
+
+// Returns the stock as it will be once the piece is stored.
+pub fn Stock.with_piece(self, piece: Piece, place: Place) -> Stock {
+  proved require fits(piece, place, @tubes)
+
+  var after = copy self
+  match place {
+    :tube(at) => after.tubes[at].count += 1
+    :cashbox(form) => {
+      edit box = after.cashbox(form)
+      box.count += 1
+      box.value = Size.of(box.value + piece.value) else panic("no cashbox holds that much")
+    }
+  }
+
+  after
+}
