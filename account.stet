@@ -1,0 +1,81 @@
+// Follows one customer's money. Each method only moves money from one heading to another.
+
+import ./money { Amount, PieceValue, max_piece_value, max_price }
+
+// Names one movement of one piece, in or out.
+pub type Ticket = Size
+
+pub type Account {
+  pub readonly taken: Amount = 0,
+  pub readonly sold: Amount = 0,
+  pub readonly returned: Amount = 0,
+  // The customer's money that the till is sure it still has. Nothing else is ever paid out.
+  pub readonly payable: Amount = 0,
+  // The value of the pieces that the customer may or may not have, and each of those pieces.
+  pub readonly in_doubt: Amount = 0,
+  pub readonly doubts: Map<Ticket, PieceValue> = Map(),
+}
+  // **Every kuruş is accounted for.**
+  claim @taken == @sold + @returned + @payable + @in_doubt
+  claim @in_doubt == @doubts.values().sum()
+
+// What became of the money that a customer put in. `taken` always equals `sold + returned + owed`.
+pub data Receipt {
+  sale: Int,
+  taken: Amount,
+  // The price once it's been paid in full, and otherwise 0.
+  sold: Amount,
+  returned: Amount,
+  owed: Amount,
+  // The part of `owed` that the customer may already have. Don't pay it until it's resolved.
+  in_doubt: Amount,
+}
+
+pub fn Account.new() -> Account { Account {} }
+
+pub fn Account.owed(self) -> Amount { @payable + @in_doubt }
+
+pub fn Account.receipt(self, sale: Int) -> Receipt {
+  claim result.taken == result.sold + result.returned + result.owed
+
+  Receipt {
+    sale,
+    taken: @taken,
+    sold: @sold,
+    returned: @returned,
+    owed: @owed(),
+    in_doubt: @in_doubt,
+  }
+}
+
+pub fn Account.take_in(edit self, value: PieceValue) {
+  require @taken <= max_price
+
+  @taken += value
+  @payable += value
+}
+
+pub fn Account.charge(edit self, price: Amount) {
+  require price <= @payable
+
+  @payable -= price
+  @sold += price
+}
+
+// Sets a piece's value aside, so that it can't be paid again unless it's found not to have reached
+// the customer.
+pub fn Account.put_in_doubt(edit self, ticket: Ticket, value: PieceValue) {
+  require value <= @payable, not @doubts.has(ticket)
+
+  @payable -= value
+  @in_doubt += value
+  @doubts[ticket] = value
+}
+
+pub fn Account.resolve(edit self, ticket: Ticket, customer_has_it: Bool) {
+  require @doubts.has(ticket)
+
+  value = @doubts.swap_remove(ticket) else panic("that's required")
+  @in_doubt -= value
+  if customer_has_it { @returned += value } else { @payable += value }
+}
