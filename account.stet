@@ -1,11 +1,12 @@
 // Follows one customer's money. Each method only moves money from one heading to another.
 
-import ./money { Amount, PieceValue, max_piece_value, max_price }
+import ./money { Amount, PieceValue, Price, max_price }
 
 // Names one movement of one piece, in or out.
 pub type Ticket = Size
 
 pub type Account {
+  pub readonly price: Price,
   pub readonly taken: Amount = 0,
   pub readonly sold: Amount = 0,
   pub readonly returned: Amount = 0,
@@ -18,6 +19,8 @@ pub type Account {
   // **Every kuruş is accounted for.**
   claim @taken == @sold + @returned + @payable + @in_doubt
   claim @in_doubt == @doubts.values().sum()
+  // **Charged once, or not at all.**
+  claim @sold == 0 or @sold == @price
 
 // What became of the money that a customer put in. `taken` always equals `sold + returned + owed`.
 pub data Receipt {
@@ -31,7 +34,7 @@ pub data Receipt {
   in_doubt: Amount,
 }
 
-pub fn Account.new() -> Account { Account {} }
+pub fn Account.new(price: Price) -> Account { Account { price } }
 
 pub fn Account.owed(self) -> Amount { @payable + @in_doubt }
 
@@ -55,11 +58,11 @@ pub fn Account.take_in(edit self, value: PieceValue) {
   @payable += value
 }
 
-pub fn Account.charge(edit self, price: Amount) {
-  require price <= @payable
+pub fn Account.charge(edit self) {
+  require @sold == 0, @price <= @payable
 
-  @payable -= price
-  @sold += price
+  @payable -= @price
+  @sold = @price
 }
 
 // Sets a piece's value aside, so that it can't be paid again unless it's found not to have reached

@@ -1,7 +1,7 @@
 fn with_change_in_doubt() -> Account {
-  var account = Account.new()
+  var account = Account.new(850)
   account.take_in(1000)
-  account.charge(850)
+  account.charge()
   account.put_in_doubt(7, 100)
   account
 }

@@ -1,1 +1,188 @@
-// Decides which notes and coins a self-service till accepts, and how it pays change.
+// Decides which notes and coins a self-service till accepts, and how it pays change. The checkout
+// program works the mechanisms, a piece at a time, and reports what each one did.
+
+import ./account { Account, Receipt, Ticket }
+import ./money { Amount, Count, Form, Piece, PieceValue, Price }
+import ./stock { Place, Setup, Stock, fits, has_payout }
+
+// Why a call was refused. A call that's refused changes nothing.
+pub type Problem =
+  // The call doesn't belong to the stage that the till is in.
+  | wrong_stage
+  // No piece with that ticket is waiting for this answer. It may have been answered already.
+  | wrong_ticket
+  | bad_price
+  // The till's pieces can't add up to this price, so it has to be rounded first.
+  | price_needs_rounding
+  | sale_number_in_use
+  | no_such_tube
+  | bad_count
+
+// Tells a mechanism to move one piece, into the place or out of it. Report back with the ticket.
+pub data Order { ticket: Ticket, piece: Piece, place: Place }
+
+data Intake { sale: Int, order: Order }
+
+// `collecting` and `paying` hold the sale's number.
+type Phase = idle | collecting(Int) | storing(Intake) | paying(Int)
+
+pub type Till {
+  stock: Stock,
+  // The latest sale, and each earlier one that's still owed something.
+  accounts: Map<Int, Account> = Map(),
+  phase: Phase = :idle,
+  last_ticket: Ticket = 0,
+}
+  claim match @phase {
+    :idle => true
+    :collecting(sale) => @accounts.get(sale) is some(account) and is_part_paid(account)
+    :storing(intake) => {
+      @accounts.get(intake.sale) is some(account)
+        and is_part_paid(account)
+        and fits(intake.order.piece, intake.order.place, @stock.tubes)
+    }
+    :paying(sale) => @accounts.has(sale)
+  }
+
+// Says that all that the customer has put in is still theirs, and doesn't cover the price.
+spec fn is_part_paid(account: Account) -> Bool {
+  account.payable == account.taken and account.taken < account.price
+}
+
+// Makes a till whose tubes are all empty. Fill them with `count_tube`.
+export fn Till.new(setup: Setup) -> Till { Till { stock: Stock.new(setup) } }
+
+// Records that staff have counted a tube.
+export fn Till.count_tube(edit self, tube: Int, count: Int) fails Problem {
+  if @phase is :storing(_) { fail :wrong_stage }
+  edit counted = @stock.tubes.get(tube) else fail :no_such_tube
+  if not 0 <= count <= counted.setup.capacity { fail :bad_count }
+  counted.count = count
+}
+
+// Starts to take cash for a sale. Give each attempt to pay a number of its own.
+export fn Till.begin_sale(edit self, sale: Int, price: Int) fails Problem {
+  claim if fails { identical(self, old self) }
+  claim if succeeds {
+    @accounts.get(sale) is some(account) and account.price == price and account.taken == 0
+  }
+
+  if @phase is not :idle { fail :wrong_stage }
+  if @accounts.has(sale) { fail :sale_number_in_use }
+  valid_price = Price.of(price) else fail :bad_price
+  if not @stock.has_pieces_for(valid_price) { fail :price_needs_rounding }
+
+  @accounts.retain((_, account) => account.owed() > 0)
+  @accounts[sale] = Account.new(valid_price)
+  @phase = :collecting(sale)
+}
+
+// Why a piece is given back.
+pub type Refusal =
+  | not_collecting
+  // The last piece hasn't been reported yet.
+  | busy
+  | unknown_piece
+  | no_room
+  // It would complete the sale, and the change couldn't be paid.
+  | no_change
+  // It wouldn't complete the sale, and the customer couldn't be refunded.
+  | no_refund
+
+pub type Decision = accept(Order) | give_back(Refusal)
+
+// Decides on a piece that a validator is holding. If it's accepted, store it in the order's place,
+// and then call `report_intake`.
+export fn Till.offer(edit self, form: Form, value: Int) -> Decision {
+  // **Only if it can be paid back.**
+  claim if result is :accept(order) {
+    old @phase is :collecting(sale)
+      and @accounts.get(sale) is some(account)
+      and order.piece.form == form
+      and order.piece.value == value
+      and is_covered(@stock, account, order.piece, order.place)
+  }
+
+  claim if result is :give_back(_) { identical(self, old self) }
+
+  if @phase is :storing(_) { return :give_back(:busy) }
+  :collecting(sale) = @phase else return :give_back(:not_collecting)
+  piece = Piece { form, value: PieceValue.of(value) else return :give_back(:unknown_piece) }
+  place = admit(@stock, @accounts[sale], piece) catch refusal { return :give_back(refusal) }
+
+  @last_ticket += 1
+  order = Order { ticket: @last_ticket, piece, place }
+  @phase = :storing(Intake { sale, order })
+  :accept(order)
+}
+
+// Returns the pieces that the sale could take next, to show on the screen or to enable in the
+// validators.
+export fn Till.acceptable_pieces(self) -> List<Piece> {
+  :collecting(sale) = @phase else return []
+  @stock.pieces.filter(piece => {
+    _ = admit(@stock, @accounts[sale], piece) catch _ { return false }
+    true
+  })
+}
+
+// Says that once the piece is stored, the tubes can pay the change or, if the price hasn't been
+// reached, all that the customer has put in.
+spec fn is_covered(stock: Stock, account: Account, piece: Piece, place: Place) -> Bool {
+  paid = account.taken + piece.value
+  due = if paid >= account.price { paid - account.price } else { paid }
+  fits(piece, place, stock.tubes) and has_payout(stock.with_piece(piece, place).tubes, due)
+}
+
+// Returns where to store the piece, or fails with the reason to give it back.
+fn admit(stock: Stock, account: Account, piece: Piece) -> Place fails Refusal {
+  require account.taken < account.price
+  claim if succeeds { is_covered(stock, account, piece, result) }
+
+  if not stock.pieces.has(piece) { fail :unknown_piece }
+  place = stock.place_for(piece) else fail :no_room
+  after = stock.with_piece(piece, place)
+  paid: Amount = account.taken + piece.value
+  if paid < account.price {
+    if not after.can_pay(paid) { fail :no_refund }
+  } else if not after.can_pay(paid - account.price) {
+    fail :no_change
+  }
+
+  place
+}
+
+// What became of a piece that was accepted.
+pub type IntakeOutcome =
+  | stored
+  // The mechanism handed it back to the customer after all.
+  | given_back
+
+// Reports on an accepted piece. If that completes the sale, the till goes on to pay the change.
+export fn Till.report_intake(edit self, ticket: Int, outcome: IntakeOutcome) fails Problem {
+  claim fails == not (old @phase is :storing(intake) and intake.order.ticket == ticket)
+  claim if fails { identical(self, old self) }
+
+  :storing(intake) = copy @phase else fail :wrong_ticket
+  if intake.order.ticket != ticket { fail :wrong_ticket }
+
+  Order { piece, place, .. } = intake.order
+  edit account = @accounts[intake.sale]
+  if outcome is :stored {
+    @stock = @stock.with_piece(piece, place)
+    account.take_in(piece.value)
+  }
+
+  is_paid = account.payable >= account.price
+  if is_paid { account.charge() }
+  @phase = if is_paid { :paying(intake.sale) } else { :collecting(intake.sale) }
+}
+
+// Returns a sale's figures so far. A sale that's owed nothing is forgotten when the next begins.
+export fn Till.receipt(self, sale: Int) -> Receipt? {
+  claim if result is some(receipt) {
+    receipt.taken == receipt.sold + receipt.returned + receipt.owed
+  }
+
+  (try @accounts.get(sale)).receipt(sale)
+}

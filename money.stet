@@ -7,6 +7,7 @@ pub const max_tubes = 64
 pub const max_price = 10_000_000_000
 
 pub type PieceValue = Int where 1 <= it <= max_piece_value
+pub type Price = Int where 1 <= it <= max_price
 pub type Count = Int where 0 <= it <= max_capacity
 
 // A customer can overpay by less than one piece, so this holds all that one sale can take.

@@ -1,6 +1,6 @@
 // Knows what's in the till's tubes and cashboxes, and how much of that can be relied on.
 
-import ./money { Amount, Count, Form, Piece, max_tubes }
+import ./money { Amount, Count, Form, Piece, Price, max_tubes }
 import ./planner { Supplies, Supply }
 
 // Anything that stores one kind of piece and can pay it out: a coin tube, a hopper or a note
@@ -64,6 +64,13 @@ pub fn Stock.new(setup: Setup) -> Stock {
 
 pub fn Stock.cashbox(self, form: Form) -> edit Cashbox {
   if form is :coin { @coin_box } else { @note_box }
+}
+
+// Returns whether paying and getting change in the till's pieces could ever come to the price.
+pub fn Stock.has_pieces_for(self, price: Price) -> Bool {
+  var step = 0
+  for piece in @pieces { step = step.gcd(piece.value) }
+  step > 0 and price % step == 0
 }
 
 // Says that these counts, one for each tube, add up to the amount, and only use pieces that are
