@@ -3,7 +3,7 @@
 
 import ./account { Account, Receipt, Ticket }
 import ./money { Amount, Count, Form, Piece, PieceValue, Price }
-import ./stock { Place, Setup, Stock, fits, has_payout }
+import ./stock { Fault, Place, Setup, Stock, fits, has_payout }
 
 // Why a call was refused. A call that's refused changes nothing.
 pub type Problem =
@@ -21,10 +21,11 @@ pub type Problem =
 // Tells a mechanism to move one piece, into the place or out of it. Report back with the ticket.
 pub data Order { ticket: Ticket, piece: Piece, place: Place }
 
-data Intake { sale: Int, order: Order }
+data Intake { sale: Int, order: Order, is_canceled: Bool = false }
+data Payout { sale: Int, ticket: Ticket, tube: Size }
 
 // `collecting` and `paying` hold the sale's number.
-type Phase = idle | collecting(Int) | storing(Intake) | paying(Int)
+type Phase = idle | collecting(Int) | storing(Intake) | paying(Int) | dispensing(Payout)
 
 pub type Till {
   stock: Stock,
@@ -42,6 +43,16 @@ pub type Till {
         and fits(intake.order.piece, intake.order.place, @stock.tubes)
     }
     :paying(sale) => @accounts.has(sale)
+    :dispensing(payout) => {
+      @accounts.get(payout.sale) is some(account)
+        and account.doubts.has(payout.ticket)
+        and payout.tube < @stock.tubes.size
+        and @stock.tubes[payout.tube].count > 0
+    }
+  }
+  // A new ticket can't be mistaken for an old one.
+  claim every _, account in @accounts {
+    every ticket, _ in account.doubts { ticket <= @last_ticket }
   }
 
 // Says that all that the customer has put in is still theirs, and doesn't cover the price.
@@ -54,7 +65,7 @@ export fn Till.new(setup: Setup) -> Till { Till { stock: Stock.new(setup) } }
 
 // Records that staff have counted a tube.
 export fn Till.count_tube(edit self, tube: Int, count: Int) fails Problem {
-  if @phase is :storing(_) { fail :wrong_stage }
+  if @phase is :storing(_) | :dispensing(_) { fail :wrong_stage }
   edit counted = @stock.tubes.get(tube) else fail :no_such_tube
   if not 0 <= count <= counted.setup.capacity { fail :bad_count }
   counted.count = count
@@ -175,7 +186,117 @@ export fn Till.report_intake(edit self, ticket: Int, outcome: IntakeOutcome) fai
 
   is_paid = account.payable >= account.price
   if is_paid { account.charge() }
-  @phase = if is_paid { :paying(intake.sale) } else { :collecting(intake.sale) }
+  @phase = if is_paid or intake.is_canceled {
+    :paying(intake.sale)
+  } else {
+    :collecting(intake.sale)
+  }
+}
+
+// Stops taking money, and goes on to refund it. If a piece is being stored, that's reported first,
+// and if it completes the sale then the sale stands, as the piece may be beyond refunding.
+export fn Till.cancel(edit self) fails Problem {
+  claim identical(@accounts, old @accounts) and identical(@stock, old @stock)
+  claim if old @phase is :collecting(sale) { succeeds and @phase == :paying(sale) }
+
+  @phase = match @phase {
+    :collecting(sale) => :paying(sale)
+    :storing(intake) => :storing(Intake { ..intake, is_canceled: true })
+    else => fail :wrong_stage
+  }
+}
+
+pub type Step =
+  // Pay out this piece, and then call `report_payout`.
+  | dispense(Order)
+  // The till has paid all that it can, and is idle. Tell the customer about anything that's owed.
+  | finished(Receipt)
+
+// Says what to do next about the change or the refund. Each order is given only once.
+export fn Till.next_payout(edit self) -> Step fails Problem {
+  claim fails == (old @phase is not :paying(_))
+  claim if fails { identical(self, old self) }
+
+  // **Never paid twice.** A piece is paid from money that's not in doubt, and puts that in doubt.
+  claim if succeeds and result is :dispense(order) {
+    old @phase is :paying(sale)
+      and (old @accounts).get(sale) is some(before)
+      and @accounts.get(sale) is some(after)
+      and after.payable == before.payable - order.piece.value
+      and after.doubts.get(order.ticket) == order.piece.value
+      and order.ticket > old @last_ticket
+      and @phase is :dispensing(_)
+  }
+
+  // It comes from a working tube that's known to hold it.
+  claim if succeeds and result is :dispense(order) {
+    order.place is :tube(at)
+      and @stock.tubes.get(at) is some(tube)
+      and tube.setup.piece == order.piece
+      and tube.fault is none
+      and tube.count > 0
+  }
+
+  claim if succeeds and result is :finished(receipt) {
+    old @phase is :paying(sale) and @receipt(sale) == receipt and @phase is :idle
+  }
+
+  :paying(sale) = copy @phase else fail :wrong_stage
+  edit account = @accounts[sale]
+
+  // The plan is made again for each piece, so it never relies on a tube that has since failed.
+  tube = @stock.next_tube(account.payable) else {
+    @phase = :idle
+    return :finished(account.receipt(sale))
+  }
+
+  piece = @stock.tubes[tube].setup.piece
+  @last_ticket += 1
+  account.put_in_doubt(@last_ticket, piece.value)
+  @phase = :dispensing(Payout { sale, ticket: @last_ticket, tube })
+  :dispense(Order { ticket: @last_ticket, piece, place: :tube(tube) })
+}
+
+// What became of a piece that was to be paid out. Report `empty` or `stuck` only if it's certain
+// that nothing came out. A timeout or a garbled reply is `unknown`.
+pub type PayoutOutcome = dispensed | empty | stuck | unknown
+
+table fault_of(outcome: PayoutOutcome) -> Fault? {
+  :dispensed => none
+  :empty     => :empty
+  :stuck     => :stuck
+  :unknown   => :unsure
+}
+
+// Reports on a piece that was to be paid out. Unless it was dispensed, its tube goes out of
+// service.
+export fn Till.report_payout(edit self, ticket: Int, outcome: PayoutOutcome) fails Problem {
+  claim fails == not (old @phase is :dispensing(payout) and payout.ticket == ticket)
+  claim if fails { identical(self, old self) }
+
+  // **Never paid twice.** The piece is payable again only if it's known not to have come out.
+  claim if succeeds {
+    old @phase is :dispensing(payout)
+      and (old @accounts).get(payout.sale) is some(before)
+      and before.doubts.get(payout.ticket) is some(value)
+      and @accounts.get(payout.sale) is some(after)
+      and after.payable == before.payable + (if outcome is :empty | :stuck { value } else { 0 })
+      and after.returned == before.returned + (if outcome is :dispensed { value } else { 0 })
+      and (outcome is :dispensed or @stock.tubes[payout.tube].fault is not none)
+      and @phase == :paying(payout.sale)
+  }
+
+  :dispensing(payout) = copy @phase else fail :wrong_ticket
+  if payout.ticket != ticket { fail :wrong_ticket }
+
+  edit tube = @stock.tubes[payout.tube]
+  if outcome is :dispensed | :unknown { tube.count -= 1 }
+  if fault_of(outcome) is some(fault) { tube.fault = fault }
+  if outcome is not :unknown {
+    @accounts[payout.sale].resolve(payout.ticket, customer_has_it: outcome is :dispensed)
+  }
+
+  @phase = :paying(payout.sale)
 }
 
 // Returns a sale's figures so far. A sale that's owed nothing is forgotten when the next begins.

@@ -95,3 +95,95 @@ test "a sale needs an idle till, and a price that can be paid" {
   till.begin_sale(1, 1295)
   expect till.begin_sale(2, 100) fails :wrong_stage
 }
+
+fn Till.ordered(edit self) -> Order {
+  :dispense(order) = @next_payout() else panic("nothing was to be paid")
+  order
+}
+
+// Pays out to the end, and returns the values of the pieces that were ordered. The first orders
+// have these outcomes, and the rest are dispensed.
+fn Till.pay_out(edit self, outcomes: [PayoutOutcome] = []) -> List<Int> {
+  var values = List<Int>()
+  while @next_payout() is :dispense(order) {
+    @report_payout(order.ticket, outcomes.get(values.size) else :dispensed)
+    values.push(order.piece.value)
+  }
+
+  values
+}
+
+// Sale number 1 has been paid with 10 TL, and is due 1.50 TL.
+fn owing_change(counts: [Int] = [10, 10, 10, 10]) -> Till {
+  var till = selling(850, counts)
+  till.insert(note(1000))
+  till
+}
+
+test "change is paid, and money paid in is the next customer's change" {
+  var till = owing_change()
+  expect till.pay_out() == [100, 50] and till.figures() == (1000, 850, 150, 0)
+  expect till.begin_sale(1, 1000) fails :sale_number_in_use
+
+  till.begin_sale(2, 1000)
+  till.insert(note(2000))
+  expect till.pay_out() == [1000] and till.receipt(1) is none
+}
+
+test "scarce coins are kept" {
+  var till = owing_change([10, 10, 10, 2])
+  expect till.pay_out() == [50, 50, 50]
+}
+
+test "the rest of the change is planned around an empty or stuck tube" {
+  var till = owing_change()
+  expect till.pay_out([:dispensed, each(:empty, :stuck)]) == [100, 50, 25, 25]
+  expect till.figures() == (1000, 850, 150, 0)
+}
+
+test "what can't be paid after a jam is stated as owed, and isn't forgotten" {
+  var till = owing_change([0, 1, 1, 1])
+  expect till.pay_out([:stuck]) == [100, 50, 25]
+  till.begin_sale(2, 100)
+  expect till.figures() == (1000, 850, 75, 75)
+}
+
+test "a piece with an unknown outcome isn't paid again, but the rest of the change is paid" {
+  var till = owing_change()
+  expect till.pay_out([:unknown]) == [100, 50]
+  expect till.receipt(1)
+    == Receipt { sale: 1, taken: 1000, sold: 850, returned: 50, owed: 100, in_doubt: 100 }
+}
+
+test "an order is given once, and answered once" {
+  var till = owing_change()
+  first = till.ordered()
+  expect till.next_payout() fails :wrong_stage
+  till.report_payout(first.ticket, :dispensed)
+  _ = till.ordered()
+  expect till.report_payout(first.ticket, each(PayoutOutcome.all)) fails :wrong_ticket
+}
+
+test "a canceled sale is refunded, in other pieces if it has to be" {
+  var till = selling(5000, [0, 0, 0, 0, 10, 10])
+  till.insert(note(2000))
+  till.cancel()
+  expect till.pay_out() == [1000, 1000] and till.figures() == (2000, 0, 2000, 0)
+}
+
+test "a cancel waits for the piece that's being stored" {
+  var till = selling(200, [])
+  order = till.accepted(coin(100))
+  till.cancel()
+  till.report_intake(order.ticket, :stored)
+  expect till.pay_out() == [100] and till.figures() == (100, 0, 100, 0)
+}
+
+test "a cancel is too late if the last piece has been accepted" {
+  var till = selling(20_000, [])
+  order = till.accepted(note(20_000))
+  till.cancel()
+  till.report_intake(order.ticket, :stored)
+  expect till.cancel() fails :wrong_stage
+  expect till.pay_out().is_empty() and till.figures() == (20_000, 20_000, 0, 0)
+}
