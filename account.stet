@@ -1,9 +1,7 @@
 // Follows one customer's money. Each method only moves money from one heading to another.
 
 import ./money { Amount, PieceValue, Price, max_price }
-
-// Names one movement of one piece, in or out.
-pub type Ticket = Size
+import ./stock { Order, Ticket }
 
 pub type Account {
   pub readonly price: Price,
@@ -12,13 +10,13 @@ pub type Account {
   pub readonly returned: Amount = 0,
   // The customer's money that the till is sure it still has. Nothing else is ever paid out.
   pub readonly payable: Amount = 0,
-  // The value of the pieces that the customer may or may not have, and each of those pieces.
+  // The value of the pieces that the customer may or may not have, and the orders for them.
   pub readonly in_doubt: Amount = 0,
-  pub readonly doubts: Map<Ticket, PieceValue> = Map(),
+  pub readonly doubts: Map<Ticket, Order> = Map(),
 }
   // **Every kuruş is accounted for.**
   claim @taken == @sold + @returned + @payable + @in_doubt
-  claim @in_doubt == @doubts.values().sum()
+  claim @in_doubt == @doubts.values().sum(order => order.piece.value)
   // **Charged once, or not at all.**
   claim @sold == 0 or @sold == @price
 
@@ -67,18 +65,19 @@ pub fn Account.charge(edit self) {
 
 // Sets a piece's value aside, so that it can't be paid again unless it's found not to have reached
 // the customer.
-pub fn Account.put_in_doubt(edit self, ticket: Ticket, value: PieceValue) {
-  require value <= @payable, not @doubts.has(ticket)
+pub fn Account.put_in_doubt(edit self, order: Order) {
+  require order.piece.value <= @payable, not @doubts.has(order.ticket)
 
-  @payable -= value
-  @in_doubt += value
-  @doubts[ticket] = value
+  @payable -= order.piece.value
+  @in_doubt += order.piece.value
+  @doubts[order.ticket] = order
 }
 
 pub fn Account.resolve(edit self, ticket: Ticket, customer_has_it: Bool) {
   require @doubts.has(ticket)
 
-  value = @doubts.swap_remove(ticket) else panic("that's required")
+  order = @doubts.swap_remove(ticket) else panic("that's required")
+  value = order.piece.value
   @in_doubt -= value
   if customer_has_it { @returned += value } else { @payable += value }
 }

@@ -1,9 +1,9 @@
 // Decides which notes and coins a self-service till accepts, and how it pays change. The checkout
 // program works the mechanisms, a piece at a time, and reports what each one did.
 
-import ./account { Account, Receipt, Ticket }
+import ./account { Account, Receipt }
 import ./money { Amount, Count, Form, Piece, PieceValue, Price }
-import ./stock { Fault, Place, Setup, Stock, fits, has_payout }
+import ./stock { Fault, Order, Place, Setup, Stock, Ticket, fits, has_payout }
 
 // Why a call was refused. A call that's refused changes nothing.
 pub type Problem =
@@ -17,9 +17,6 @@ pub type Problem =
   | sale_number_in_use
   | no_such_tube
   | bad_count
-
-// Tells a mechanism to move one piece, into the place or out of it. Report back with the ticket.
-pub data Order { ticket: Ticket, piece: Piece, place: Place }
 
 data Intake { sale: Int, order: Order, is_canceled: Bool = false }
 data Payout { sale: Int, ticket: Ticket, tube: Size }
@@ -40,6 +37,7 @@ pub type Till {
     :storing(intake) => {
       @accounts.get(intake.sale) is some(account)
         and is_part_paid(account)
+        and intake.order.ticket == @last_ticket
         and fits(intake.order.piece, intake.order.place, @stock.tubes)
     }
     :paying(sale) => @accounts.has(sale)
@@ -57,7 +55,7 @@ pub type Till {
 
 // Says that all that the customer has put in is still theirs, and doesn't cover the price.
 spec fn is_part_paid(account: Account) -> Bool {
-  account.payable == account.taken and account.taken < account.price
+  account.payable == account.taken and account.taken < account.price and account.doubts.is_empty()
 }
 
 // Makes a till whose tubes are all empty. Fill them with `count_tube`.
@@ -168,29 +166,54 @@ pub type IntakeOutcome =
   | stored
   // The mechanism handed it back to the customer after all.
   | given_back
+  // It went to the cashbox, and not to its tube. That tube takes no more until it's counted.
+  | diverted
+  // It jammed, or the mechanism didn't answer, so the customer may or may not have it. It's stated
+  // as in doubt, its place goes out of service, and the sale is canceled.
+  | unknown
 
 // Reports on an accepted piece. If that completes the sale, the till goes on to pay the change.
 export fn Till.report_intake(edit self, ticket: Int, outcome: IntakeOutcome) fails Problem {
   claim fails == not (old @phase is :storing(intake) and intake.order.ticket == ticket)
   claim if fails { identical(self, old self) }
 
+  // The customer is credited with the piece unless they have it back, and is charged as soon as the
+  // pieces that are surely in the till reach the price.
+  claim if succeeds {
+    old @phase is :storing(intake)
+      and (old @accounts).get(intake.sale) is some(before)
+      and @accounts.get(intake.sale) is some(after)
+      and after.taken
+        == before.taken + (if outcome is :given_back { 0 } else { intake.order.piece.value })
+      and after.in_doubt == (if outcome is :unknown { intake.order.piece.value } else { 0 })
+      and after.sold
+        == (if after.taken - after.in_doubt >= before.price { before.price } else { 0 })
+      and after.returned == 0
+  }
+
   :storing(intake) = copy @phase else fail :wrong_ticket
   if intake.order.ticket != ticket { fail :wrong_ticket }
 
   Order { piece, place, .. } = intake.order
   edit account = @accounts[intake.sale]
-  if outcome is :stored {
-    @stock = @stock.with_piece(piece, place)
-    account.take_in(piece.value)
+  if outcome is not :given_back { account.take_in(piece.value) }
+  match outcome {
+    :stored => @stock = @stock.with_piece(piece, place)
+    :given_back => {}
+    :diverted => {
+      @stock = @stock.with_piece(piece, :cashbox(piece.form))
+      if place is :tube(at) { @stock.tubes[at].is_diverting = true }
+    }
+    :unknown => {
+      @stock.take_out_of_service(place, :unsure)
+      account.put_in_doubt(intake.order)
+    }
   }
 
   is_paid = account.payable >= account.price
   if is_paid { account.charge() }
-  @phase = if is_paid or intake.is_canceled {
-    :paying(intake.sale)
-  } else {
-    :collecting(intake.sale)
-  }
+  is_over = is_paid or intake.is_canceled or outcome is :unknown
+  @phase = if is_over { :paying(intake.sale) } else { :collecting(intake.sale) }
 }
 
 // Stops taking money, and goes on to refund it. If a piece is being stored, that's reported first,
@@ -223,7 +246,7 @@ export fn Till.next_payout(edit self) -> Step fails Problem {
       and (old @accounts).get(sale) is some(before)
       and @accounts.get(sale) is some(after)
       and after.payable == before.payable - order.piece.value
-      and after.doubts.get(order.ticket) == order.piece.value
+      and after.doubts.get(order.ticket) == order
       and order.ticket > old @last_ticket
       and @phase is :dispensing(_)
   }
@@ -250,11 +273,11 @@ export fn Till.next_payout(edit self) -> Step fails Problem {
     return :finished(account.receipt(sale))
   }
 
-  piece = @stock.tubes[tube].setup.piece
   @last_ticket += 1
-  account.put_in_doubt(@last_ticket, piece.value)
+  order = Order { ticket: @last_ticket, piece: @stock.tubes[tube].setup.piece, place: :tube(tube) }
+  account.put_in_doubt(order)
   @phase = :dispensing(Payout { sale, ticket: @last_ticket, tube })
-  :dispense(Order { ticket: @last_ticket, piece, place: :tube(tube) })
+  :dispense(order)
 }
 
 // What became of a piece that was to be paid out. Report `empty` or `stuck` only if it's certain
@@ -278,7 +301,7 @@ export fn Till.report_payout(edit self, ticket: Int, outcome: PayoutOutcome) fai
   claim if succeeds {
     old @phase is :dispensing(payout)
       and (old @accounts).get(payout.sale) is some(before)
-      and before.doubts.get(payout.ticket) is some(value)
+      and before.doubts.get(payout.ticket) is some(Order { piece: Piece { value, .. }, .. })
       and @accounts.get(payout.sale) is some(after)
       and after.payable == before.payable + (if outcome is :empty | :stuck { value } else { 0 })
       and after.returned == before.returned + (if outcome is :dispensed { value } else { 0 })
@@ -297,6 +320,25 @@ export fn Till.report_payout(edit self, ticket: Int, outcome: PayoutOutcome) fai
   }
 
   @phase = :paying(payout.sale)
+}
+
+// Reports a fault that a mechanism noticed by itself, at any time. The place goes out of service.
+export fn Till.report_fault(edit self, place: Place, fault: Fault) fails Problem {
+  claim if fails { identical(self, old self) }
+  claim if succeeds and place is :tube(at) { @stock.tubes[at].fault == fault }
+
+  if place is :tube(at) and not 0 <= at < @stock.tubes.size { fail :no_such_tube }
+  @stock.take_out_of_service(place, fault)
+}
+
+// Ends a payout early, as when the customer has walked away. The rest is stated as owed.
+export fn Till.stop_payout(edit self) -> Receipt fails Problem {
+  claim identical(@accounts, old @accounts)
+  claim if succeeds { old @phase is :paying(sale) and @receipt(sale) == result }
+
+  :paying(sale) = copy @phase else fail :wrong_stage
+  @phase = :idle
+  @accounts[sale].receipt(sale)
 }
 
 // Returns a sale's figures so far. A sale that's owed nothing is forgotten when the next begins.

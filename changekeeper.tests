@@ -187,3 +187,52 @@ test "a cancel is too late if the last piece has been accepted" {
   expect till.cancel() fails :wrong_stage
   expect till.pay_out().is_empty() and till.figures() == (20_000, 20_000, 0, 0)
 }
+
+test "a diverted piece counts toward the sale, but not as change" {
+  var till = selling(300, [0, 0, 0, 2])
+  till.insert(coin(100), :diverted)
+  expect till.stock.coin_box.value == 100 and till.stock.tubes[3].count == 2
+  expect till.accepted(coin(100)).place == :cashbox(:coin)
+}
+
+test "a piece that jams on its way in is in doubt, and the earlier ones are refunded" {
+  var till = selling(1100, [])
+  till.insert(coin(100))
+  till.insert(note(1000), :unknown)
+  expect till.pay_out() == [100]
+  expect till.receipt(1)
+    == Receipt { sale: 1, taken: 1100, sold: 0, returned: 100, owed: 1000, in_doubt: 1000 }
+  expect till.stock.tubes[5].fault == :unsure
+}
+
+test "a cashbox that jams takes no more" {
+  var till = selling(2000, [])
+  till.insert(note(2000), :unknown)
+  expect till.pay_out().is_empty()
+  till.begin_sale(2, 2000)
+  expect till.offer(:note, 2000) == :give_back(:no_room)
+}
+
+test "a tube that reports a fault isn't counted on for change" {
+  var till = selling(50, [0, 0, 5])
+  expect till.report_fault(:tube(each(-1, 6)), :stuck) fails :no_such_tube
+  till.report_fault(:tube(2), :stuck)
+  expect till.offer(:coin, 100) == :give_back(:no_change)
+}
+
+test "a fault that's reported during a payout outlasts it" {
+  var till = owing_change()
+  order = till.ordered()
+  till.report_fault(order.place, :stuck)
+  till.report_payout(order.ticket, :dispensed)
+  expect till.stock.tubes[3].fault == :stuck
+}
+
+test "a payout can be stopped between pieces" {
+  var till = owing_change()
+  order = till.ordered()
+  expect till.stop_payout() fails :wrong_stage
+  till.report_payout(order.ticket, :dispensed)
+  expect till.stop_payout().owed == 50
+  expect till.next_payout() fails :wrong_stage
+}

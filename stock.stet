@@ -22,6 +22,12 @@ pub data Setup {
 // paid out of a cashbox.
 pub type Place = tube(Int) | cashbox(Form)
 
+// Names one movement of one piece, in or out.
+pub type Ticket = Size
+
+// Tells a mechanism to move one piece, into the place or out of it. Report back with the ticket.
+pub data Order { ticket: Ticket, piece: Piece, place: Place }
+
 // Why a tube is out of service until staff have counted it.
 pub type Fault =
   // It found nothing to pay, whatever its count says.
@@ -162,4 +168,13 @@ pub fn Stock.with_piece(self, piece: Piece, place: Place) -> Stock {
   }
 
   after
+}
+
+pub fn Stock.take_out_of_service(edit self, place: Place, fault: Fault) {
+  require if place is :tube(at) { 0 <= at < @tubes.size } else { true }
+
+  match place {
+    :tube(at) => @tubes[at].fault = fault
+    :cashbox(form) => @cashbox(form).is_jammed = true
+  }
 }
