@@ -1,9 +1,13 @@
 // Decides which notes and coins a self-service till accepts, and how it pays change. The checkout
 // program works the mechanisms, a piece at a time, and reports what each one did.
 
+part staff
+
 import ./account { Account, Receipt }
 import ./money { Amount, Count, Form, Piece, PieceValue, Price }
-import ./stock { Fault, Order, Place, Setup, Stock, Ticket, fits, has_payout }
+import ./stock {
+  Cashbox, Fault, Order, Place, Setup, Stock, Ticket, Tube, TubeSetup, fits, has_payout,
+}
 
 // Why a call was refused. A call that's refused changes nothing.
 pub type Problem =
@@ -17,6 +21,8 @@ pub type Problem =
   | sale_number_in_use
   | no_such_tube
   | bad_count
+  // The tube's count can't be trusted, so it has to be counted and not added to.
+  | needs_counting
 
 data Intake { sale: Int, order: Order, is_canceled: Bool = false }
 data Payout { sale: Int, ticket: Ticket, tube: Size }
@@ -60,14 +66,6 @@ spec fn is_part_paid(account: Account) -> Bool {
 
 // Makes a till whose tubes are all empty. Fill them with `count_tube`.
 export fn Till.new(setup: Setup) -> Till { Till { stock: Stock.new(setup) } }
-
-// Records that staff have counted a tube.
-export fn Till.count_tube(edit self, tube: Int, count: Int) fails Problem {
-  if @phase is :storing(_) | :dispensing(_) { fail :wrong_stage }
-  edit counted = @stock.tubes.get(tube) else fail :no_such_tube
-  if not 0 <= count <= counted.setup.capacity { fail :bad_count }
-  counted.count = count
-}
 
 // Starts to take cash for a sale. Give each attempt to pay a number of its own.
 export fn Till.begin_sale(edit self, sale: Int, price: Int) fails Problem {
