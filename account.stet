@@ -81,3 +81,9 @@ pub fn Account.resolve(edit self, ticket: Ticket, customer_has_it: Bool) {
   @in_doubt -= value
   if customer_has_it { @returned += value } else { @payable += value }
 }
+
+// Counts all that's payable as returned, and returns that amount.
+pub fn Account.return_all(edit self) -> Amount {
+  @returned += @payable
+  replace(edit @payable, 0)
+}

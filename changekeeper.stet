@@ -1,7 +1,7 @@
 // Decides which notes and coins a self-service till accepts, and how it pays change. The checkout
 // program works the mechanisms, a piece at a time, and reports what each one did.
 
-part staff
+part debts, staff
 
 import ./account { Account, Receipt }
 import ./money { Amount, Count, Form, Piece, PieceValue, Price }
@@ -19,6 +19,7 @@ pub type Problem =
   // The till's pieces can't add up to this price, so it has to be rounded first.
   | price_needs_rounding
   | sale_number_in_use
+  | nothing_payable
   | no_such_tube
   | bad_count
   // The tube's count can't be trusted, so it has to be counted and not added to.

@@ -291,3 +291,55 @@ test "staff can't change the stock under a moving piece" {
   expect till.count_tube(3, 0) fails :wrong_stage
   expect till.empty_cashbox(:coin) fails :wrong_stage
 }
+
+// Sale number 1 is owed 1 TL that's in doubt, and 50 kuruş that the till couldn't pay.
+fn with_debt() -> (Till, Ticket) {
+  var till = selling(850, [0, 0, 1, 1])
+  till.insert(note(1000))
+  order = till.ordered()
+  till.report_payout(order.ticket, :unknown)
+  expect till.pay_out([:stuck]) == [50]
+  (till, order.ticket)
+}
+
+test "the till pays a debt after a refill, but not the part in doubt" {
+  var (till, ticket) = with_debt()
+  for tube in 0..4 { _ = till.count_tube(tube, 10) }
+  till.resume_payout(1)
+  expect till.pay_out() == [50]
+  expect till.resume_payout(1) fails :nothing_payable
+  expect till.doubts(1) == [Order { ticket, piece: coin(100), place: :tube(3) }]
+
+  till.resolve_doubt(1, ticket, customer_has_it: false)
+  till.resume_payout(1)
+  expect till.pay_out() == [100] and till.debts().is_empty()
+}
+
+test "staff pay a debt once, and not the part in doubt" {
+  var (till, ticket) = with_debt()
+  till.begin_sale(2, 100)
+  expect till.debts().map(debt => (debt.sale, debt.owed)) == [(1, 150)]
+  expect till.pay_by_hand(1) == 50
+  expect till.pay_by_hand(each(1, 3)) fails :nothing_payable
+
+  till.resolve_doubt(1, ticket, customer_has_it: true)
+  expect till.resolve_doubt(1, ticket, customer_has_it: false) fails :wrong_ticket
+  expect till.figures() == (1000, 850, 150, 0)
+}
+
+test "a late answer that nothing came out lets the same payout make it up" {
+  var till = owing_change()
+  order = till.ordered()
+  till.report_payout(order.ticket, :unknown)
+  till.resolve_doubt(1, order.ticket, customer_has_it: false)
+  expect till.pay_out() == [50, 50, 50]
+}
+
+test "a sale that's under way isn't a debt, and its moving piece isn't a doubt" {
+  var till = owing_change()
+  order = till.ordered()
+  expect till.debts().is_empty() and till.doubts(1).is_empty()
+  expect till.pay_by_hand(1) fails :wrong_stage
+  expect till.resume_payout(1) fails :wrong_stage
+  expect till.resolve_doubt(1, each(order.ticket, -1), false) fails :wrong_ticket
+}

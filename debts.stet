@@ -1,0 +1,80 @@
+// Settles what customers are still owed after their sales have ended.
+
+part of changekeeper
+
+// Returns the receipt of each sale that's owed something, oldest first, apart from one that's under
+// way.
+export fn Till.debts(self) -> List<Receipt> {
+  @accounts.filter_map((sale, account) => {
+    if account.owed() > 0 and @current_sale() != sale { account.receipt(sale) } else { none }
+  })
+}
+
+// Returns a sale's orders whose outcome was unknown, and hasn't been resolved.
+export fn Till.doubts(self, sale: Int) -> List<Order> {
+  account = @accounts.get(sale) else return []
+  account.doubts.values().filter(order => not @is_dispensing(order.ticket))
+}
+
+// Records what became of a piece in doubt, from a mechanism's late answer or a look by staff. If
+// the customer doesn't have it, its value can be paid. Its tube still has to be counted.
+export fn Till.resolve_doubt(edit self, sale: Int, ticket: Int, customer_has_it: Bool)
+    fails Problem {
+  claim if fails { identical(self, old self) }
+  claim if succeeds {
+    (old @accounts).get(sale) is some(before)
+      and before.doubts.get(ticket) is some(Order { piece: Piece { value, .. }, .. })
+      and @accounts.get(sale) is some(after)
+      and not after.doubts.has(ticket)
+      and after.payable == before.payable + (if customer_has_it { 0 } else { value })
+      and after.returned == before.returned + (if customer_has_it { value } else { 0 })
+  }
+
+  valid_ticket = Ticket.of(ticket) else fail :wrong_ticket
+  if @is_dispensing(valid_ticket) { fail :wrong_ticket }
+  edit account = @accounts.get(sale) else fail :wrong_ticket
+  if not account.doubts.has(valid_ticket) { fail :wrong_ticket }
+  account.resolve(valid_ticket, customer_has_it)
+}
+
+// Has the till pay what a sale is owed, as after a refill. Carry on with `next_payout`.
+export fn Till.resume_payout(edit self, sale: Int) fails Problem {
+  claim identical(@accounts, old @accounts)
+  claim if fails { identical(self, old self) }
+
+  if @phase is not :idle { fail :wrong_stage }
+  if @payable_to(sale) == 0 { fail :nothing_payable }
+  @phase = :paying(sale)
+}
+
+// Records that staff are paying a debt from outside the till, and returns the amount to hand over.
+// That leaves out whatever is in doubt.
+export fn Till.pay_by_hand(edit self, sale: Int) -> Amount fails Problem {
+  claim if fails { identical(self, old self) }
+  claim if succeeds {
+    (old @accounts).get(sale) is some(before)
+      and @accounts.get(sale) is some(after)
+      and result == before.payable
+      and after.payable == 0
+      and after.returned == before.returned + result
+  }
+
+  if @current_sale() == sale { fail :wrong_stage }
+  if @payable_to(sale) == 0 { fail :nothing_payable }
+  @accounts[sale].return_all()
+}
+
+fn Till.payable_to(self, sale: Int) -> Amount { @accounts.get(sale)?.payable else 0 }
+
+fn Till.is_dispensing(self, ticket: Ticket) -> Bool {
+  @phase is :dispensing(payout) and payout.ticket == ticket
+}
+
+fn Till.current_sale(self) -> Int? {
+  match @phase {
+    :idle => none
+    :collecting(sale) | :paying(sale) => sale
+    :storing(intake) => intake.sale
+    :dispensing(payout) => payout.sale
+  }
+}
