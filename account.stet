@@ -1,5 +1,6 @@
 // Follows one customer's money. Each method only moves money from one heading to another.
 
+import bytes { Bytes }
 import ./money { Amount, PieceValue, Price, max_price }
 import ./stock { Order, Ticket }
 
@@ -20,6 +21,8 @@ pub type Account {
   // **Charged once, or not at all.**
   claim @sold == 0 or @sold == @price
 
+pub Account is Bytes
+
 // What became of the money that a customer put in. `taken` always equals `sold + returned + owed`.
 pub data Receipt {
   sale: Int,
@@ -35,6 +38,8 @@ pub data Receipt {
 pub fn Account.new(price: Price) -> Account { Account { price } }
 
 pub fn Account.owed(self) -> Amount { @payable + @in_doubt }
+
+pub fn Account.still_due(self) -> Amount { max(@price - @taken, 0) }
 
 pub fn Account.receipt(self, sale: Int) -> Receipt {
   claim result.taken == result.sold + result.returned + result.owed

@@ -1,8 +1,10 @@
 // Decides which notes and coins a self-service till accepts, and how it pays change. The checkout
 // program works the mechanisms, a piece at a time, and reports what each one did.
 
-part debts, staff
+part debts, saving, staff
 
+import bytes { Bytes }
+import crc
 import ./account { Account, Receipt }
 import ./money { Amount, Count, Form, Piece, PieceValue, Price }
 import ./stock {
@@ -24,6 +26,7 @@ pub type Problem =
   | bad_count
   // The tube's count can't be trusted, so it has to be counted and not added to.
   | needs_counting
+  | damaged_snapshot
 
 data Intake { sale: Int, order: Order, is_canceled: Bool = false }
 data Payout { sale: Int, ticket: Ticket, tube: Size }
@@ -338,6 +341,30 @@ export fn Till.stop_payout(edit self) -> Receipt fails Problem {
   :paying(sale) = copy @phase else fail :wrong_stage
   @phase = :idle
   @accounts[sale].receipt(sale)
+}
+
+pub type Stage = idle | collecting | storing | paying | dispensing
+
+pub data Status {
+  stage: Stage,
+  // The sale that's under way.
+  sale: Int?,
+  // What the customer has yet to put in.
+  still_due: Amount,
+}
+
+export fn Till.status(self) -> Status {
+  match @phase {
+    :idle => Status { stage: :idle, sale: none, still_due: 0 }
+    :collecting(sale) => Status { stage: :collecting, sale, still_due: @accounts[sale].still_due() }
+    :storing(Intake { sale, .. }) => Status {
+      stage: :storing,
+      sale,
+      still_due: @accounts[sale].still_due(),
+    }
+    :paying(sale) => Status { stage: :paying, sale, still_due: 0 }
+    :dispensing(Payout { sale, .. }) => Status { stage: :dispensing, sale, still_due: 0 }
+  }
 }
 
 // Returns a sale's figures so far. A sale that's owed nothing is forgotten when the next begins.

@@ -343,3 +343,50 @@ test "a sale that's under way isn't a debt, and its moving piece isn't a doubt" 
   expect till.resume_payout(1) fails :wrong_stage
   expect till.resolve_doubt(1, each(order.ticket, -1), false) fails :wrong_ticket
 }
+
+test "the status follows a sale" {
+  var till = selling(150, [0, 0, 1])
+  till.insert(coin(100))
+  expect till.status() == Status { stage: :collecting, sale: 1, still_due: 50 }
+  intake = till.accepted(coin(100))
+  expect till.status() == Status { stage: :storing, sale: 1, still_due: 50 }
+  till.report_intake(intake.ticket, :stored)
+  expect till.status() == Status { stage: :paying, sale: 1, still_due: 0 }
+  payout = till.ordered()
+  expect till.status() == Status { stage: :dispensing, sale: 1, still_due: 0 }
+  till.report_payout(payout.ticket, :dispensed)
+  _ = till.pay_out()
+  expect till.status() == Status { stage: :idle, sale: none, still_due: 0 }
+}
+
+test "a till at rest comes back as it was" {
+  var (till, _) = with_debt()
+  till.begin_sale(2, 2000)
+  till.insert(note(1000))
+  expect Till.restore(till.snapshot()) == till
+}
+
+test "a payout that a power cut interrupted isn't repeated" {
+  var till = owing_change()
+  order = till.ordered()
+  var restored = Till.restore(till.snapshot())
+  expect restored.pay_out() == [50] and restored.doubts(1) == [order]
+}
+
+test "a piece that was being stored at a power cut is in doubt" {
+  var till = selling(100, [])
+  order = till.accepted(coin(100))
+  var restored = Till.restore(till.snapshot())
+  expect restored.pay_out().is_empty() and restored.doubts(1) == [order]
+  expect restored.figures() == (100, 0, 0, 100)
+}
+
+test "a snapshot that's damaged or cut short is refused" {
+  var snapshot = with_debt().0.snapshot()
+  for at in 0..snapshot.size {
+    expect Till.restore(snapshot[..at]) fails :damaged_snapshot
+    snapshot[at] ^= 1
+    expect Till.restore(snapshot) fails :damaged_snapshot
+    snapshot[at] ^= 1
+  }
+}
