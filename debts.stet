@@ -49,7 +49,7 @@ export fn Till.resume_payout(edit self, sale: Int) fails Problem {
 
 // Records that staff are paying a debt from outside the till, and returns the amount to hand over.
 // That leaves out whatever is in doubt.
-export fn Till.pay_by_hand(edit self, sale: Int) -> Amount fails Problem {
+export fn Till.pay_by_hand(edit self, sale: Int) -> Int fails Problem {
   claim if fails { identical(self, old self) }
   claim if succeeds {
     (old @accounts).get(sale) is some(before)

@@ -1,0 +1,245 @@
+// A small checkout. Each line of input stands for an event from a mechanism, the customer or staff,
+// and each line of output for a command or a message. The till is kept in till.state, in the current
+// folder, so ending the program at any point is a power cut. Amounts are in kuruş.
+//
+//   Customer     sale NUMBER PRICE, coin VALUE, note VALUE, cancel
+//   Validator    stored, given_back, diverted, jammed
+//   Dispenser    dispensed, empty, stuck, timeout
+//   Staff        requests, refill TUBE ADDED, count TUBE COUNT, emptied_coins, emptied_notes,
+//                arrived SALE TICKET, missing SALE TICKET, resume SALE, by_hand SALE
+#include <errno.h>
+#include <fcntl.h>
+#include <inttypes.h>
+#include <stdio.h>
+#include <stdlib.h>
+#include <string.h>
+#include <sys/stat.h>
+#include <unistd.h>
+
+#include "ck.h"
+
+#define LENGTH(array) (sizeof(array) / sizeof *(array))
+#define COIN(kurus) {.form = ck_Form_coin, .value = (kurus)}
+#define NOTE(lira) {.form = ck_Form_note, .value = (lira) * 100}
+
+static ck_TubeSetup tubes[] = {
+  {.piece = COIN(5), .capacity = 80, .reserve = 10, .refill_to = 40},
+  {.piece = COIN(10), .capacity = 80, .reserve = 10, .refill_to = 40},
+  {.piece = COIN(25), .capacity = 80, .reserve = 10, .refill_to = 40},
+  {.piece = COIN(50), .capacity = 80, .reserve = 10, .refill_to = 40},
+  {.piece = COIN(100), .capacity = 80, .reserve = 20, .refill_to = 60},
+  {.piece = NOTE(5), .capacity = 60, .reserve = 5, .refill_to = 20},
+  {.piece = NOTE(20), .capacity = 60, .reserve = 5, .refill_to = 20},
+};
+
+static ck_Piece cashbox_pieces[] = {COIN(500), NOTE(10), NOTE(50), NOTE(100), NOTE(200)};
+
+static const char *const forms[] = {[ck_Form_coin] = "coin", [ck_Form_note] = "note"};
+
+static const char *const faults[] = {
+  [ck_Fault_empty] = "empty", [ck_Fault_stuck] = "stuck", [ck_Fault_unsure] = "unsure",
+};
+
+static const char *const refusals[] = {
+  [ck_Refusal_not_collecting] = "nothing to pay", [ck_Refusal_busy] = "busy",
+  [ck_Refusal_unknown_piece] = "not taken here", [ck_Refusal_no_room] = "no room",
+  [ck_Refusal_no_change] = "no change", [ck_Refusal_no_refund] = "couldn't be refunded",
+};
+
+static const char *const problems[] = {
+  [ck_Problem_wrong_stage] = "not now", [ck_Problem_wrong_ticket] = "no such piece is waiting",
+  [ck_Problem_bad_price] = "bad price", [ck_Problem_price_needs_rounding] = "round the price",
+  [ck_Problem_sale_number_in_use] = "that sale number is in use",
+  [ck_Problem_nothing_payable] = "nothing to pay out", [ck_Problem_no_such_tube] = "no such tube",
+  [ck_Problem_bad_count] = "bad count", [ck_Problem_needs_counting] = "count that tube",
+  [ck_Problem_damaged_snapshot] = "till.state is damaged",
+};
+
+static ck_Till till;
+static int64_t ticket;  // Of the latest order. A real driver would keep one for each mechanism.
+
+static _Noreturn void die(const char *what, const char *why) {
+  fprintf(stderr, "%s: %s\n", what, why);
+  exit(1);
+}
+
+// Nothing may move until this has returned, so if it fails the checkout stops.
+static void save(void) {
+  ck_U8List snapshot = ck_Till_snapshot(&till);
+  FILE *file = fopen("till.new", "wb");
+  int folder = open(".", O_RDONLY);
+  if (!file || folder < 0 || fwrite(snapshot.data, 1, snapshot.size, file) != snapshot.size ||
+      fflush(file) || fsync(fileno(file)) || fclose(file) || rename("till.new", "till.state") ||
+      fsync(folder)) {
+    die("can't save", strerror(errno));
+  }
+
+  close(folder);
+  ck_drop_U8List(&snapshot);
+}
+
+static void set_up(void) {
+  ck_Setup setup = {
+    .tubes = {tubes, LENGTH(tubes), 0},
+    .cashbox_pieces = {cashbox_pieces, LENGTH(cashbox_pieces), 0},
+    .coin_box_capacity = 1000,
+    .note_box_capacity = 600,
+  };
+
+  if (ck_TRY(NULL, ck_Till_new(&setup, &till)) != ck_RETURNED) die("bad setup", ck_stopped());
+}
+
+// Only a missing file means a new till. Starting afresh after any other error would forget debts.
+static void load(void) {
+  FILE *file = fopen("till.state", "rb");
+  if (!file && errno == ENOENT) {
+    set_up();
+    return;
+  }
+
+  struct stat info;
+  if (!file || fstat(fileno(file), &info)) die("can't load", strerror(errno));
+  size_t size = (size_t)info.st_size;
+  uint8_t *data = malloc(size + 1);
+  if (!data || fread(data, 1, size, file) != size) die("can't load", strerror(errno));
+  fclose(file);
+
+  ck_TillOrProblem restored = ck_Till_restore((ck_Bytes){data, size});
+  free(data);
+  if (restored.kind == ck_TillOrProblem_failed) die("can't load", problems[restored.failed]);
+  till = restored.ok;
+}
+
+static void print_order(const char *verb, ck_Order order) {
+  printf("%s %s %" PRId64 " (", verb, forms[order.piece.form], order.piece.value);
+  if (order.place.kind == ck_Place_tube) printf("tube %" PRId64, order.place.tube);
+  else printf("%s box", forms[order.place.cashbox]);
+  printf(", ticket %" PRId64 ")\n", order.ticket);
+}
+
+static void print_receipt(ck_Receipt receipt) {
+  printf("sale %" PRId64 ": taken %" PRId64 ", sold %" PRId64 ", returned %" PRId64
+         ", owed %" PRId64 ", of which in doubt %" PRId64 "\n",
+         receipt.sale, receipt.taken, receipt.sold, receipt.returned, receipt.owed, receipt.in_doubt);
+}
+
+static void print_request(ck_Request request) {
+  if (request.kind == ck_Request_refill) {
+    ck_Refill refill = request.refill;
+    printf("add %" PRId64 " of %s %" PRId64 " to tube %" PRId64 "\n",
+           refill.add, forms[refill.piece.form], refill.piece.value, refill.tube);
+  } else if (request.kind == ck_Request_inspect) {
+    ck_Inspection job = request.inspect;
+    printf("clear and count tube %" PRId64 " (%s), which should hold %" PRId64 "\n",
+           job.tube, job.fault.is_some ? faults[job.fault.value] : "diverting", job.expected);
+  } else {
+    printf("empty the %s box\n", forms[request.empty_cashbox]);
+  }
+}
+
+static void show_staff_screen(void) {
+  ck_RequestList requests = ck_Till_requests(&till);
+  for (size_t i = 0; i < requests.size; i++) print_request(requests.data[i]);
+  ck_drop_RequestList(&requests);
+
+  ck_ReceiptList debts = ck_Till_debts(&till);
+  for (size_t i = 0; i < debts.size; i++) {
+    print_receipt(debts.data[i]);
+    ck_OrderList doubts = ck_Till_doubts(&till, debts.data[i].sale);
+    for (size_t j = 0; j < doubts.size; j++) print_order("  look for", doubts.data[j]);
+    ck_drop_OrderList(&doubts);
+  }
+
+  ck_drop_ReceiptList(&debts);
+}
+
+static void refuse(ck_Problem problem) { printf("refused: %s\n", problems[problem]); }
+
+// Saves the till after a call, and takes the next step of the sale.
+static void carry_on(void) {
+  ck_Status status = ck_Till_status(&till);
+  if (status.stage != ck_Stage_paying) {
+    save();
+    if (status.stage == ck_Stage_collecting) printf("%" PRId64 " to pay\n", status.still_due);
+    return;
+  }
+
+  ck_Step step = ck_Till_next_payout(&till).ok;  // It fails only at another stage.
+  save();
+  if (step.kind == ck_Step_finished) {
+    print_receipt(step.finished);
+  } else {
+    ticket = step.dispense.ticket;
+    print_order("dispense", step.dispense);
+  }
+}
+
+static void after(ck_NothingOrProblem result) {
+  if (result.kind == ck_NothingOrProblem_failed) refuse(result.failed);
+  else carry_on();
+}
+
+static void after_number(const char *label, ck_IntOrProblem result) {
+  if (result.kind == ck_IntOrProblem_failed) {
+    refuse(result.failed);
+    return;
+  }
+
+  save();
+  printf("%s %" PRId64 "\n", label, result.ok);
+}
+
+static void offer(ck_Form form, int64_t value) {
+  ck_Decision decision = ck_Till_offer(&till, form, value);
+  if (decision.kind == ck_Decision_give_back) {
+    printf("give back: %s\n", refusals[decision.give_back]);
+    return;
+  }
+
+  save();
+  ticket = decision.accept.ticket;
+  print_order("store", decision.accept);
+}
+
+static void handle(const char *line) {
+  char word[16];
+  int64_t a = 0, b = 0;
+  int numbers = sscanf(line, "%15s %" SCNd64 " %" SCNd64, word, &a, &b) - 1;
+  if (numbers < 0) return;
+
+#define IS(name, count) (numbers == (count) && strcmp(word, name) == 0)
+  if (IS("sale", 2)) after(ck_Till_begin_sale(&till, a, b));
+  else if (IS("coin", 1)) offer(ck_Form_coin, a);
+  else if (IS("note", 1)) offer(ck_Form_note, a);
+  else if (IS("cancel", 0)) after(ck_Till_cancel(&till));
+  else if (IS("stored", 0)) after(ck_Till_report_intake(&till, ticket, ck_IntakeOutcome_stored));
+  else if (IS("given_back", 0)) after(ck_Till_report_intake(&till, ticket, ck_IntakeOutcome_given_back));
+  else if (IS("diverted", 0)) after(ck_Till_report_intake(&till, ticket, ck_IntakeOutcome_diverted));
+  else if (IS("jammed", 0)) after(ck_Till_report_intake(&till, ticket, ck_IntakeOutcome_unknown));
+  else if (IS("dispensed", 0)) after(ck_Till_report_payout(&till, ticket, ck_PayoutOutcome_dispensed));
+  else if (IS("empty", 0)) after(ck_Till_report_payout(&till, ticket, ck_PayoutOutcome_empty));
+  else if (IS("stuck", 0)) after(ck_Till_report_payout(&till, ticket, ck_PayoutOutcome_stuck));
+  else if (IS("timeout", 0)) after(ck_Till_report_payout(&till, ticket, ck_PayoutOutcome_unknown));
+  else if (IS("requests", 0)) show_staff_screen();
+  else if (IS("refill", 2)) after(ck_Till_refill(&till, a, b));
+  else if (IS("count", 2)) after_number("surplus", ck_Till_count_tube(&till, a, b));
+  else if (IS("emptied_coins", 0)) after_number("expect", ck_Till_empty_cashbox(&till, ck_Form_coin));
+  else if (IS("emptied_notes", 0)) after_number("expect", ck_Till_empty_cashbox(&till, ck_Form_note));
+  else if (IS("arrived", 2)) after(ck_Till_resolve_doubt(&till, a, b, true));
+  else if (IS("missing", 2)) after(ck_Till_resolve_doubt(&till, a, b, false));
+  else if (IS("resume", 1)) after(ck_Till_resume_payout(&till, a));
+  else if (IS("by_hand", 1)) after_number("hand over", ck_Till_pay_by_hand(&till, a));
+  else puts("unknown event");
+}
+
+int main(void) {
+  setvbuf(stdout, NULL, _IOLBF, 0);
+  load();
+  carry_on();
+
+  char *line = NULL;
+  size_t size = 0;
+  while (getline(&line, &size, stdin) >= 0) handle(line);
+  free(line);
+  ck_drop_Till(&till);
+}

@@ -1,0 +1,120 @@
+#!/bin/sh
+# Plays scenes to the checkout program, whose full path is the argument.
+set -eu
+checkout=$1
+folder=$(mktemp -d)
+trap 'rm -rf "$folder"' EXIT
+cd "$folder"
+
+# Runs the checkout once. Lines that begin with > are its input, and the others are what it must
+# print. The end of the scene is a power cut.
+play() {
+  cat > scene
+  sed -n 's/^> //p' scene | "$checkout" > printed
+  grep -v '^> ' scene | diff -u - printed
+}
+
+# Must fail with this message, before it has told a mechanism to do anything.
+stops() {
+  status=0
+  echo "note 500" | "$checkout" > printed 2> errors || status=$?
+  test "$status" = 1
+  test ! -s printed
+  grep -q "$1" errors
+}
+
+# A sale, with a tube that sticks partway through the change.
+play <<'END'
+> refill 2 12
+> refill 3 12
+> refill 4 22
+> sale 1 849
+refused: round the price
+> sale 1 850
+850 to pay
+> note 20000
+give back: no change
+> note 1000
+store note 1000 (note box, ticket 1)
+> stored
+dispense coin 100 (tube 4, ticket 2)
+> dispensed
+dispense coin 50 (tube 3, ticket 3)
+> stuck
+dispense coin 25 (tube 2, ticket 4)
+> dispensed
+dispense coin 25 (tube 2, ticket 5)
+> dispensed
+sale 1: taken 1000, sold 850, returned 150, owed 0, of which in doubt 0
+> dispensed
+refused: no such piece is waiting
+END
+
+# A customer cancels, and the power fails during the refund.
+play <<'END'
+> sale 2 5000
+5000 to pay
+> note 5000
+store note 5000 (note box, ticket 6)
+> given_back
+5000 to pay
+> note 500
+store note 500 (tube 5, ticket 7)
+> stored
+4500 to pay
+> coin 100
+store coin 100 (tube 4, ticket 8)
+> cancel
+> stored
+dispense note 500 (tube 5, ticket 9)
+END
+
+# The note isn't paid again until staff find it still in its tube.
+play <<'END'
+dispense coin 100 (tube 4, ticket 10)
+> dispensed
+sale 2: taken 600, sold 0, returned 100, owed 500, of which in doubt 500
+> resume 2
+refused: nothing to pay out
+> requests
+add 40 of coin 5 to tube 0
+add 40 of coin 10 to tube 1
+clear and count tube 3 (stuck), which should hold 12
+clear and count tube 5 (unsure), which should hold 0
+add 20 of note 2000 to tube 6
+sale 2: taken 600, sold 0, returned 100, owed 500, of which in doubt 500
+  look for note 500 (tube 5, ticket 9)
+> count 5 1
+surplus 1
+> missing 2 9
+> resume 2
+dispense note 500 (tube 5, ticket 11)
+> dispensed
+sale 2: taken 600, sold 0, returned 600, owed 0, of which in doubt 0
+END
+
+# A note jams on its way in, and staff pay it back.
+play <<'END'
+> sale 3 1000
+1000 to pay
+> note 1000
+store note 1000 (note box, ticket 12)
+> jammed
+sale 3: taken 1000, sold 0, returned 0, owed 1000, of which in doubt 1000
+> emptied_notes
+expect 1000
+> missing 3 12
+> by_hand 3
+hand over 1000
+> by_hand 3
+refused: nothing to pay out
+> sale 4 500
+500 to pay
+END
+
+mkdir till.new
+stops "can't save"
+rmdir till.new
+
+printf x >> till.state
+stops "till.state is damaged"

@@ -1,0 +1,12 @@
+#!/bin/sh
+# Builds the library for C, and runs the C tests. It runs in the package's folder.
+set -eu
+
+stet build --lib c changekeeper.stet --name ck -o dist/c
+
+compile() {
+  cc -O2 -Wall -Wextra -Werror -Idist/c "hosts/c/$1.c" dist/c/ck_rt.c dist/c/libck.a -pthread -o "dist/$1"
+}
+
+compile checkout
+sh hosts/c/test_checkout.sh "$PWD/dist/checkout"
