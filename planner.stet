@@ -79,8 +79,7 @@ fn search(supplies: Supplies, amount: Amount) -> List<Count> {
   shortfall = greedy_shortfall(sorted, amount)
   var layers: List<Ways> = [Map.of_pairs([(amount, Way { cost: 0, count: 0 })])]
   for at, supply in sorted {
-    later_worth = sorted[at + 1..].sum(later => later.value * later.count)
-    layers.push(extend(layers[at], supply, amount, later_worth + shortfall))
+    layers.push(extend(layers[at], supply, sorted[at + 1..], amount, shortfall))
   }
 
   var left = layers[sorted.size].keys().min() else panic("the greedy way is always kept")
@@ -105,13 +104,26 @@ fn greedy_shortfall(supplies: [Supply], amount: Amount) -> Amount {
   left
 }
 
-// Extends each way by every count from the supply that leaves at most `most_left` to pay.
-fn extend(ways: Ways, supply: Supply, amount: Amount, most_left: Int) -> Ways {
+// Returns the most plentiful pieces of this value that a best plan needs to pass over in favor of
+// later, smaller ones. If it passed over more, some later supply would be paying a whole number of
+// these pieces' worth, and swapping them in would cost no more. This keeps the search small however
+// full the tubes are.
+fn most_passed_over(value: PieceValue, later: [Supply]) -> Int {
+  later.sum(other => if other.count > 0 { other.value / other.value.gcd(value) } else { 0 })
+}
+
+// Extends each way by every count from the supply that could be part of a best plan.
+fn extend(ways: Ways, supply: Supply, later: [Supply], amount: Amount, shortfall: Amount) -> Ways {
   costs = running_costs(supply, amount)
+  most_left = later.sum(other => other.value * other.count) + shortfall
+  leeway = most_passed_over(supply.value, later)
+
   var extended = Ways()
   for left, way in ways {
-    fewest = max(left - most_left, 0).ceil_div(supply.value)
-    for count in fewest..=min(supply.count, left / supply.value) {
+    most = min(supply.count, left / supply.value)
+    plentiful = min(most, supply.count - supply.reserve)
+    fewest = max(max(left - most_left, 0).ceil_div(supply.value), plentiful - leeway)
+    for count in fewest..=most {
       next = Way { cost: way.cost + costs[count], count }
       edit best = extended.get_or_insert(left - count * supply.value, next)
       if next.cost < best.cost { best = next }

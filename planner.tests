@@ -50,6 +50,13 @@ fn model_cost(from: Supply, count: Int) -> Int {
   cost
 }
 
+fn shortfall_and_cost(supplies: Supplies, amount: Amount) -> (Int, Int) {
+  found = plan(supplies, amount)
+  var cost = 0
+  for i, count in found.counts { cost += model_cost(supplies[i], count) }
+  (amount - found.total, cost)
+}
+
 // Tries every plan, and returns the least that can be left unpaid, with the least cost of that.
 fn model_best(supplies: [Supply], amount: Int) -> (Int, Int) {
   first = supplies.first() else return (amount, 0)
@@ -73,9 +80,37 @@ test "a plan is as good as the best of all plans" (seed: u32) {
     })
 
     amount = rng.below(supplies.sum(each => each.value * each.count) + 20)
-    found = plan(supplies, amount)
-    var cost = 0
-    for i, count in found.counts { cost += model_cost(supplies[i], count) }
-    expect (amount - found.total, cost) == model_best(supplies, amount)
+    expect shortfall_and_cost(supplies, amount) == model_best(supplies, amount)
+  }
+}
+
+// Gives the same answer as `model_best`, from a table of the least cost of every amount.
+fn table_best(supplies: [Supply], amount: Int) -> (Int, Int) {
+  var costs = List<Int?>.filled(amount + 1, none)
+  costs[0] = 0
+  for from in supplies {
+    before = copy costs
+    for count in 1..=from.count {
+      extra = model_cost(from, count)
+      for paid in count * from.value..=amount {
+        cost = before[paid - count * from.value] else continue
+        costs[paid] = min(cost + extra, costs[paid] else Int.max_value())
+      }
+    }
+  }
+
+  paid = costs.find_last_where(cost => cost is not none) else panic("0 can always be paid")
+  (amount - paid, costs[paid] else panic("it was just found"))
+}
+
+test "skipping counts in a full tube never loses the best plan" (seed: u32) {
+  var rng = random.new(seed)
+  for _ in 0..20 {
+    supplies = List.filled_by(2 + rng.below(3), _ => {
+      supply(1 + rng.below(12), rng.below(45), rng.below(2) * rng.below(30))
+    })
+
+    amount = rng.below(supplies.sum(each => each.value * each.count) + 5)
+    expect shortfall_and_cost(supplies, amount) == table_best(supplies, amount)
   }
 }

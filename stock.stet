@@ -96,7 +96,8 @@ pub spec fn has_payout(tubes: [Tube], amount: Int) -> Bool {
 pub fn Stock.can_pay(self, amount: Amount) -> Bool {
   claim if result { has_payout(@tubes, amount) }
 
-  plan = planner.plan(@supplies(), amount)
+  // Scarcity doesn't affect what can be paid, and the search is quicker without it.
+  plan = planner.plan(@supplies().map(supply => Supply { ..supply, reserve: 0 }), amount)
   prove is_payout(plan.counts, @tubes, plan.total)
   plan.total == amount
 }

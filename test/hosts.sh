@@ -10,3 +10,6 @@ compile() {
 
 compile checkout
 sh hosts/c/test_checkout.sh "$PWD/dist/checkout"
+
+compile test_sizes
+dist/test_sizes
