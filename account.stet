@@ -79,9 +79,7 @@ pub fn Account.put_in_doubt(edit self, order: Order) {
 }
 
 pub fn Account.resolve(edit self, ticket: Ticket, customer_has_it: Bool) {
-  require @doubts.has(ticket)
-
-  order = @doubts.swap_remove(ticket) else panic("that's required")
+  order = @doubts.swap_remove(ticket) else panic("only a piece in doubt is resolved")
   value = order.piece.value
   @in_doubt -= value
   if customer_has_it { @returned += value } else { @payable += value }

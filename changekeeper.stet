@@ -3,6 +3,9 @@
 
 part debts, saving, staff
 
+// A panic would end the checkout program in the middle of a sale.
+must only panic explicitly
+
 import bytes { Bytes }
 import crc
 import ./account { Account, Receipt }
@@ -62,6 +65,35 @@ pub type Till {
   claim every _, account in @accounts {
     every ticket, _ in account.doubts { ticket <= @last_ticket }
   }
+  // **No debt is forgotten,** and a sale's figures change only in the calls that move its money.
+  claim every method except [
+    report_intake,
+    next_payout,
+    report_payout,
+    resolve_doubt,
+    pay_by_hand,
+    give_up_on_moving_piece,
+  ] { keeps_debts(old @accounts, @accounts, none) }
+  // **Never paid twice.** Only a report or a finding takes a piece out of doubt.
+  claim every method except [report_payout, resolve_doubt] {
+    keeps_doubts(old @accounts, @accounts, none)
+  }
+
+// Says that each account that was owed something is just as it was, apart from that sale's.
+spec fn keeps_debts(before: Map<Int, Account>, after: Map<Int, Account>, but: Int?) -> Bool {
+  every sale, account in before {
+    sale == but or account.payable + account.in_doubt == 0 or identical(after.get(sale), account)
+  }
+}
+
+// Says that each piece that was in doubt still is, apart from the one with that ticket.
+spec fn keeps_doubts(before: Map<Int, Account>, after: Map<Int, Account>, but: Int?) -> Bool {
+  every sale, account in before {
+    every ticket, order in account.doubts {
+      ticket == but or (after.get(sale) is some(now) and now.doubts.get(ticket) == order)
+    }
+  }
+}
 
 // Says that all that the customer has put in is still theirs, and doesn't cover the price.
 spec fn is_part_paid(account: Account) -> Bool {
@@ -114,7 +146,9 @@ export fn Till.offer(edit self, form: Form, value: Int) -> Decision {
       and is_covered(@stock, account, order.piece, order.place)
   }
 
+  claim if result is :accept(order) { @phase is :storing(intake) and intake.order == order }
   claim if result is :give_back(_) { identical(self, old self) }
+  claim identical(@stock, old @stock) and identical(@accounts, old @accounts)
 
   if @phase is :storing(_) { return :give_back(:busy) }
   :collecting(sale) = @phase else return :give_back(:not_collecting)
@@ -178,6 +212,13 @@ pub type IntakeOutcome =
 export fn Till.report_intake(edit self, ticket: Int, outcome: IntakeOutcome) fails Problem {
   claim fails == not (old @phase is :storing(intake) and intake.order.ticket == ticket)
   claim if fails { identical(self, old self) }
+  claim keeps_debts(old @accounts, @accounts, (old self).current_sale())
+
+  // A piece that's stored leaves the stock that `offer` judged by.
+  claim if succeeds and outcome is :stored {
+    old @phase is :storing(Intake { order, .. })
+      and @stock == (old @stock).with_piece(order.piece, order.place)
+  }
 
   // The customer is credited with the piece unless they have it back, and is charged as soon as the
   // pieces that are surely in the till reach the price.
@@ -241,6 +282,7 @@ pub type Step =
 export fn Till.next_payout(edit self) -> Step fails Problem {
   claim fails == (old @phase is not :paying(_))
   claim if fails { identical(self, old self) }
+  claim keeps_debts(old @accounts, @accounts, (old self).current_sale())
 
   // **Never paid twice.** A piece is paid from money that's not in doubt, and puts that in doubt.
   claim if succeeds and result is :dispense(order) {
@@ -298,6 +340,8 @@ table fault_of(outcome: PayoutOutcome) -> Fault? {
 export fn Till.report_payout(edit self, ticket: Int, outcome: PayoutOutcome) fails Problem {
   claim fails == not (old @phase is :dispensing(payout) and payout.ticket == ticket)
   claim if fails { identical(self, old self) }
+  claim keeps_debts(old @accounts, @accounts, (old self).current_sale())
+  claim keeps_doubts(old @accounts, @accounts, ticket)
 
   // **Never paid twice.** The piece is payable again only if it's known not to have come out.
   claim if succeeds {
@@ -371,6 +415,15 @@ export fn Till.status(self) -> Status {
 export fn Till.receipt(self, sale: Int) -> Receipt? {
   claim if result is some(receipt) {
     receipt.taken == receipt.sold + receipt.returned + receipt.owed
+  }
+
+  claim (result is not none) == @accounts.has(sale)
+  claim if result is some(receipt) {
+    @accounts.get(sale) is some(account)
+      and receipt.taken == account.taken
+      and receipt.sold == account.sold
+      and receipt.returned == account.returned
+      and receipt.in_doubt == account.in_doubt
   }
 
   (try @accounts.get(sale)).receipt(sale)

@@ -390,3 +390,16 @@ test "a snapshot that's damaged or cut short is refused" {
     snapshot[at] ^= 1
   }
 }
+
+test "a sale that the till doesn't know has nothing in doubt" {
+  var (till, ticket) = with_debt()
+  expect till.doubts(2).is_empty() and till.acceptable_pieces().is_empty()
+  expect till.resolve_doubt(2, ticket, customer_has_it: false) fails :wrong_ticket
+}
+
+test "staff can't pay out a customer's credit while a piece is being stored" {
+  var till = selling(300, [])
+  till.insert(coin(100))
+  _ = till.accepted(coin(100))
+  expect till.pay_by_hand(1) fails :wrong_stage
+}

@@ -20,6 +20,8 @@ export fn Till.doubts(self, sale: Int) -> List<Order> {
 // the customer doesn't have it, its value can be paid. Its tube still has to be counted.
 export fn Till.resolve_doubt(edit self, sale: Int, ticket: Int, customer_has_it: Bool)
     fails Problem {
+  claim keeps_debts(old @accounts, @accounts, sale)
+  claim keeps_doubts(old @accounts, @accounts, ticket)
   claim if fails { identical(self, old self) }
   claim if succeeds {
     (old @accounts).get(sale) is some(before)
@@ -50,6 +52,7 @@ export fn Till.resume_payout(edit self, sale: Int) fails Problem {
 // Records that staff are paying a debt from outside the till, and returns the amount to hand over.
 // That leaves out whatever is in doubt.
 export fn Till.pay_by_hand(edit self, sale: Int) -> Int fails Problem {
+  claim keeps_debts(old @accounts, @accounts, sale)
   claim if fails { identical(self, old self) }
   claim if succeeds {
     (old @accounts).get(sale) is some(before)

@@ -54,8 +54,10 @@ fn piece_cost(left: Count, reserve: Count) -> Int {
 }
 
 // Returns the cost of taking no pieces, one piece and so on, up to as many as fit in the amount.
-fn running_costs(supply: Supply, amount: Amount) -> List<Int> {
-  var costs: List<Int> = [0], cost = 0
+fn running_costs(supply: Supply, amount: Amount) -> List<Size> {
+  claim result.size == min(supply.count, amount / supply.value) + 1
+
+  var costs: List<Size> = [0], cost = 0
   for taken in 1..=min(supply.count, amount / supply.value) {
     cost += piece_cost(supply.count - taken, supply.reserve)
     costs.push(cost)
@@ -66,7 +68,7 @@ fn running_costs(supply: Supply, amount: Amount) -> List<Int> {
 
 // The cheapest known way to get down to some amount: its whole cost, and how many pieces it takes
 // from the latest supply.
-data Way { cost: Int, count: Count }
+data Way { cost: Size, count: Count }
 
 // The ways that use the supplies so far, by the amount that each leaves to pay.
 type Ways = Map<Amount, Way>
@@ -108,23 +110,42 @@ fn greedy_shortfall(supplies: [Supply], amount: Amount) -> Amount {
 // later, smaller ones. If it passed over more, some later supply would be paying a whole number of
 // these pieces' worth, and swapping them in would cost no more. This keeps the search small however
 // full the tubes are.
-fn most_passed_over(value: PieceValue, later: [Supply]) -> Int {
-  later.sum(other => if other.count > 0 { other.value / other.value.gcd(value) } else { 0 })
+fn most_passed_over(value: PieceValue, later: [Supply]) -> Size {
+  require later.size <= max_tubes
+
+  var most = 0
+  for other in later {
+    if other.count > 0 { most += other.value / other.value.gcd(value) }
+  }
+
+  most
+}
+
+fn worth(supplies: [Supply]) -> Size {
+  require supplies.size <= max_tubes
+
+  var total = 0
+  for supply in supplies { total += supply.value * supply.count }
+  total
 }
 
 // Extends each way by every count from the supply that could be part of a best plan.
 fn extend(ways: Ways, supply: Supply, later: [Supply], amount: Amount, shortfall: Amount) -> Ways {
+  require later.size <= max_tubes
+
   costs = running_costs(supply, amount)
-  most_left = later.sum(other => other.value * other.count) + shortfall
+  most_left = worth(later) + shortfall
   leeway = most_passed_over(supply.value, later)
 
   var extended = Ways()
   for left, way in ways {
+    if left > amount { panic("no way leaves more than it started with") }
     most = min(supply.count, left / supply.value)
     plentiful = min(most, supply.count - supply.reserve)
     fewest = max(max(left - most_left, 0).ceil_div(supply.value), plentiful - leeway)
     for count in fewest..=most {
-      next = Way { cost: way.cost + costs[count], count }
+      cost = Size.of(way.cost + costs[count]) else panic("a till doesn't hold that many pieces")
+      next = Way { cost, count }
       edit best = extended.get_or_insert(left - count * supply.value, next)
       if next.cost < best.cost { best = next }
     }

@@ -18,6 +18,8 @@ export fn Till.snapshot(self) -> List<u8> {
 
 // Rebuilds a till from its latest snapshot. If a piece was moving, its outcome is `unknown`.
 export fn Till.restore(snapshot: [u8]) -> Till fails Problem {
+  claim if succeeds { not result.is_moving_a_piece() }
+
   var till = read_snapshot(snapshot) else fail :damaged_snapshot
   till.give_up_on_moving_piece()
   till
@@ -32,6 +34,7 @@ fn read_snapshot(snapshot: [u8]) -> Till? {
 fn Till.give_up_on_moving_piece(edit self) fails Problem {
   claim succeeds and not @is_moving_a_piece()
   claim if not (old self).is_moving_a_piece() { identical(self, old self) }
+  claim keeps_debts(old @accounts, @accounts, (old self).current_sale())
 
   // **Never paid twice.** A piece that was being paid out stays in doubt.
   claim if old @phase is :dispensing(_) { identical(@accounts, old @accounts) }

@@ -158,6 +158,14 @@ fn Tube.can_take(self, piece: Piece) -> Bool {
 pub fn Stock.with_piece(self, piece: Piece, place: Place) -> Stock {
   proved require fits(piece, place, @tubes)
 
+  // Only that tube changes, and only by one piece.
+  claim result.tubes.size == @tubes.size
+  claim every at, tube in result.tubes {
+    tube.count == @tubes[at].count + (if place is :tube(chosen) and chosen == at { 1 } else { 0 })
+      and tube.setup == @tubes[at].setup
+      and tube.fault == @tubes[at].fault
+  }
+
   var after = copy self
   match place {
     :tube(at) => after.tubes[at].count += 1
