@@ -10,5 +10,18 @@
 2. **Every kuruş is accounted for.** What I put in equals the sale, plus what I got back, plus what I'm told that I'm owed.
 3. **Nothing is paid out twice.** A payout with an unknown outcome isn't repeated until someone has found out what happened, even after a power cut.
 4. **A jam doesn't cost me my change.** The till pays all that it can from its other tubes, and remembers the rest until it's paid.
-5. **I'm charged the price once, or not at all.** If I cancel, all that I put in is mine again.
+5. **I'm charged the price once, or not at all.** If I cancel before my last piece is accepted, all that I put in is mine again.
 6. **Scarce coins are kept for the customers who need them,** and staff are told which tube needs how many.
+
+## Other rules
+- A cancel that comes while a piece is being stored waits for it. If that piece completes the sale, the sale stands, since a note in the cashbox may be beyond refunding.
+- A refund is of the same value, and not always of the same pieces.
+- A piece whose intake is unknown cancels the sale, and counts as taken and in doubt. If the customer turns out to have it, it counts as returned.
+- A tube that's empty against its count, stuck or unsure neither pays nor takes pieces until staff count it. One that has diverted a piece still pays. One that just reaches 0 stays in service.
+- A piece goes to the emptiest working tube of its kind that has room, and otherwise to the cashbox. If that's full or jammed, the piece is given back.
+- Staff are asked to bring a tube up to `refill_to` once it's below its `reserve`, and to empty a cashbox at nine tenths full.
+- Change is paid largest piece first.
+- A sale's number is refused if it's the latest sale's, or that of a sale that's still owed something.
+- A sale that was collecting or paying carries on after a restart. The checkout decides whether the customer is still there.
+- A debt that staff pay by hand comes from outside the till, and counts as returned.
+- The setup is part of the snapshot. To change it, settle the debts and make a new till.
