@@ -57,7 +57,7 @@ With lira, the slowest call in our tests took about 5 ms for 10 or 13 tubes, and
 - A payout is ordered only from a working tube that's known to hold the piece, and only out of money that the customer is owed and that isn't in doubt.
 - A piece stays in doubt until it's reported or resolved, and can be paid again only if that says that the customer doesn't have it.
 - A sale that's owed something is never forgotten, and work on another sale never changes its figures.
-- No index or sum goes out of range unnoticed.
+- Indexes and sums stay in range. The planner's bookkeeping, and totals that no till could reach, are checked at run time instead.
 
 ## What's only tested
 - That the planner finds a plan whenever there is one, and the cheapest. So it's only tested that the till accepts all that it could, and pays all that it can after a jam. Plans are compared with two exhaustive searches.

@@ -305,7 +305,10 @@ export fn Till.next_payout(edit self) -> Step fails Problem {
   }
 
   claim if succeeds and result is :finished(receipt) {
-    old @phase is :paying(sale) and @receipt(sale) == receipt and @phase is :idle
+    old @phase is :paying(sale)
+      and @receipt(sale) == receipt
+      and identical(@accounts, old @accounts)
+      and @phase is :idle
   }
 
   :paying(sale) = copy @phase else fail :wrong_stage
@@ -351,6 +354,9 @@ export fn Till.report_payout(edit self, ticket: Int, outcome: PayoutOutcome) fai
       and @accounts.get(payout.sale) is some(after)
       and after.payable == before.payable + (if outcome is :empty | :stuck { value } else { 0 })
       and after.returned == before.returned + (if outcome is :dispensed { value } else { 0 })
+      and after.doubts.has(payout.ticket) == (outcome is :unknown)
+      and after.taken == before.taken
+      and after.sold == before.sold
       and (outcome is :dispensed or @stock.tubes[payout.tube].fault is not none)
       and @phase == :paying(payout.sale)
   }

@@ -33,6 +33,7 @@ fn read_snapshot(snapshot: [u8]) -> Till? {
 
 fn Till.give_up_on_moving_piece(edit self) fails Problem {
   claim succeeds and not @is_moving_a_piece()
+  claim @current_sale() == (old self).current_sale()
   claim if not (old self).is_moving_a_piece() { identical(self, old self) }
   claim keeps_debts(old @accounts, @accounts, (old self).current_sale())
 

@@ -98,6 +98,8 @@ pub fn Stock.can_pay(self, amount: Amount) -> Bool {
 
   // Scarcity doesn't affect what can be paid, and the search is quicker without it.
   plan = planner.plan(@supplies().map(supply => Supply { ..supply, reserve: 0 }), amount)
+
+  // The plan is the payout that the claim says exists.
   prove is_payout(plan.counts, @tubes, plan.total)
   plan.total == amount
 }
