@@ -11,7 +11,8 @@ import crc
 import ./account { Account, Receipt }
 import ./money { Amount, Count, Form, Piece, PieceValue, Price }
 import ./stock {
-  Cashbox, Fault, Order, Place, Setup, Stock, Ticket, Tube, TubeSetup, fits, has_payout,
+  Cashbox, Fault, Order, Place, Setup, Stock, Ticket, Tube, TubeSetup, changes_only, fits,
+  has_payout, is_taken_out, keeps_faults,
 }
 
 // Why a call was refused. A call that's refused changes nothing.
@@ -78,6 +79,18 @@ pub type Till {
   claim every method except [report_payout, resolve_doubt] {
     keeps_doubts(old @accounts, @accounts, none)
   }
+  // **Known stock.** It changes only on a report from a mechanism or from staff.
+  claim every method except [
+    report_intake,
+    report_payout,
+    report_fault,
+    refill,
+    count_tube,
+    empty_cashbox,
+    give_up_on_moving_piece,
+  ] { @stock == old @stock }
+  // A tube that has failed stays out of service until staff count it.
+  claim every method except [count_tube] { keeps_faults(old @stock.tubes, @stock.tubes) }
 
 // Says that each account that was owed something is just as it was, apart from that sale's.
 spec fn keeps_debts(before: Map<Int, Account>, after: Map<Int, Account>, but: Int?) -> Bool {
@@ -101,7 +114,15 @@ spec fn is_part_paid(account: Account) -> Bool {
 }
 
 // Makes a till whose tubes are all empty. Fill them with `count_tube`.
-export fn Till.new(setup: Setup) -> Till { Till { stock: Stock.new(setup) } }
+export fn Till.new(setup: Setup) -> Till {
+  claim result.phase is :idle and result.accounts.is_empty()
+  claim result.stock.tubes.size == setup.tubes.size
+  claim every at, tube in result.stock.tubes {
+    tube == Tube { setup: setup.tubes[at], count: 0, fault: none, is_diverting: false }
+  }
+
+  Till { stock: Stock.new(setup) }
+}
 
 // Starts to take cash for a sale. Give each attempt to pay a number of its own.
 export fn Till.begin_sale(edit self, sale: Int, price: Int) fails Problem {
@@ -218,6 +239,20 @@ export fn Till.report_intake(edit self, ticket: Int, outcome: IntakeOutcome) fai
   claim if succeeds and outcome is :stored {
     old @phase is :storing(Intake { order, .. })
       and @stock == (old @stock).with_piece(order.piece, order.place)
+  }
+
+  claim if outcome is :given_back { @stock == old @stock }
+  claim if succeeds and outcome is :unknown {
+    old @phase is :storing(Intake { order, .. })
+      and is_taken_out(order.place, :unsure, old @stock, @stock)
+  }
+
+  // A diverted piece isn't counted on as change, and its tube takes no more.
+  claim if succeeds and outcome is :diverted {
+    old @phase is :storing(Intake { order, .. }) and every at, tube in old @stock.tubes {
+      was_its_tube = order.place is :tube(chosen) and chosen == at
+      @stock.tubes.get(at) == Tube { ..tube, is_diverting: tube.is_diverting or was_its_tube }
+    }
   }
 
   // The customer is credited with the piece unless they have it back, and is charged as soon as the
@@ -361,6 +396,22 @@ export fn Till.report_payout(edit self, ticket: Int, outcome: PayoutOutcome) fai
       and @phase == :paying(payout.sale)
   }
 
+  // Only its tube changes. A piece that may have left isn't counted on, and a tube that paid stays
+  // as it was otherwise.
+  claim if succeeds {
+    old @phase is :dispensing(payout)
+      and changes_only(:tube(payout.tube), old @stock, @stock)
+      and (old @stock.tubes).get(payout.tube) is some(before)
+      and @stock.tubes.get(payout.tube) is some(after)
+      and after.is_diverting == before.is_diverting
+      and match outcome {
+        :dispensed => after.count == before.count - 1 and after.fault == before.fault
+        :unknown => after.count == before.count - 1 and after.fault == :unsure
+        :empty => after.count == before.count and after.fault == :empty
+        :stuck => after.count == before.count and after.fault == :stuck
+      }
+  }
+
   :dispensing(payout) = copy @phase else fail :wrong_ticket
   if payout.ticket != ticket { fail :wrong_ticket }
 
@@ -376,8 +427,10 @@ export fn Till.report_payout(edit self, ticket: Int, outcome: PayoutOutcome) fai
 
 // Reports a fault that a mechanism noticed by itself, at any time. The place goes out of service.
 export fn Till.report_fault(edit self, place: Place, fault: Fault) fails Problem {
+  claim fails == (place is :tube(at) and not 0 <= at < @stock.tubes.size)
   claim if fails { identical(self, old self) }
   claim if succeeds and place is :tube(at) { @stock.tubes[at].fault == fault }
+  claim if succeeds { is_taken_out(place, fault, old @stock, @stock) }
 
   if place is :tube(at) and not 0 <= at < @stock.tubes.size { fail :no_such_tube }
   @stock.take_out_of_service(place, fault)

@@ -256,6 +256,23 @@ test "a failed tube has to be counted, which shows what was missing" {
   expect till.requests() == [:refill(Refill { tube: 3, piece: coin(100), add: 10 })]
 }
 
+test "a failed tube stays out of service through other work, until it's counted" {
+  var till = owing_change([10, 0, 10, 10])
+  till.report_fault(:tube(0), each(Fault.all))
+  _ = till.stop_payout()
+  for form in Form.all { _ = till.empty_cashbox(form) }
+  _ = till.count_tube(2, 9)
+  till.refill(3, 1)
+  _ = till.pay_by_hand(1)
+  till = Till.restore(till.snapshot())
+
+  till.begin_sale(2, 90)
+  expect till.offer(:coin, 100) == :give_back(:no_change)
+  _ = till.count_tube(0, 10)
+  till.insert(coin(100))
+  expect till.pay_out() == [10] and till.tube_count(0) == 9
+}
+
 test "a diverting tube takes pieces again once it's counted" {
   var till = selling(300, [10, 10, 10, 10, 10, 10])
   till.insert(coin(100), :diverted)

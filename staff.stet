@@ -61,9 +61,18 @@ export fn Till.tube_count(self, tube: Int) -> Count? { @stock.tubes.get(tube)?.c
 // Records that staff have added pieces to a working tube.
 export fn Till.refill(edit self, tube: Int, added: Int) fails Problem {
   claim if fails { identical(self, old self) }
+  claim succeeds
+    == (old @phase is not :storing(_) | :dispensing(_)
+      and (old @stock.tubes).get(tube)
+        is some(Tube { setup, count, fault: none, is_diverting: false })
+      and 0 <= added <= setup.capacity - count)
+
   claim if succeeds {
     @stock.tubes[tube].count == old @stock.tubes[tube].count + added
+      and @stock.tubes[tube] is Tube { fault: none, is_diverting: false, .. }
   }
+
+  claim changes_only(:tube(tube), old @stock, @stock)
 
   if @is_moving_a_piece() { fail :wrong_stage }
   edit refilled = @stock.tubes.get(tube) else fail :no_such_tube
@@ -76,9 +85,18 @@ export fn Till.refill(edit self, tube: Int, added: Int) fails Problem {
 // many more pieces it holds than were expected, which is negative if some are missing.
 export fn Till.count_tube(edit self, tube: Int, count: Int) -> Int fails Problem {
   claim if fails { identical(self, old self) }
+  claim succeeds
+    == (old @phase is not :storing(_) | :dispensing(_)
+      and (old @stock.tubes).get(tube) is some(before)
+      and 0 <= count <= before.setup.capacity)
+
   claim if succeeds {
-    @stock.tubes[tube].count == count and @stock.tubes[tube].fault is none
+    @stock.tubes[tube].count == count
+      and @stock.tubes[tube] is Tube { fault: none, is_diverting: false, .. }
+      and result == count - old @stock.tubes[tube].count
   }
+
+  claim changes_only(:tube(tube), old @stock, @stock)
 
   if @is_moving_a_piece() { fail :wrong_stage }
   edit counted = @stock.tubes.get(tube) else fail :no_such_tube
@@ -92,6 +110,7 @@ export fn Till.count_tube(edit self, tube: Int, count: Int) -> Int fails Problem
 // have held, not counting a piece that's in doubt.
 export fn Till.empty_cashbox(edit self, form: Form) -> Int fails Problem {
   claim if fails { identical(self, old self) }
+  claim changes_only(:cashbox(form), old @stock, @stock)
 
   if @is_moving_a_piece() { fail :wrong_stage }
   edit box = @stock.cashbox(form)

@@ -72,6 +72,28 @@ pub fn Stock.cashbox(self, form: Form) -> edit Cashbox {
   if form is :coin { @coin_box } else { @note_box }
 }
 
+// Says that the hardware is the same, and that every other tube and cashbox is just as it was.
+pub spec fn changes_only(place: Place, before: Stock, after: Stock) -> Bool {
+  after.pieces == before.pieces
+    and after.tubes.size == before.tubes.size
+    and (every at, tube in before.tubes {
+      after.tubes[at].setup == tube.setup
+        and (after.tubes[at] == tube or (place is :tube(changed) and changed == at))
+    })
+    and after.coin_box.capacity == before.coin_box.capacity
+    and after.note_box.capacity == before.note_box.capacity
+    and (after.coin_box == before.coin_box or place is :cashbox(:coin))
+    and (after.note_box == before.note_box or place is :cashbox(:note))
+}
+
+// Says that each tube that was faulty or diverting still is.
+pub spec fn keeps_faults(before: [Tube], after: [Tube]) -> Bool {
+  after.size == before.size and every at, tube in before {
+    (tube.fault is none or after[at].fault is not none)
+      and (not tube.is_diverting or after[at].is_diverting)
+  }
+}
+
 // Returns whether paying and getting change in the till's pieces could ever come to the price.
 pub fn Stock.has_pieces_for(self, price: Price) -> Bool {
   var step = 0
@@ -179,6 +201,15 @@ pub fn Stock.with_piece(self, piece: Piece, place: Place) -> Stock {
   }
 
   after
+}
+
+// Says that the place has gone out of service, and that nothing else has changed.
+pub spec fn is_taken_out(place: Place, fault: Fault, before: Stock, after: Stock) -> Bool {
+  changes_only(place, before, after) and match place {
+    :tube(at) => before.tubes.get(at) is some(tube)
+      and after.tubes.get(at) == Tube { ..tube, fault }
+    :cashbox(form) => after.cashbox(form) == Cashbox { ..before.cashbox(form), is_jammed: true }
+  }
 }
 
 pub fn Stock.take_out_of_service(edit self, place: Place, fault: Fault) {
