@@ -12,7 +12,7 @@ import ./account { Account, Receipt }
 import ./money { Amount, Count, Form, Piece, PieceValue, Price }
 import ./stock {
   Cashbox, Fault, Order, Place, Setup, Stock, Ticket, Tube, TubeSetup, changes_only, fits,
-  has_payout, is_taken_out, keeps_faults,
+  has_payout, is_boxed, is_taken_out, keeps_faults,
 }
 
 // Why a call was refused. A call that's refused changes nothing.
@@ -120,6 +120,11 @@ export fn Till.new(setup: Setup) -> Till {
   claim every at, tube in result.stock.tubes {
     tube == Tube { setup: setup.tubes[at], count: 0, fault: none, is_diverting: false }
   }
+
+  claim result.stock.coin_box
+    == Cashbox { capacity: setup.coin_box_capacity, count: 0, value: 0, is_jammed: false }
+  claim result.stock.note_box
+    == Cashbox { capacity: setup.note_box_capacity, count: 0, value: 0, is_jammed: false }
 
   Till { stock: Stock.new(setup) }
 }
@@ -247,12 +252,15 @@ export fn Till.report_intake(edit self, ticket: Int, outcome: IntakeOutcome) fai
       and is_taken_out(order.place, :unsure, old @stock, @stock)
   }
 
-  // A diverted piece isn't counted on as change, and its tube takes no more.
+  // A diverted piece is counted in the cashbox, wherever it was bound, and its tube takes no more.
   claim if succeeds and outcome is :diverted {
-    old @phase is :storing(Intake { order, .. }) and every at, tube in old @stock.tubes {
-      was_its_tube = order.place is :tube(chosen) and chosen == at
-      @stock.tubes.get(at) == Tube { ..tube, is_diverting: tube.is_diverting or was_its_tube }
-    }
+    old @phase is :storing(Intake { order, .. })
+      and is_boxed(order.piece, old @stock, @stock)
+      and @stock.pieces == old @stock.pieces
+      and every at, tube in old @stock.tubes {
+        was_its_tube = order.place is :tube(chosen) and chosen == at
+        @stock.tubes.get(at) == Tube { ..tube, is_diverting: tube.is_diverting or was_its_tube }
+      }
   }
 
   // The customer is credited with the piece unless they have it back, and is charged as soon as the

@@ -293,6 +293,17 @@ test "a cashbox is asked for when it's nearly full, or jammed" {
   expect till.requests().is_empty()
 }
 
+test "a cashbox's value is what has gone into it since it was last emptied" {
+  var till = selling(4600, [0, 0, 0, 10, 10, 10])
+  till.insert(coin(500))
+  till.insert(note(2000), each(:stored, :diverted))
+  expect till.empty_cashbox(:note) == 2000
+  till.insert(coin(100), :diverted)
+  till.insert(note(2000))
+  expect till.empty_cashbox(:note) == 2000 and till.empty_cashbox(:coin) == 600
+  expect till.empty_cashbox(each(Form.all)) == 0
+}
+
 test "a count that a tube can't hold is refused" {
   var till = till_with([15])
   expect till.refill(0, each(-1, 6, Int.max_value())) fails :bad_count

@@ -109,7 +109,13 @@ export fn Till.count_tube(edit self, tube: Int, count: Int) -> Int fails Problem
 // Records that staff have emptied a cashbox and cleared any jam. Returns the value that it should
 // have held, not counting a piece that's in doubt.
 export fn Till.empty_cashbox(edit self, form: Form) -> Int fails Problem {
+  claim fails == (old @phase is :storing(_) | :dispensing(_))
   claim if fails { identical(self, old self) }
+  claim if succeeds {
+    result == (old @stock).cashbox(form).value
+      and @stock.cashbox(form) is Cashbox { count: 0, value: 0, is_jammed: false, .. }
+  }
+
   claim changes_only(:cashbox(form), old @stock, @stock)
 
   if @is_moving_a_piece() { fail :wrong_stage }

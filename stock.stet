@@ -178,17 +178,33 @@ fn Tube.can_take(self, piece: Piece) -> Bool {
   @setup.piece == piece and @fault is none and not @is_diverting and @count < @setup.capacity
 }
 
+// Says that the cashbox of the piece's form has gained it, and that the other is as it was.
+pub spec fn is_boxed(piece: Piece, before: Stock, after: Stock) -> Bool {
+  every form in Form.all {
+    was = before.cashbox(form)
+    now = after.cashbox(form)
+    now.count == was.count + (if form == piece.form { 1 } else { 0 })
+      and now.value == was.value + (if form == piece.form { piece.value } else { 0 })
+      and now.capacity == was.capacity
+      and now.is_jammed == was.is_jammed
+  }
+}
+
 // Returns the stock as it will be once the piece is stored.
 pub fn Stock.with_piece(self, piece: Piece, place: Place) -> Stock {
   proved require fits(piece, place, @tubes)
 
-  // Only that tube changes, and only by one piece.
+  // Only that place changes, and only by one piece.
   claim result.tubes.size == @tubes.size
   claim every at, tube in result.tubes {
     tube.count == @tubes[at].count + (if place is :tube(chosen) and chosen == at { 1 } else { 0 })
       and tube.setup == @tubes[at].setup
       and tube.fault == @tubes[at].fault
+      and tube.is_diverting == @tubes[at].is_diverting
   }
+
+  claim changes_only(place, self, result)
+  claim if place is :cashbox(_) { is_boxed(piece, self, result) }
 
   var after = copy self
   match place {
