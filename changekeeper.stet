@@ -91,6 +91,20 @@ pub type Till {
   ] { @stock == old @stock }
   // A tube that has failed stays out of service until staff count it.
   claim every method except [count_tube] { keeps_faults(old @stock.tubes, @stock.tubes) }
+  // **No cancel is lost.** Faults and staff's work leave the sale where it was.
+  claim every method except [
+    begin_sale,
+    offer,
+    report_intake,
+    cancel,
+    next_payout,
+    report_payout,
+    stop_payout,
+    resume_payout,
+    give_up_on_moving_piece,
+  ] { @phase == old @phase }
+  // No ticket is given twice, so a late or repeated report can't be taken for another piece's.
+  claim every method { @last_ticket >= old @last_ticket }
 
 // Says that each account that was owed something is just as it was, apart from that sale's.
 spec fn keeps_debts(before: Map<Int, Account>, after: Map<Int, Account>, but: Int?) -> Bool {
@@ -131,9 +145,17 @@ export fn Till.new(setup: Setup) -> Till {
 
 // Starts to take cash for a sale. Give each attempt to pay a number of its own.
 export fn Till.begin_sale(edit self, sale: Int, price: Int) fails Problem {
+  claim succeeds
+    == (old @phase is :idle
+      and not (old @accounts).has(sale)
+      and Price.of(price) is some(valid)
+      and @stock.has_pieces_for(valid))
   claim if fails { identical(self, old self) }
   claim if succeeds {
-    @accounts.get(sale) is some(account) and account.price == price and account.taken == 0
+    @accounts.get(sale) is some(account)
+      and account.price == price
+      and account.taken == 0
+      and @phase == :collecting(sale)
   }
 
   if @phase is not :idle { fail :wrong_stage }
@@ -173,6 +195,12 @@ export fn Till.offer(edit self, form: Form, value: Int) -> Decision {
   }
 
   claim if result is :accept(order) { @phase is :storing(intake) and intake.order == order }
+  claim if result is :accept(order) {
+    @phase is :storing(Intake { sale, is_canceled: false, .. })
+      and old @phase == :collecting(sale)
+      and order.ticket > old @last_ticket
+  }
+
   claim if result is :give_back(_) { identical(self, old self) }
   claim identical(@stock, old @stock) and identical(@accounts, old @accounts)
 
@@ -277,6 +305,17 @@ export fn Till.report_intake(edit self, ticket: Int, outcome: IntakeOutcome) fai
       and after.returned == 0
   }
 
+  // **No cancel is lost,** whatever became of the piece. Nor does a sale end without a reason.
+  claim if succeeds {
+    old @phase is :storing(Intake { sale, is_canceled, .. })
+      and @accounts.get(sale) is some(after)
+      and if is_canceled or outcome is :unknown or after.sold > 0 {
+        @phase == :paying(sale)
+      } else {
+        @phase == :collecting(sale)
+      }
+  }
+
   :storing(intake) = copy @phase else fail :wrong_ticket
   if intake.order.ticket != ticket { fail :wrong_ticket }
 
@@ -307,6 +346,11 @@ export fn Till.report_intake(edit self, ticket: Int, outcome: IntakeOutcome) fai
 export fn Till.cancel(edit self) fails Problem {
   claim identical(@accounts, old @accounts) and identical(@stock, old @stock)
   claim if old @phase is :collecting(sale) { succeeds and @phase == :paying(sale) }
+  claim if old @phase is :storing(intake) {
+    succeeds and @phase == :storing(Intake { ..intake, is_canceled: true })
+  }
+
+  claim if old @phase is not :collecting(_) | :storing(_) { fails and identical(self, old self) }
 
   @phase = match @phase {
     :collecting(sale) => :paying(sale)
@@ -335,7 +379,10 @@ export fn Till.next_payout(edit self) -> Step fails Problem {
       and after.payable == before.payable - order.piece.value
       and after.doubts.get(order.ticket) == order
       and order.ticket > old @last_ticket
-      and @phase is :dispensing(_)
+      and @phase is :dispensing(payout)
+      and payout.sale == sale
+      and payout.ticket == order.ticket
+      and order.place == :tube(payout.tube)
   }
 
   // It comes from a working tube that's known to hold it.
@@ -448,6 +495,8 @@ export fn Till.report_fault(edit self, place: Place, fault: Fault) fails Problem
 export fn Till.stop_payout(edit self) -> Receipt fails Problem {
   claim identical(@accounts, old @accounts)
   claim if succeeds { old @phase is :paying(sale) and @receipt(sale) == result }
+  claim fails == (old @phase is not :paying(_))
+  claim if succeeds { @phase is :idle } else { identical(self, old self) }
 
   :paying(sale) = copy @phase else fail :wrong_stage
   @phase = :idle
@@ -465,6 +514,23 @@ pub data Status {
 }
 
 export fn Till.status(self) -> Status {
+  claim result.sale == @current_sale()
+  claim match @phase {
+    :idle => result.stage is :idle
+    :collecting(_) => result.stage is :collecting
+    :storing(_) => result.stage is :storing
+    :paying(_) => result.stage is :paying
+    :dispensing(_) => result.stage is :dispensing
+  }
+
+  claim if result.stage is :collecting | :storing {
+    result.sale is some(sale)
+      and @accounts.get(sale) is some(account)
+      and account.taken + result.still_due == account.price
+  } else {
+    result.still_due == 0
+  }
+
   match @phase {
     :idle => Status { stage: :idle, sale: none, still_due: 0 }
     :collecting(sale) => Status { stage: :collecting, sale, still_due: @accounts[sale].still_due() }

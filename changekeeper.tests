@@ -179,6 +179,18 @@ test "a cancel waits for the piece that's being stored" {
   expect till.pay_out() == [100] and till.figures() == (100, 0, 100, 0)
 }
 
+test "a cancel that came during storing holds, whatever becomes of the piece" {
+  var till = selling(300, [0, 0, 0, 5])
+  till.insert(coin(50))
+  order = till.accepted(coin(100))
+  for _ in 0..each(1, 2) { till.cancel() }
+  till.report_fault(:tube(0), :stuck)
+  outcome = each(IntakeOutcome.all)
+  till.report_intake(order.ticket, outcome)
+  expect till.offer(:coin, 100) == :give_back(:not_collecting)
+  expect till.pay_out().sum() == if outcome is :stored | :diverted { 150 } else { 50 }
+}
+
 test "a cancel is too late if the last piece has been accepted" {
   var till = selling(20_000, [])
   order = till.accepted(note(20_000))

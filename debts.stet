@@ -43,6 +43,9 @@ export fn Till.resolve_doubt(edit self, sale: Int, ticket: Int, customer_has_it:
 export fn Till.resume_payout(edit self, sale: Int) fails Problem {
   claim identical(@accounts, old @accounts)
   claim if fails { identical(self, old self) }
+  claim succeeds
+    == (old @phase is :idle and @accounts.get(sale) is some(account) and account.payable > 0)
+  claim if succeeds { @phase == :paying(sale) }
 
   if @phase is not :idle { fail :wrong_stage }
   if @payable_to(sale) == 0 { fail :nothing_payable }
