@@ -68,13 +68,18 @@ pub type Till {
   }
   // **No debt is forgotten,** and a sale's figures change only in the calls that move its money.
   claim every method except [
+    begin_sale,
     report_intake,
     next_payout,
     report_payout,
     resolve_doubt,
     pay_by_hand,
     give_up_on_moving_piece,
-  ] { keeps_debts(old @accounts, @accounts, none) }
+  ] { identical(@accounts, old @accounts) }
+  // **Charged once, or not at all.** Only a piece that comes in changes what's taken or sold.
+  claim every method except [begin_sale, report_intake, give_up_on_moving_piece] {
+    keeps_charges(old @accounts, @accounts)
+  }
   // **Never paid twice.** Only a report or a finding takes a piece out of doubt.
   claim every method except [report_payout, resolve_doubt] {
     keeps_doubts(old @accounts, @accounts, none)
@@ -106,10 +111,25 @@ pub type Till {
   // No ticket is given twice, so a late or repeated report can't be taken for another piece's.
   claim every method { @last_ticket >= old @last_ticket }
 
-// Says that each account that was owed something is just as it was, apart from that sale's.
-spec fn keeps_debts(before: Map<Int, Account>, after: Map<Int, Account>, but: Int?) -> Bool {
+// Says that each account that was owed something is just as it was.
+spec fn keeps_debts(before: Map<Int, Account>, after: Map<Int, Account>) -> Bool {
   every sale, account in before {
-    sale == but or account.payable + account.in_doubt == 0 or identical(after.get(sale), account)
+    account.payable + account.in_doubt == 0 or identical(after.get(sale), account)
+  }
+}
+
+// Says that no other sale's account has changed, appeared or gone.
+spec fn keeps_other_sales(before: Map<Int, Account>, after: Map<Int, Account>, but: Int?) -> Bool {
+  every sale: Int { sale == but or identical(after.get(sale), before.get(sale)) }
+}
+
+// Says that each sale has the same price, and has taken and sold the same.
+spec fn keeps_charges(before: Map<Int, Account>, after: Map<Int, Account>) -> Bool {
+  every sale, was in before {
+    after.get(sale) is some(now)
+      and now.price == was.price
+      and now.taken == was.taken
+      and now.sold == was.sold
   }
 }
 
@@ -145,6 +165,11 @@ export fn Till.new(setup: Setup) -> Till {
 
 // Starts to take cash for a sale. Give each attempt to pay a number of its own.
 export fn Till.begin_sale(edit self, sale: Int, price: Int) fails Problem {
+  claim keeps_debts(old @accounts, @accounts)
+  claim every other, account in @accounts {
+    (succeeds and other == sale) or identical((old @accounts).get(other), account)
+  }
+
   claim succeeds
     == (old @phase is :idle
       and not (old @accounts).has(sale)
@@ -266,7 +291,7 @@ pub type IntakeOutcome =
 export fn Till.report_intake(edit self, ticket: Int, outcome: IntakeOutcome) fails Problem {
   claim fails == not (old @phase is :storing(intake) and intake.order.ticket == ticket)
   claim if fails { identical(self, old self) }
-  claim keeps_debts(old @accounts, @accounts, (old self).current_sale())
+  claim keeps_other_sales(old @accounts, @accounts, (old self).current_sale())
 
   // A piece that's stored leaves the stock that `offer` judged by.
   claim if succeeds and outcome is :stored {
@@ -303,6 +328,8 @@ export fn Till.report_intake(edit self, ticket: Int, outcome: IntakeOutcome) fai
       and after.sold
         == (if after.taken - after.in_doubt >= before.price { before.price } else { 0 })
       and after.returned == 0
+      and after.price == before.price
+      and (outcome is not :unknown or after.doubts.get(intake.order.ticket) == intake.order)
   }
 
   // **No cancel is lost,** whatever became of the piece. Nor does a sale end without a reason.
@@ -369,7 +396,7 @@ pub type Step =
 export fn Till.next_payout(edit self) -> Step fails Problem {
   claim fails == (old @phase is not :paying(_))
   claim if fails { identical(self, old self) }
-  claim keeps_debts(old @accounts, @accounts, (old self).current_sale())
+  claim keeps_other_sales(old @accounts, @accounts, (old self).current_sale())
 
   // **Never paid twice.** A piece is paid from money that's not in doubt, and puts that in doubt.
   claim if succeeds and result is :dispense(order) {
@@ -433,7 +460,7 @@ table fault_of(outcome: PayoutOutcome) -> Fault? {
 export fn Till.report_payout(edit self, ticket: Int, outcome: PayoutOutcome) fails Problem {
   claim fails == not (old @phase is :dispensing(payout) and payout.ticket == ticket)
   claim if fails { identical(self, old self) }
-  claim keeps_debts(old @accounts, @accounts, (old self).current_sale())
+  claim keeps_other_sales(old @accounts, @accounts, (old self).current_sale())
   claim keeps_doubts(old @accounts, @accounts, ticket)
 
   // **Never paid twice.** The piece is payable again only if it's known not to have come out.
@@ -553,6 +580,7 @@ export fn Till.receipt(self, sale: Int) -> Receipt? {
   claim (result is not none) == @accounts.has(sale)
   claim if result is some(receipt) {
     @accounts.get(sale) is some(account)
+      and receipt.sale == sale
       and receipt.taken == account.taken
       and receipt.sold == account.sold
       and receipt.returned == account.returned

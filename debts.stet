@@ -5,6 +5,17 @@ part of changekeeper
 // Returns the receipt of each sale that's owed something, oldest first, apart from one that's under
 // way.
 export fn Till.debts(self) -> List<Receipt> {
+  // **No debt is forgotten,** and staff are shown none that isn't real.
+  claim every sale, account in @accounts {
+    if account.taken > account.sold + account.returned and @current_sale() != sale {
+      any debt in result { @receipt(sale) == debt }
+    }
+  }
+
+  claim every debt in result {
+    @receipt(debt.sale) == debt and debt.owed > 0 and @current_sale() != debt.sale
+  }
+
   @accounts.filter_map((sale, account) => {
     if account.owed() > 0 and @current_sale() != sale { account.receipt(sale) } else { none }
   })
@@ -12,6 +23,14 @@ export fn Till.debts(self) -> List<Receipt> {
 
 // Returns a sale's orders whose outcome was unknown, and hasn't been resolved.
 export fn Till.doubts(self, sale: Int) -> List<Order> {
+  claim if @accounts.get(sale) is some(account) {
+    every _, order in account.doubts {
+      result.has(order) == not (@phase is :dispensing(payout) and payout.ticket == order.ticket)
+    }
+  } else {
+    result.is_empty()
+  }
+
   account = @accounts.get(sale) else return []
   account.doubts.values().filter(order => not @is_dispensing(order.ticket))
 }
@@ -20,8 +39,13 @@ export fn Till.doubts(self, sale: Int) -> List<Order> {
 // the customer doesn't have it, its value can be paid. Its tube still has to be counted.
 export fn Till.resolve_doubt(edit self, sale: Int, ticket: Int, customer_has_it: Bool)
     fails Problem {
-  claim keeps_debts(old @accounts, @accounts, sale)
+  claim keeps_other_sales(old @accounts, @accounts, sale)
   claim keeps_doubts(old @accounts, @accounts, ticket)
+  claim succeeds
+    == ((old @accounts).get(sale) is some(before)
+      and Ticket.of(ticket) is some(valid)
+      and before.doubts.has(valid)
+      and not (@phase is :dispensing(payout) and payout.ticket == ticket))
   claim if fails { identical(self, old self) }
   claim if succeeds {
     (old @accounts).get(sale) is some(before)
@@ -55,7 +79,11 @@ export fn Till.resume_payout(edit self, sale: Int) fails Problem {
 // Records that staff are paying a debt from outside the till, and returns the amount to hand over.
 // That leaves out whatever is in doubt.
 export fn Till.pay_by_hand(edit self, sale: Int) -> Int fails Problem {
-  claim keeps_debts(old @accounts, @accounts, sale)
+  claim keeps_other_sales(old @accounts, @accounts, sale)
+  claim succeeds
+    == (@current_sale() != sale
+      and (old @accounts).get(sale) is some(before)
+      and before.payable > 0)
   claim if fails { identical(self, old self) }
   claim if succeeds {
     (old @accounts).get(sale) is some(before)

@@ -35,7 +35,7 @@ fn Till.give_up_on_moving_piece(edit self) fails Problem {
   claim succeeds and not @is_moving_a_piece()
   claim @current_sale() == (old self).current_sale()
   claim if not (old self).is_moving_a_piece() { identical(self, old self) }
-  claim keeps_debts(old @accounts, @accounts, (old self).current_sale())
+  claim keeps_other_sales(old @accounts, @accounts, (old self).current_sale())
 
   // **Never paid twice.** A piece that was being paid out stays in doubt.
   claim if old @phase is :dispensing(_) { identical(@accounts, old @accounts) }
