@@ -406,6 +406,20 @@ test "a till at rest comes back as it was" {
   expect Till.restore(till.snapshot()) == till
 }
 
+test "every debt comes back after a power cut, in order" {
+  var (till, _) = with_debt()
+  for sale in [9, 4, 7] {
+    till.begin_sale(sale, 2000)
+    till.insert(note(500))
+    till.cancel()
+    _ = till.stop_payout()
+  }
+
+  restored = Till.restore(till.snapshot())
+  expect restored.debts().map(debt => (debt.sale, debt.owed))
+    == [(1, 150), (9, 500), (4, 500), (7, 500)]
+}
+
 test "a payout that a power cut interrupted isn't repeated" {
   var till = owing_change()
   order = till.ordered()

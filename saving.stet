@@ -7,10 +7,19 @@ Till is Bytes
 // A snapshot ends with a CRC-32 of the rest, since a flipped bit could be another valid count.
 const checksum_size = 4
 
+spec fn is_snapshot_of(till: Till, snapshot: [u8]) -> Bool {
+  end = snapshot.size - checksum_size
+  end >= 0
+    and bytes.spells(snapshot[..end], till)
+    and snapshot.le32(end) == crc.crc32(0, snapshot[..end])
+}
+
 // Returns the till's whole state. Save it durably after each call that changes the till, and before
 // acting on that call's answer. Otherwise a power cut could lose an order, which would then be
 // given again.
 export fn Till.snapshot(self) -> List<u8> {
+  claim is_snapshot_of(self, result)
+
   var snapshot = bytes.encode(self)
   snapshot.put_le32(crc.crc32(0, snapshot))
   snapshot
@@ -19,13 +28,57 @@ export fn Till.snapshot(self) -> List<u8> {
 // Rebuilds a till from its latest snapshot. If a piece was moving, its outcome is `unknown`.
 export fn Till.restore(snapshot: [u8]) -> Till fails Problem {
   claim if succeeds { not result.is_moving_a_piece() }
+  claim if read_snapshot(snapshot) is some(saved) {
+    succeeds and is_restored(saved, result)
+  } else {
+    fails
+  }
 
   var till = read_snapshot(snapshot) else fail :damaged_snapshot
   till.give_up_on_moving_piece()
   till
 }
 
+// **A power cut loses nothing.** Any till's snapshot can be restored, with every debt in it.
+pub proof fn survives_a_power_cut(till: Till) {
+  claim is_restored(till, Till.restore(till.snapshot()))
+}
+
+// Says that the till is just as it was saved, except that a piece that was moving is now in doubt,
+// its place is out of service, and its sale goes on to be paid out.
+spec fn is_restored(saved: Till, till: Till) -> Bool {
+  till.last_ticket >= saved.last_ticket and match saved.phase {
+    :idle | :collecting(_) | :paying(_) => identical(till, saved)
+    :storing(Intake { sale, order, .. }) => {
+      till.phase == :paying(sale)
+        and keeps_other_sales(saved.accounts, till.accounts, sale)
+        and saved.accounts.get(sale) is some(before)
+        and till.accounts.get(sale) is some(after)
+        and after.taken == before.taken + order.piece.value
+        and after.payable == before.payable
+        and after.in_doubt == order.piece.value
+        and after.doubts.get(order.ticket) == order
+        and is_taken_out(order.place, :unsure, saved.stock, till.stock)
+    }
+    :dispensing(Payout { sale, tube, .. }) => {
+      till.phase == :paying(sale)
+        and identical(till.accounts, saved.accounts)
+        and changes_only(:tube(tube), saved.stock, till.stock)
+        and keeps_faults(saved.stock.tubes, till.stock.tubes)
+        and saved.stock.tubes.get(tube) is some(before)
+        and till.stock.tubes.get(tube) is some(after)
+        and after.count == before.count - 1
+        and after.fault == :unsure
+    }
+  }
+}
+
 fn read_snapshot(snapshot: [u8]) -> Till? {
+  claim every till: Till {
+    if is_snapshot_of(till, snapshot) { identical(result, till) }
+  }
+
+  proof maps_go_by_entries()
   body = try snapshot.slice(0, snapshot.size - checksum_size)
   if snapshot.le32(body.size) != crc.crc32(0, body) { return none }
   bytes.try_decode<Till>(body)
@@ -33,6 +86,7 @@ fn read_snapshot(snapshot: [u8]) -> Till? {
 
 fn Till.give_up_on_moving_piece(edit self) fails Problem {
   claim succeeds and not @is_moving_a_piece()
+  claim is_restored(old self, self)
   claim @current_sale() == (old self).current_sale()
   claim if not (old self).is_moving_a_piece() { identical(self, old self) }
   claim keeps_other_sales(old @accounts, @accounts, (old self).current_sale())
