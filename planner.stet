@@ -3,6 +3,8 @@
 // Taking the largest piece first isn't enough: 30 kuruş can't be paid with a 25 once the 5s have
 // run out. So this searches all the ways that could be best, a tube at a time.
 
+part proofs/planner
+
 import ./money { Amount, Count, PieceValue, max_tubes }
 
 // What one tube can pay out. Its last `reserve` pieces are scarce.
@@ -19,9 +21,17 @@ pub spec fn pays(counts: [Count], supplies: [Supply], amount: Int) -> Bool {
     and range_list(0, counts.size).sum(i => counts[i] * supplies[i].value) == amount
 }
 
+// Says that no pieces from the supplies come to more than the total, without exceeding the amount.
+pub spec fn is_the_most(total: Int, supplies: [Supply], amount: Int) -> Bool {
+  every counts: [Count] {
+    every more in total + 1..amount + 1 { not pays(counts, supplies, more) }
+  }
+}
+
 // Returns the cheapest plan that pays the amount, or else as much of it as any plan can.
 pub fn plan(supplies: Supplies, amount: Amount) -> Plan {
   claim pays(result.counts, supplies, result.total) and result.total <= amount
+  claim is_the_most(result.total, supplies, amount)
 
   counts = search(supplies, amount)
   total = total_of(counts, supplies) else panic("a plan takes pieces that aren't there")
@@ -74,20 +84,48 @@ data Way { cost: Size, count: Count }
 type Ways = Map<Amount, Way>
 
 fn search(supplies: Supplies, amount: Amount) -> List<Count> {
+  claim result.size == supplies.size
+  claim pays(result, supplies, value_of(result, supplies)) and value_of(result, supplies) <= amount
+  claim is_the_most(value_of(result, supplies), supplies, amount)
+
   // With the large pieces first, few different amounts are left after each supply.
   order = List.filled_by(supplies.size, i => i).sorted_by(i => -supplies[i].value)
   sorted = order.map(i => supplies[i])
+  prove is_permutation(order, range_list(0, supplies.size))
+  proof each_once(order)
 
   shortfall = greedy_shortfall(sorted, amount)
   var layers: List<Ways> = [Map.of_pairs([(amount, Way { cost: 0, count: 0 })])]
   for at, supply in sorted {
+    invariant layers.size == at + 1
+    invariant every left, _ in layers[0] { left == amount }
+    invariant every i in 0..at { leads_back(layers[i + 1], sorted[i], layers[i]) }
+    invariant every gap in 0..shortfall + 1 {
+      if gets_within(sorted, amount, gap) { has_way_within(layers[at], sorted[at..], gap) }
+    }
+
+    prove sorted[at..] == [supply] + sorted[at + 1..]
     layers.push(extend(layers[at], supply, sorted[at + 1..], amount, shortfall))
   }
 
+  prove has_way_within(layers[sorted.size], sorted[sorted.size..], shortfall)
+  prove layers[sorted.size].size > 0
   var left = layers[sorted.size].keys().min() else panic("the greedy way is always kept")
+  spec least = left
+  prove every other, _ in layers[sorted.size] { least <= other }
+  prove least <= shortfall
+  prove every gap in 0..least { not gets_within(sorted, amount, gap) }
+  proof none_pays_more(supplies, order, sorted, amount, least)
+
   var counts = List.filled(supplies.size, Count(0))
   for at, supply in reverse sorted {
+    invariant layers[at].has(left)
+    invariant counts.size == supplies.size
+    invariant every i in 0..at { counts[order[i]] == 0 }
+    invariant pays(counts, supplies, left - least)
+
     way = layers[at + 1].get(left) else panic("each way extends an earlier one")
+    proof pays_with(counts, supplies, left - least, order[at], way.count)
     counts[order[at]] = way.count
     left += way.count * supply.value
   }
@@ -98,8 +136,25 @@ fn search(supplies: Supplies, amount: Amount) -> List<Count> {
 // Returns what's left unpaid by taking all that fits from each supply in turn. The best plan leaves
 // no more than that.
 fn greedy_shortfall(supplies: [Supply], amount: Amount) -> Amount {
+  claim gets_within(supplies, amount, result)
+
   var left = amount
-  for supply in supplies {
+  for at, supply in supplies {
+    invariant every gap in 0..amount + 1 {
+      if gets_within(supplies[at..], left, gap) { gets_within(supplies, amount, gap) }
+    }
+
+    invariant left <= amount
+
+    spec count = min(supply.count, left / supply.value)
+    prove every gap in 0..amount + 1 {
+      if gets_within(supplies[at + 1..], left - count * supply.value, gap) {
+        gets_within(supplies[at..], left, gap)
+      }
+    } by {
+      take_first(supplies[at..], count, left, gap)
+    }
+
     left -= min(supply.count, left / supply.value) * supply.value
   }
 
@@ -112,6 +167,7 @@ fn greedy_shortfall(supplies: [Supply], amount: Amount) -> Amount {
 // full the tubes are.
 fn most_passed_over(value: PieceValue, later: [Supply]) -> Size {
   require later.size <= max_tubes
+  claim result >= later.sum(other => swap_size(value, other))
 
   var most = 0
   for other in later {
@@ -123,6 +179,7 @@ fn most_passed_over(value: PieceValue, later: [Supply]) -> Size {
 
 fn worth(supplies: [Supply]) -> Size {
   require supplies.size <= max_tubes
+  claim result == supplies.sum(supply => supply.value * supply.count)
 
   var total = 0
   for supply in supplies { total += supply.value * supply.count }
@@ -132,6 +189,10 @@ fn worth(supplies: [Supply]) -> Size {
 // Extends each way by every count from the supply that could be part of a best plan.
 fn extend(ways: Ways, supply: Supply, later: [Supply], amount: Amount, shortfall: Amount) -> Ways {
   require later.size <= max_tubes
+  claim leads_back(result, supply, ways)
+  claim every gap in 0..shortfall + 1 {
+    if has_way_within(ways, [supply] + later, gap) { has_way_within(result, later, gap) }
+  }
 
   costs = running_costs(supply, amount)
   most_left = worth(later) + shortfall
@@ -139,16 +200,29 @@ fn extend(ways: Ways, supply: Supply, later: [Supply], amount: Amount, shortfall
 
   var extended = Ways()
   for left, way in ways {
+    invariant leads_back(extended, supply, ways)
+    invariant every done, _ in ways {
+      _rest.has(done) or carries_on(done, [supply] + later, shortfall, extended)
+    }
+
     if left > amount { panic("no way leaves more than it started with") }
     most = min(supply.count, left / supply.value)
     plentiful = min(most, supply.count - supply.reserve)
     fewest = max(max(left - most_left, 0).ceil_div(supply.value), plentiful - leeway)
+    spec before = extended
     for count in fewest..=most {
+      invariant leads_back(extended, supply, ways)
+      invariant every key, _ in before { extended.has(key) }
+      invariant every tried in fewest..count { leaves(extended, left - tried * supply.value) }
+
       cost = Size.of(way.cost + costs[count]) else panic("a till doesn't hold that many pieces")
       next = Way { cost, count }
       edit best = extended.get_or_insert(left - count * supply.value, next)
       if next.cost < best.cost { best = next }
     }
+
+    prove every key, _ in before { extended.has(key) }
+    proof tries_enough(supply, later, left, shortfall, fewest, extended)
   }
 
   extended
