@@ -32,6 +32,8 @@ pub spec fn is_the_most(total: Int, supplies: [Supply], amount: Int) -> Bool {
 pub fn plan(supplies: Supplies, amount: Amount) -> Plan {
   claim pays(result.counts, supplies, result.total) and result.total <= amount
   claim is_the_most(result.total, supplies, amount)
+  claim never panics
+  claim terminates
 
   counts = search(supplies, amount)
   total = total_of(counts, supplies) else panic("a plan takes pieces that aren't there")
@@ -42,6 +44,7 @@ pub fn plan(supplies: Supplies, amount: Amount) -> Plan {
 // Returns none if the supplies don't hold these pieces.
 fn total_of(counts: [Count], supplies: Supplies) -> Size? {
   claim if result is some(total) { pays(counts, supplies, total) }
+  claim if pays(counts, supplies, value_of(counts, supplies)) { result is not none }
 
   if counts.size != supplies.size { return none }
   var total = 0
@@ -59,6 +62,8 @@ const last_piece_cost = 10
 
 // Returns the cost of taking the piece that leaves `left` in the tube.
 fn piece_cost(left: Count, reserve: Count) -> Int {
+  claim 1 <= result <= last_piece_cost
+
   if left >= reserve { return 1 }
   1 + ((last_piece_cost - 1) * (reserve - left)).ceil_div(reserve)
 }
@@ -66,9 +71,13 @@ fn piece_cost(left: Count, reserve: Count) -> Int {
 // Returns the cost of taking no pieces, one piece and so on, up to as many as fit in the amount.
 fn running_costs(supply: Supply, amount: Amount) -> List<Size> {
   claim result.size == min(supply.count, amount / supply.value) + 1
+  claim every taken, total in result { total <= last_piece_cost * taken }
 
   var costs: List<Size> = [0], cost = 0
   for taken in 1..=min(supply.count, amount / supply.value) {
+    invariant costs.size == taken and 0 <= cost <= last_piece_cost * (taken - 1)
+    invariant every earlier, total in costs { total <= last_piece_cost * earlier }
+
     cost += piece_cost(supply.count - taken, supply.reserve)
     costs.push(cost)
   }
@@ -98,6 +107,7 @@ fn search(supplies: Supplies, amount: Amount) -> List<Count> {
   var layers: List<Ways> = [Map.of_pairs([(amount, Way { cost: 0, count: 0 })])]
   for at, supply in sorted {
     invariant layers.size == at + 1
+    invariant is_in_bounds(layers[at], amount)
     invariant every left, _ in layers[0] { left == amount }
     invariant every i in 0..at { leads_back(layers[i + 1], sorted[i], layers[i]) }
     invariant every gap in 0..shortfall + 1 {
@@ -189,6 +199,8 @@ fn worth(supplies: [Supply]) -> Size {
 // Extends each way by every count from the supply that could be part of a best plan.
 fn extend(ways: Ways, supply: Supply, later: [Supply], amount: Amount, shortfall: Amount) -> Ways {
   require later.size <= max_tubes
+  proved require is_in_bounds(ways, amount)
+  claim is_in_bounds(result, amount)
   claim leads_back(result, supply, ways)
   claim every gap in 0..shortfall + 1 {
     if has_way_within(ways, [supply] + later, gap) { has_way_within(result, later, gap) }
@@ -200,6 +212,7 @@ fn extend(ways: Ways, supply: Supply, later: [Supply], amount: Amount, shortfall
 
   var extended = Ways()
   for left, way in ways {
+    invariant is_in_bounds(extended, amount)
     invariant leads_back(extended, supply, ways)
     invariant every done, _ in ways {
       _rest.has(done) or carries_on(done, [supply] + later, shortfall, extended)
@@ -211,6 +224,7 @@ fn extend(ways: Ways, supply: Supply, later: [Supply], amount: Amount, shortfall
     fewest = max(max(left - most_left, 0).ceil_div(supply.value), plentiful - leeway)
     spec before = extended
     for count in fewest..=most {
+      invariant is_in_bounds(extended, amount)
       invariant leads_back(extended, supply, ways)
       invariant every key, _ in before { extended.has(key) }
       invariant every tried in fewest..count { leaves(extended, left - tried * supply.value) }

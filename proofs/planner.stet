@@ -32,6 +32,13 @@ spec fn value_of(counts: [Count], supplies: [Supply]) -> Int {
   range_list(0, counts.size).sum(i => counts[i] * supplies[i].value)
 }
 
+// Says that no way leaves more than the amount, or costs more than its pieces could.
+spec fn is_in_bounds(ways: Ways, amount: Amount) -> Bool {
+  every left, way in ways {
+    left <= amount and way.cost <= last_piece_cost * (amount - left)
+  }
+}
+
 // Says that each extended way is an earlier one, and then some pieces that the supply holds.
 spec fn leads_back(extended: Ways, supply: Supply, ways: Ways) -> Bool {
   every left, way in extended {
