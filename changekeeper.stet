@@ -12,7 +12,7 @@ import ./account { Account, Receipt }
 import ./money { Amount, Count, Form, Piece, PieceValue, Price }
 import ./stock {
   Cashbox, Fault, Order, Place, Setup, Stock, Ticket, Tube, TubeSetup, changes_only, fits,
-  has_payout, is_boxed, is_taken_out, keeps_faults,
+  has_payout, is_boxed, is_taken_out, is_most_payable, keeps_faults, starts_largest_payout,
 }
 
 // Why a call was refused. A call that's refused changes nothing.
@@ -419,6 +419,16 @@ export fn Till.next_payout(edit self) -> Step fails Problem {
       and tube.setup.piece == order.piece
       and tube.fault is none
       and tube.count > 0
+  }
+
+  // **A jam doesn't cost me my change.** Each piece is a step toward the most that the working
+  // tubes can pay, and the till finishes only when they can pay no more.
+  claim if succeeds {
+    old @phase is :paying(sale) and (old @accounts).get(sale) is some(before) and match result {
+      :dispense(order) =>
+        order.place is :tube(at) and starts_largest_payout(at, @stock.tubes, before.payable)
+      :finished(_) => is_most_payable(0, @stock.tubes, before.payable)
+    }
   }
 
   claim if succeeds and result is :finished(receipt) {

@@ -1,5 +1,7 @@
 // Knows what's in the till's tubes and cashboxes, and how much of that can be relied on.
 
+part proofs/stock
+
 import ./money { Amount, Count, Form, Piece, Price, max_tubes }
 import ./planner { Supplies, Supply }
 
@@ -115,6 +117,23 @@ pub spec fn has_payout(tubes: [Tube], amount: Int) -> Bool {
   any counts: [Count] { is_payout(counts, tubes, amount) }
 }
 
+// Says that the working tubes can pay this much of the amount, and no more of it.
+pub spec fn is_most_payable(total: Int, tubes: [Tube], amount: Int) -> Bool {
+  0 <= total <= amount
+    and has_payout(tubes, total)
+    and every more in total + 1..amount + 1 { not has_payout(tubes, more) }
+}
+
+// Says that a piece from this tube is part of a payout of the most that can be paid of the amount.
+pub spec fn starts_largest_payout(at: Int, tubes: [Tube], amount: Int) -> Bool {
+  any plan: planner.Plan {
+    is_payout(plan.counts, tubes, plan.total)
+      and is_most_payable(plan.total, tubes, amount)
+      and 0 <= at < tubes.size
+      and plan.counts[at] > 0
+  }
+}
+
 pub fn Stock.can_pay(self, amount: Amount) -> Bool {
   claim if result { has_payout(@tubes, amount) }
 
@@ -136,7 +155,14 @@ pub fn Stock.next_tube(self, amount: Amount) -> Size? {
       and @tubes[at].setup.piece.value <= amount
   }
 
+  claim if result is some(at) {
+    starts_largest_payout(at, @tubes, amount)
+  } else {
+    is_most_payable(0, @tubes, amount)
+  }
+
   plan = planner.plan(@supplies(), amount)
+  proof plan_is_largest(plan, @supplies(), @tubes, amount)
   @tube_numbers().filter(at => plan.counts[at] > 0).max_by(at => @tubes[at].setup.piece.value)
 }
 
