@@ -11,8 +11,9 @@ import crc
 import ./account { Account, Receipt }
 import ./money { Amount, Count, Form, Piece, PieceValue, Price }
 import ./stock {
-  Cashbox, Fault, Order, Place, Setup, Stock, Ticket, Tube, TubeSetup, changes_only, fits,
-  has_payout, is_boxed, is_taken_out, is_most_payable, keeps_faults, starts_largest_payout,
+  Cashbox, Fault, Order, Place, Setup, Stock, Ticket, Tube, TubeSetup, any_tube_will_do,
+  changes_only, fits, has_payout_with, is_open, is_boxed, is_taken_out, is_most_payable,
+  keeps_faults, starts_largest_payout,
 }
 
 // Why a call was refused. A call that's refused changes nothing.
@@ -155,6 +156,11 @@ export fn Till.new(setup: Setup) -> Till {
     tube == Tube { setup: setup.tubes[at], count: 0, fault: none, is_diverting: false }
   }
 
+  claim every piece: Piece {
+    result.stock.pieces.has(piece)
+      == (setup.tubes.any(tube => tube.piece == piece) or setup.cashbox_pieces.has(piece))
+  }
+
   claim result.stock.coin_box
     == Cashbox { capacity: setup.coin_box_capacity, count: 0, value: 0, is_jammed: false }
   claim result.stock.note_box
@@ -219,6 +225,13 @@ export fn Till.offer(edit self, form: Form, value: Int) -> Decision {
       and is_covered(@stock, account, order.piece, order.place)
   }
 
+  // And always if it can, so long as there's a working place for it.
+  claim (result is :accept(_))
+    == (old @phase is :collecting(sale)
+      and @accounts.get(sale) is some(account)
+      and PieceValue.of(value) is some(valid)
+      and is_acceptable(@stock, account, Piece { form, value: valid }))
+  claim if result is :accept(order) { @stock.place_for(order.piece) == order.place }
   claim if result is :accept(order) { @phase is :storing(intake) and intake.order == order }
   claim if result is :accept(order) {
     @phase is :storing(Intake { sale, is_canceled: false, .. })
@@ -243,6 +256,13 @@ export fn Till.offer(edit self, form: Form, value: Int) -> Decision {
 // Returns the pieces that the sale could take next, to show on the screen or to enable in the
 // validators.
 export fn Till.acceptable_pieces(self) -> List<Piece> {
+  claim every piece: Piece {
+    result.has(piece)
+      == (@phase is :collecting(sale)
+        and @accounts.get(sale) is some(account)
+        and is_acceptable(@stock, account, piece))
+  }
+
   :collecting(sale) = @phase else return []
   @stock.pieces.filter(piece => {
     _ = admit(@stock, @accounts[sale], piece) catch _ { return false }
@@ -255,18 +275,36 @@ export fn Till.acceptable_pieces(self) -> List<Piece> {
 spec fn is_covered(stock: Stock, account: Account, piece: Piece, place: Place) -> Bool {
   paid = account.taken + piece.value
   due = if paid >= account.price { paid - account.price } else { paid }
-  fits(piece, place, stock.tubes) and has_payout(stock.with_piece(piece, place).tubes, due)
+  has_payout_with(piece, place, stock.tubes, due)
+}
+
+// Says that the till takes this kind of piece, and could store it somewhere and be covered.
+spec fn is_acceptable(stock: Stock, account: Account, piece: Piece) -> Bool {
+  stock.pieces.has(piece) and any place: Place {
+    is_open(place, piece, stock) and is_covered(stock, account, piece, place)
+  }
 }
 
 // Returns where to store the piece, or fails with the reason to give it back.
 fn admit(stock: Stock, account: Account, piece: Piece) -> Place fails Refusal {
   require account.taken < account.price
   claim if succeeds { is_covered(stock, account, piece, result) }
+  claim if succeeds { stock.place_for(piece) == result }
+  claim succeeds == is_acceptable(stock, account, piece)
 
   if not stock.pieces.has(piece) { fail :unknown_piece }
   place = stock.place_for(piece) else fail :no_room
   after = stock.with_piece(piece, place)
   paid: Amount = account.taken + piece.value
+  spec due = if paid >= account.price { paid - account.price } else { paid }
+  prove every other: Place {
+    if is_open(other, piece, stock) and is_covered(stock, account, piece, other) {
+      is_covered(stock, account, piece, place)
+    }
+  } by {
+    any_tube_will_do(stock, piece, other, place, due)
+  }
+
   if paid < account.price {
     if not after.can_pay(paid) { fail :no_refund }
   } else if not after.can_pay(paid - account.price) {

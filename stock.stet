@@ -135,13 +135,14 @@ pub spec fn starts_largest_payout(at: Int, tubes: [Tube], amount: Int) -> Bool {
 }
 
 pub fn Stock.can_pay(self, amount: Amount) -> Bool {
-  claim if result { has_payout(@tubes, amount) }
+  claim result == has_payout(@tubes, amount)
 
   // Scarcity doesn't affect what can be paid, and the search is quicker without it.
-  plan = planner.plan(@supplies().map(supply => Supply { ..supply, reserve: 0 }), amount)
+  supplies: Supplies = @supplies().map(supply => Supply { ..supply, reserve: 0 })
+  plan = planner.plan(supplies, amount)
 
-  // The plan is the payout that the claim says exists.
-  prove is_payout(plan.counts, @tubes, plan.total)
+  // If there's a payout, the plan is one.
+  proof plan_is_largest(plan, supplies, @tubes, amount)
   plan.total == amount
 }
 
@@ -188,10 +189,43 @@ pub spec fn fits(piece: Piece, place: Place, tubes: [Tube]) -> Bool {
   }
 }
 
+// Says that the place is in service and has room for the piece.
+pub spec fn is_open(place: Place, piece: Piece, stock: Stock) -> Bool {
+  fits(piece, place, stock.tubes) and match place {
+    :tube(at) => stock.tubes[at] is Tube { fault: none, is_diverting: false, .. }
+    :cashbox(form) => {
+      box = stock.cashbox(form)
+      not box.is_jammed and box.count < box.capacity
+    }
+  }
+}
+
+// Says that the tubes can pay the amount once the piece is stored in the place.
+pub spec fn has_payout_with(piece: Piece, place: Place, tubes: [Tube], amount: Int) -> Bool {
+  fits(piece, place, tubes) and has_payout(tubes_with(piece, place, tubes), amount)
+}
+
+pub spec fn tubes_with(piece: Piece, place: Place, tubes: [Tube]) -> [Tube] {
+  require fits(piece, place, tubes)
+
+  :tube(at) = place else return tubes
+  tubes.with_item_at(at, Tube { ..tubes[at], count: tubes[at].count + 1 })
+}
+
 // Returns the emptiest tube that can take the piece, so that it becomes change, or else a cashbox
 // with room.
 pub fn Stock.place_for(self, piece: Piece) -> Place? {
-  claim if result is some(place) { fits(piece, place, @tubes) }
+  claim if result is some(place) {
+    is_open(place, piece, self)
+  } else {
+    not is_open(:cashbox(piece.form), piece, self)
+  }
+
+  claim every other in 0..@tubes.size {
+    if is_open(:tube(other), piece, self) {
+      result is some(:tube(at)) and @tubes[at].count <= @tubes[other].count
+    }
+  }
 
   open = @tube_numbers().filter(at => @tubes[at].can_take(piece))
   if open.min_by(at => @tubes[at].count) is some(at) { return :tube(at) }
@@ -230,6 +264,7 @@ pub fn Stock.with_piece(self, piece: Piece, place: Place) -> Stock {
   }
 
   claim changes_only(place, self, result)
+  claim result.tubes == tubes_with(piece, place, @tubes)
   claim if place is :cashbox(_) { is_boxed(piece, self, result) }
 
   var after = copy self

@@ -28,3 +28,79 @@ proof fn plan_is_largest(plan: planner.Plan, supplies: [Supply], tubes: [Tube], 
     same_payout(counts, supplies, tubes, more)
   }
 }
+
+// Whatever could be paid with the piece in one place could be paid with it in any tube that's open.
+pub proof fn any_tube_will_do(
+  stock: Stock,
+  piece: Piece,
+  other: Place,
+  chosen: Place,
+  amount: Int,
+) {
+  require is_open(other, piece, stock), is_open(chosen, piece, stock)
+  require chosen is :tube(_) or other is :cashbox(_)
+  require has_payout_with(piece, other, stock.tubes, amount)
+  claim has_payout_with(piece, chosen, stock.tubes, amount)
+
+  prove every counts: [Count] {
+    if is_payout(counts, tubes_with(piece, other, stock.tubes), amount) {
+      has_payout_with(piece, chosen, stock.tubes, amount)
+    }
+  } by {
+    move_piece(counts, stock, piece, other, chosen, amount)
+  }
+}
+
+proof fn move_piece(
+  counts: [Count],
+  stock: Stock,
+  piece: Piece,
+  other: Place,
+  chosen: Place,
+  amount: Int,
+) {
+  require is_open(other, piece, stock), is_open(chosen, piece, stock)
+  require chosen is :tube(_) or other is :cashbox(_)
+  require is_payout(counts, tubes_with(piece, other, stock.tubes), amount)
+  claim has_payout_with(piece, chosen, stock.tubes, amount)
+
+  before = tubes_with(piece, other, stock.tubes)
+  after = tubes_with(piece, chosen, stock.tubes)
+  if other is :tube(from) and chosen is :tube(to) and counts[from] > 0 {
+    fewer = counts.with_item_at(from, counts[from] - 1)
+    payout_with(counts, before, amount, from, counts[from] - 1, stock.tubes)
+    payout_with(fewer, stock.tubes, amount - piece.value, to, fewer[to] + 1, after)
+  } else {
+    prove is_payout(counts, after, amount)
+  }
+}
+
+// Changing one tube, and the count that a payout takes from it, changes the amount by those pieces.
+proof fn payout_with(
+  counts: [Count],
+  before: [Tube],
+  amount: Int,
+  at: Int,
+  count: Count,
+  after: [Tube],
+) {
+  require is_payout(counts, before, amount), 0 <= at < before.size, after.size == before.size
+  require before.size <= max_tubes
+  require every i, tube in before {
+    after[i].setup == tube.setup and (i == at or after[i] == tube)
+  }
+
+  require after[at].fault is none, count <= after[at].count
+
+  spec changed = amount + (count - counts[at]) * before[at].setup.piece.value
+  claim is_payout(counts.with_item_at(at, count), after, changed) and has_payout(after, changed)
+
+  now = counts.with_item_at(at, count)
+  sum_differs_at(
+    range_list(0, counts.size),
+    at,
+    i => counts[i] * before[i].setup.piece.value,
+    i => now[i] * after[i].setup.piece.value,
+  )
+  prove is_payout(now, after, changed)
+}
