@@ -1,7 +1,7 @@
 // Decides which notes and coins a self-service till accepts, and how it pays change. The checkout
 // program works the mechanisms, a piece at a time, and reports what each one did.
 
-part debts, saving, staff
+part debts, promises, saving, staff
 
 // A panic would end the checkout program in the middle of a sale.
 must only panic explicitly
@@ -12,8 +12,8 @@ import ./account { Account, Receipt }
 import ./money { Amount, Count, Form, Piece, PieceValue, Price }
 import ./stock {
   Cashbox, Fault, Order, Place, Setup, Stock, Ticket, Tube, TubeSetup, any_tube_will_do,
-  changes_only, fits, has_payout_with, is_open, is_boxed, is_taken_out, is_most_payable,
-  keeps_faults, starts_largest_payout,
+  changes_only, fits, has_payout, has_payout_with, is_open, is_boxed, is_taken_out, is_most_payable,
+  keeps_faults, rest_is_largest, starts_largest_payout,
 }
 
 // Why a call was refused. A call that's refused changes nothing.

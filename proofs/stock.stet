@@ -75,6 +75,40 @@ proof fn move_piece(
   }
 }
 
+// After a piece that starts a largest payout, the most that's left to pay completes that payout.
+pub proof fn rest_is_largest(order: Order, before: [Tube], after: [Tube], amount: Int, rest: Int) {
+  require after.size == before.size <= max_tubes
+  require order.place is :tube(at)
+    and starts_largest_payout(at, before, amount)
+    and 0 <= at < before.size
+    and before[at].setup.piece == order.piece
+    and after[at].count == before[at].count - 1
+    and after[at].fault == before[at].fault
+    and every i, tube in before {
+      after[i].setup == tube.setup and (i == at or after[i] == tube)
+    }
+
+  require is_most_payable(rest, after, amount - order.piece.value)
+  claim is_most_payable(rest + order.piece.value, before, amount)
+
+  value = order.piece.value
+  if order.place is :tube(at) {
+    prove every counts: [Count] {
+      if is_payout(counts, after, rest) { has_payout(before, rest + value) }
+    } by {
+      payout_with(counts, after, rest, at, counts[at] + 1, before)
+    }
+
+    prove every plan: planner.Plan {
+      if is_payout(plan.counts, before, plan.total) and plan.counts[at] > 0 {
+        has_payout(after, plan.total - value)
+      }
+    } by {
+      payout_with(plan.counts, before, plan.total, at, plan.counts[at] - 1, after)
+    }
+  }
+}
+
 // Changing one tube, and the count that a payout takes from it, changes the amount by those pieces.
 proof fn payout_with(
   counts: [Count],

@@ -1,0 +1,68 @@
+// Proves what a customer gets from several calls in a row, by making them as a checkout would.
+// Nothing here is exported.
+
+part of changekeeper
+
+// **A jam doesn't cost me my change.** Whatever has failed so far, if nothing more does, the payout
+// ends, and its pieces add up to the most that the working tubes could pay. Returns that sum.
+pub fn pay_out_without_faults(edit till: Till, sale: Int) -> Amount fails Problem {
+  require till.phase == :paying(sale)
+  spec due = (old till).payable_to(sale)
+
+  claim succeeds and is_most_payable(result, old till.stock.tubes, due)
+  claim succeeds and till.payable_to(sale) == due - result
+  claim till.accounts.get(sale)?.in_doubt == (old till).accounts.get(sale)?.in_doubt
+  claim keeps_charges(old till.accounts, till.accounts)
+  claim terminates
+
+  var paid: Amount = 0
+  loop {
+    invariant till.phase == :paying(sale) and till.payable_to(sale) == due - paid
+    invariant till.accounts.get(sale)?.in_doubt == (old till).accounts.get(sale)?.in_doubt
+    invariant keeps_charges(old till.accounts, till.accounts)
+    invariant every rest in 0..due + 1 {
+      if is_most_payable(rest, till.stock.tubes, due - paid) {
+        is_most_payable(paid + rest, old till.stock.tubes, due)
+      }
+    }
+
+    decreases due - paid
+
+    spec tubes = till.stock.tubes
+    :dispense(order) = till.next_payout() else return paid
+    till.report_payout(order.ticket, :dispensed)
+    prove every rest in 0..due + 1 {
+      if is_most_payable(rest, till.stock.tubes, due - paid - order.piece.value) {
+        is_most_payable(rest + order.piece.value, tubes, due - paid)
+      }
+    } by {
+      rest_is_largest(order, tubes, till.stock.tubes, due - paid, rest)
+    }
+
+    paid += order.piece.value
+  }
+}
+
+// **I get my change, or my money back.** If a piece is accepted and nothing then fails, a customer
+// who stops there is owed nothing, and is charged only if they've reached the price. Returns their
+// receipt, or none if the piece was given back.
+pub fn insert_and_leave(edit till: Till, sale: Int, piece: Piece, cancels_early: Bool) -> Receipt?
+    fails Problem {
+  require till.phase == :collecting(sale)
+
+  claim succeeds
+  claim if succeeds and result is some(receipt) {
+    (old till).accounts.get(sale) is some(before)
+      and receipt.taken == before.taken + piece.value
+      and receipt.sold == (if receipt.taken >= before.price { before.price } else { 0 })
+      and receipt.returned == receipt.taken - receipt.sold
+  }
+
+  :accept(order) = till.offer(piece.form, piece.value) else return none
+  if cancels_early { till.cancel() }
+  till.report_intake(order.ticket, :stored)
+  if not cancels_early and till.status().stage is :collecting { till.cancel() }
+  prove has_payout(till.stock.tubes, till.payable_to(sale))
+  _ = pay_out_without_faults(edit till, sale)
+  till.receipt(sale)
+}
