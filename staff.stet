@@ -25,8 +25,18 @@ pub type Request =
 
 // Returns what staff should do, in the order of the tubes and then the cashboxes.
 export fn Till.requests(self) -> List<Request> {
+  claim every request: Request { result.has(request) == is_needed(request, @stock) }
+
   var requests = List<Request>()
   for at, tube in @stock.tubes {
+    invariant every request: Request {
+      requests.has(request)
+        == (is_needed(request, @stock)
+          and request is :refill(Refill { tube: done, .. })
+            | :inspect(Inspection { tube: done, .. })
+          and done < at)
+    }
+
     if request_for(at, tube) is some(request) { requests.push(request) }
   }
 
@@ -35,6 +45,31 @@ export fn Till.requests(self) -> List<Request> {
   }
 
   requests
+}
+
+// **Staff are told which tube needs how many.** Says that the request is due, and its figures
+// right.
+spec fn is_needed(request: Request, stock: Stock) -> Bool {
+  match request {
+    :refill(refill) => {
+      stock.tubes.get(refill.tube) is some(Tube { setup, count, fault: none, is_diverting: false })
+        and count < setup.reserve
+        and refill.piece == setup.piece
+        and count + refill.add == setup.refill_to
+    }
+    :inspect(inspection) => {
+      stock.tubes.get(inspection.tube) is some(tube)
+        and (tube.fault is not none or tube.is_diverting)
+        and inspection.piece == tube.setup.piece
+        and inspection.fault == tube.fault
+        and inspection.expected == tube.count
+        and inspection.refill_to == tube.setup.refill_to
+    }
+    :empty_cashbox(form) => {
+      box = stock.cashbox(form)
+      box.is_jammed or (box.count > 0 and box.capacity - box.count <= box.capacity / 10)
+    }
+  }
 }
 
 fn request_for(at: Int, tube: Tube) -> Request? {
