@@ -98,9 +98,35 @@ pub spec fn keeps_faults(before: [Tube], after: [Tube]) -> Bool {
 
 // Returns whether paying and getting change in the till's pieces could ever come to the price.
 pub fn Stock.has_pieces_for(self, price: Price) -> Bool {
+  // It's false only if all the pieces are multiples of some unit, and the price isn't.
+  claim result == every unit: Int {
+    if are_multiples(@pieces, unit) { price % unit == 0 }
+  }
+
   var step = 0
-  for piece in @pieces { step = step.gcd(piece.value) }
+  for at, piece in @pieces {
+    invariant step >= 0
+    invariant every unit: Int {
+      if unit > 0 { are_multiples(@pieces[..at], unit) == (step % unit == 0) }
+    }
+
+    prove every unit: Int {
+      if unit > 0 {
+        (step.gcd(piece.value) % unit == 0) == (step % unit == 0 and piece.value % unit == 0)
+      }
+    } by {
+      divides_gcd(step, piece.value, unit)
+    }
+
+    step = step.gcd(piece.value)
+  }
+
+  prove are_multiples(@pieces, if step > 0 { step } else { price + 1 })
   step > 0 and price % step == 0
+}
+
+spec fn are_multiples(pieces: [Piece], unit: Int) -> Bool {
+  unit > 0 and every piece in pieces { piece.value % unit == 0 }
 }
 
 // Says that these counts, one for each tube, add up to the amount, and only use pieces that are

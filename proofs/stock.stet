@@ -138,3 +138,14 @@ proof fn payout_with(
   )
   prove is_payout(now, after, changed)
 }
+
+proof fn divides_gcd(a: Size, b: Size, unit: Int) {
+  require b > 0, 0 < unit <= Int.max_value()
+  claim (a.gcd(b) % unit == 0) == (a % unit == 0 and b % unit == 0)
+
+  divisor = a.gcd(b)
+  if divisor % unit == 0 {
+    prove a == unit * (divisor / unit * (a / divisor))
+    prove b == unit * (divisor / unit * (b / divisor))
+  }
+}
