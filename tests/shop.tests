@@ -5,13 +5,43 @@ import random
 import ../changekeeper { IntakeOutcome, PayoutOutcome, Till }
 import ../lira { small_setup }
 import ../money { Form, Piece }
-import ../stock { Order, Place, Setup }
+import ../stock { Order, Place, Setup, TubeSetup }
 
-const setup: Setup = small_setup(box_capacity: 12)
-const pieces: List<Piece> = setup.tubes.map(tube => tube.piece) + setup.cashbox_pieces
+fn pieces_of(setup: Setup) -> List<Piece> {
+  setup.tubes.map(tube => tube.piece) + setup.cashbox_pieces
+}
 
-data RealTube { count: Int = 0, is_trusted: Bool = true, takes_pieces: Bool = true }
-data RealBox { count: Int = 0, is_jammed: Bool = false }
+const pieces: List<Piece> = pieces_of(small_setup())
+
+// Its tubes are in no order and of all sizes, and a piece may have several of them, or no place.
+fn random_setup(edit rng: random.Rng) -> Setup {
+  tubes = List.filled_by(2 + rng.below(9), _ => {
+    capacity = rng.below(12)
+    refill_to = rng.below(capacity + 1)
+    TubeSetup {
+      piece: pieces[rng.below(7)],
+      capacity,
+      reserve: rng.below(refill_to + 1),
+      refill_to,
+    }
+  })
+
+  Setup {
+    tubes,
+    cashbox_pieces: pieces[rng.below(pieces.size)..],
+    coin_box_capacity: rng.below(13),
+    note_box_capacity: rng.below(13),
+  }
+}
+
+data RealTube {
+  setup: TubeSetup,
+  count: Int = 0,
+  is_trusted: Bool = true,
+  takes_pieces: Bool = true,
+}
+
+data RealBox { capacity: Int, count: Int = 0, is_jammed: Bool = false }
 data Customer { price: Int, put_in: Int = 0, got_back: Int = 0, has_goods: Bool = false }
 
 // What really became of a piece that the till wasn't told about.
@@ -21,44 +51,54 @@ type Shop {
   rng: random.Rng,
   // One movement in this many goes wrong, or none if it's 0.
   fault_rate: Int,
-  till: Till = Till.new(setup),
-  tubes: List<RealTube> = setup.tubes.map(_ => RealTube {}),
-  boxes: [RealBox; 2] = [RealBox {}; 2],
+  till: Till,
+  pieces_taken: List<Piece>,
+  tubes: List<RealTube>,
+  boxes: [RealBox; 2],
   customers: List<Customer> = [],
   secrets: List<Secret> = [],
 }
 
-fn can_make(tubes: [RealTube], amount: Int) -> Bool {
+// Returns the most that the trusted tubes can pay of the amount.
+fn most_payable(tubes: [RealTube], amount: Int) -> Int {
   var sums = Set.of([0])
-  for at, tube in tubes {
+  for tube in tubes {
     if not tube.is_trusted { continue }
     for sum in sums.keys() {
       for count in 1..=tube.count {
-        more = sum + count * setup.tubes[at].piece.value
+        more = sum + count * tube.setup.piece.value
         if more <= amount { sums.add(more) }
       }
     }
   }
 
-  sums.has(amount)
+  sums.keys().max() else panic("0 can always be paid")
 }
 
-// Returns where the piece should go, or none if it should be given back.
-fn Shop.right_place(self, customer: Customer, piece: Piece) -> Place? {
-  var tubes = copy @tubes, place = Place.cashbox(piece.form)
-  if setup.tubes.find_where(tube => tube.piece == piece) is some(at)
-      and tubes[at].is_trusted
-      and tubes[at].takes_pieces
-      and tubes[at].count < 20 {
+// Returns the places that are best for the piece, which are none if it should be given back.
+fn Shop.right_places(self, customer: Customer, piece: Piece) -> List<Place> {
+  var open = List<Int>()
+  for at, tube in @tubes {
+    if tube.setup.piece == piece
+        and tube.is_trusted
+        and tube.takes_pieces
+        and tube.count < tube.setup.capacity {
+      open.push(at)
+    }
+  }
+
+  emptiest = open.filter(at => open.all(other => @tubes[at].count <= @tubes[other].count))
+  var tubes = copy @tubes, places = emptiest.map(at => Place.tube(at))
+  box = @boxes[Int(piece.form)]
+  if emptiest.first() is some(at) {
     tubes[at].count += 1
-    place = :tube(at)
-  } else if @boxes[Int(piece.form)].is_jammed or @boxes[Int(piece.form)].count >= 12 {
-    return none
+  } else if @pieces_taken.has(piece) and not box.is_jammed and box.count < box.capacity {
+    places.push(:cashbox(piece.form))
   }
 
   paid = customer.put_in + piece.value
   due = if paid < customer.price { paid } else { paid - customer.price }
-  if can_make(tubes, due) { place } else { none }
+  if most_payable(tubes, due) == due { places } else { [] }
 }
 
 fn Shop.goes_wrong(edit self) -> Bool { @fault_rate > 0 and @rng.below(@fault_rate) == 0 }
@@ -80,14 +120,14 @@ fn Shop.distrust(edit self, place: Place) {
 }
 
 fn Shop.insert(edit self, sale: Int, piece: Piece) {
-  right = @right_place(@customers[sale], piece)
-  expect @till.acceptable_pieces().has(piece) == (right is not none)
+  right = @right_places(@customers[sale], piece)
+  expect @till.acceptable_pieces().has(piece) == not right.is_empty()
   :accept(order) = @till.offer(piece.form, piece.value) else {
-    expect right is none
+    expect right.is_empty()
     return
   }
 
-  expect right == order.place
+  expect right.has(order.place)
   outcome: IntakeOutcome = if @goes_wrong() { IntakeOutcome.all[@rng.below(4)] } else { :stored }
   is_inside = outcome is :stored | :diverted or (outcome is :unknown and @rng.below(2) == 0)
   if is_inside {
@@ -109,7 +149,7 @@ fn Shop.insert(edit self, sale: Int, piece: Piece) {
 
 fn Shop.dispense(edit self, sale: Int, order: Order) {
   :tube(at) = order.place else panic("a cashbox can't pay")
-  expect @tubes[at].is_trusted and @tubes[at].count > 0 and order.piece == setup.tubes[at].piece
+  expect @tubes[at].is_trusted and @tubes[at].count > 0 and order.piece == @tubes[at].setup.piece
 
   outcome: PayoutOutcome = if @goes_wrong() { PayoutOutcome.all[@rng.below(4)] } else { :dispensed }
   came_out = outcome is :dispensed or (outcome is :unknown and @rng.below(2) == 0)
@@ -128,28 +168,36 @@ fn Shop.dispense(edit self, sale: Int, order: Order) {
   expect @till.report_payout(order.ticket, outcome) fails :wrong_ticket
 }
 
+fn Shop.payable(self, sale: Int) -> Int {
+  receipt = @till.receipt(sale) else panic("the sale is being paid")
+  receipt.owed - receipt.in_doubt
+}
+
+fn Shop.unpayable(self, sale: Int) -> Int { @payable(sale) - most_payable(@tubes, @payable(sale)) }
+
+// The till has to pay all that its tubes could, as of the latest fault.
 fn Shop.pay_out(edit self, sale: Int) {
-  before = @till.receipt(sale) else panic("the sale is under way")
-  was_possible = can_make(@tubes, before.owed - before.in_doubt)
-  trusted = @tubes.count(tube => tube.is_trusted)
+  var unpayable = @unpayable(sale)
   while @till.next_payout() is :dispense(order) {
+    trusted = @tubes.count(tube => tube.is_trusted)
     @dispense(sale, order)
     @check_books()
+    if @tubes.count(tube => tube.is_trusted) < trusted { unpayable = @unpayable(sale) }
   }
 
-  // Whatever is left, no working tube could have helped with it.
-  after = @till.receipt(sale) else panic("the sale has just ended")
-  left = after.owed - after.in_doubt
-  for at, tube in @tubes {
-    expect not (tube.is_trusted and tube.count > 0 and setup.tubes[at].piece.value <= left)
-  }
-
-  if was_possible and @tubes.count(tube => tube.is_trusted) == trusted { expect left == 0 }
+  expect @payable(sale) == unpayable and most_payable(@tubes, unpayable) == 0
 }
 
 fn Shop.serve_customer(edit self) {
   sale = @customers.size
-  price = 5 * (1 + @rng.below(500))
+  marked_price = 5 * (1 + @rng.below(500))
+  var unit = 0
+  for piece in @pieces_taken { unit = unit.gcd(piece.value) }
+  price = marked_price.round_up(unit)
+  if price != marked_price {
+    expect @till.begin_sale(sale, marked_price) fails :price_needs_rounding
+  }
+
   @customers.push(Customer { price })
   @till.begin_sale(sale, price)
   while @till.status().stage is :collecting {
@@ -200,14 +248,15 @@ fn Shop.send_staff(edit self) {
         @till.refill(refill.tube, refill.add)
       }
       :inspect(inspection) => {
-        @tubes[inspection.tube] = RealTube { count: @tubes[inspection.tube].count }
+        @tubes[inspection.tube].is_trusted = true
+        @tubes[inspection.tube].takes_pieces = true
         surplus = @till.count_tube(inspection.tube, @tubes[inspection.tube].count)
         expect surplus == @secrets.count(secret => {
           secret.order.place == :tube(inspection.tube) and not secret.customer_has_it
         })
       }
       :empty_cashbox(form) => {
-        @boxes[Int(form)] = RealBox {}
+        @boxes[Int(form)] = RealBox { capacity: @boxes[Int(form)].capacity }
         _ = @till.empty_cashbox(form)
       }
     }
@@ -231,10 +280,25 @@ fn Shop.send_staff(edit self) {
   @check_books()
 }
 
-fn trade(seed: u32, fault_rate: Int) -> Shop {
-  var shop = Shop { rng: random.new(seed), fault_rate }
-  for at in 0..shop.tubes.size {
-    shop.tubes[at].count = shop.rng.below(8)
+type Hardware = standard | random
+
+fn trade(seed: u32, hardware: Hardware, fault_rate: Int) -> Shop {
+  var rng = random.new(seed)
+  setup = if hardware is :random { random_setup(edit rng) } else { small_setup(box_capacity: 12) }
+  var shop = Shop {
+    rng,
+    fault_rate,
+    till: Till.new(setup),
+    pieces_taken: pieces_of(setup),
+    tubes: setup.tubes.map(tube => RealTube { setup: tube }),
+    boxes: [
+      RealBox { capacity: setup.coin_box_capacity },
+      RealBox { capacity: setup.note_box_capacity },
+    ],
+  }
+
+  for at, tube in setup.tubes {
+    shop.tubes[at].count = shop.rng.below(min(8, tube.capacity + 1))
     _ = shop.till.count_tube(at, shop.tubes[at].count)
   }
 
@@ -248,12 +312,12 @@ fn trade(seed: u32, fault_rate: Int) -> Shop {
 
 test "with no faults, each customer leaves with the right money" (seed: u32) {
   set_time_limit(120s)
-  expect trade(seed, fault_rate: 0).till.debts().is_empty()
+  expect trade(seed, each(Hardware.all), fault_rate: 0).till.debts().is_empty()
 }
 
 test "through jams and power cuts, nobody is overpaid or forgotten" (seed: u32) {
   set_time_limit(120s)
-  var shop = trade(seed, fault_rate: 5)
+  var shop = trade(seed, each(Hardware.all), fault_rate: 5)
 
   // Once the faults stop, staff can settle everything.
   shop.fault_rate = 0
