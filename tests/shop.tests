@@ -2,10 +2,11 @@
 // put in and got back. The model uses only the exports, and has its own idea of what can be paid.
 
 import random
+import ../account { Receipt }
 import ../changekeeper { IntakeOutcome, PayoutOutcome, Till }
 import ../lira { small_setup }
 import ../money { Form, Piece }
-import ../stock { Order, Place, Setup, TubeSetup }
+import ../stock { Fault, Order, Place, Setup, TubeSetup }
 
 fn pieces_of(setup: Setup) -> List<Piece> {
   setup.tubes.map(tube => tube.piece) + setup.cashbox_pieces
@@ -37,11 +38,15 @@ fn random_setup(edit rng: random.Rng) -> Setup {
 data RealTube {
   setup: TubeSetup,
   count: Int = 0,
+  // How many of those the till can't know about, as their outcome was unknown.
+  unreported: Int = 0,
   is_trusted: Bool = true,
   takes_pieces: Bool = true,
 }
 
-data RealBox { capacity: Int, count: Int = 0, is_jammed: Bool = false }
+// This leaves out the pieces whose outcome was unknown.
+data RealBox { capacity: Int, count: Int = 0, value: Int = 0, is_jammed: Bool = false }
+
 data Customer { price: Int, put_in: Int = 0, got_back: Int = 0, has_goods: Bool = false }
 
 // What really became of a piece that the till wasn't told about.
@@ -105,10 +110,16 @@ fn Shop.goes_wrong(edit self) -> Bool { @fault_rate > 0 and @rng.below(@fault_ra
 
 fn Shop.cut_power(edit self) { @till = Till.restore(@till.snapshot()) }
 
-fn Shop.store(edit self, place: Place) {
+fn Shop.store(edit self, piece: Piece, place: Place, is_reported: Bool) {
   match place {
-    :tube(at) => @tubes[at].count += 1
-    :cashbox(form) => @boxes[Int(form)].count += 1
+    :tube(at) => {
+      @tubes[at].count += 1
+      if not is_reported { @tubes[at].unreported += 1 }
+    }
+    :cashbox(form) => if is_reported {
+      @boxes[Int(form)].count += 1
+      @boxes[Int(form)].value += piece.value
+    }
   }
 }
 
@@ -117,6 +128,19 @@ fn Shop.distrust(edit self, place: Place) {
     :tube(at) => @tubes[at].is_trusted = false
     :cashbox(form) => @boxes[Int(form)].is_jammed = true
   }
+}
+
+fn Shop.any_place(edit self) -> Place {
+  at = @rng.below(@tubes.size + 2)
+  if at < @tubes.size { :tube(at) } else { :cashbox(Form.all[at - @tubes.size]) }
+}
+
+// Now and then, a mechanism notices a fault by itself.
+fn Shop.risk_fault(edit self) {
+  if not @goes_wrong() or @rng.below(3) > 0 { return }
+  place = @any_place()
+  @distrust(place)
+  @till.report_fault(place, Fault.all[@rng.below(3)])
 }
 
 fn Shop.insert(edit self, sale: Int, piece: Piece) {
@@ -128,11 +152,22 @@ fn Shop.insert(edit self, sale: Int, piece: Piece) {
   }
 
   expect right.has(order.place)
+  is_canceled = @rng.below(10) == 0
+  if is_canceled { @till.cancel() }
+  @risk_fault()
+
   outcome: IntakeOutcome = if @goes_wrong() { IntakeOutcome.all[@rng.below(4)] } else { :stored }
+  @take_in(sale, order, outcome)
+  is_over = is_canceled or outcome is :unknown or @customers[sale].has_goods
+  expect @till.status().stage == if is_over { :paying } else { :collecting }
+}
+
+fn Shop.take_in(edit self, sale: Int, order: Order, outcome: IntakeOutcome) {
   is_inside = outcome is :stored | :diverted or (outcome is :unknown and @rng.below(2) == 0)
   if is_inside {
-    @customers[sale].put_in += piece.value
-    @store(if outcome is :diverted { :cashbox(piece.form) } else { order.place })
+    @customers[sale].put_in += order.piece.value
+    place: Place = if outcome is :diverted { :cashbox(order.piece.form) } else { order.place }
+    @store(order.piece, place, is_reported: outcome is not :unknown)
   }
 
   if outcome is :diverted and order.place is :tube(at) { @tubes[at].takes_pieces = false }
@@ -145,11 +180,13 @@ fn Shop.insert(edit self, sale: Int, piece: Piece) {
   }
 
   @till.report_intake(order.ticket, outcome)
+  expect @till.report_intake(order.ticket, outcome) fails :wrong_ticket
 }
 
 fn Shop.dispense(edit self, sale: Int, order: Order) {
   :tube(at) = order.place else panic("a cashbox can't pay")
   expect @tubes[at].is_trusted and @tubes[at].count > 0 and order.piece == @tubes[at].setup.piece
+  @risk_fault()
 
   outcome: PayoutOutcome = if @goes_wrong() { PayoutOutcome.all[@rng.below(4)] } else { :dispensed }
   came_out = outcome is :dispensed or (outcome is :unknown and @rng.below(2) == 0)
@@ -160,6 +197,7 @@ fn Shop.dispense(edit self, sale: Int, order: Order) {
 
   if outcome is not :dispensed { @distrust(order.place) }
   if outcome is :unknown {
+    if not came_out { @tubes[at].unreported += 1 }
     @secrets.push(Secret { sale, order, customer_has_it: came_out })
     if @rng.below(2) == 0 { return @cut_power() }
   }
@@ -175,10 +213,17 @@ fn Shop.payable(self, sale: Int) -> Int {
 
 fn Shop.unpayable(self, sale: Int) -> Int { @payable(sale) - most_payable(@tubes, @payable(sale)) }
 
-// The till has to pay all that its tubes could, as of the latest fault.
+// The till has to pay all that its tubes could, as of the latest fault, unless the customer leaves.
 fn Shop.pay_out(edit self, sale: Int) {
   var unpayable = @unpayable(sale)
-  while @till.next_payout() is :dispense(order) {
+  loop {
+    if @goes_wrong() and @rng.below(3) == 0 {
+      receipt = @till.stop_payout()
+      expect @till.receipt(sale) == receipt
+      return
+    }
+
+    :dispense(order) = @till.next_payout() else break
     trusted = @tubes.count(tube => tube.is_trusted)
     @dispense(sale, order)
     @check_books()
@@ -186,6 +231,18 @@ fn Shop.pay_out(edit self, sale: Int) {
   }
 
   expect @payable(sale) == unpayable and most_payable(@tubes, unpayable) == 0
+}
+
+// Any of these can happen while no piece is moving.
+fn Shop.interrupt(edit self) {
+  @risk_fault()
+  if @goes_wrong() { @cut_power() }
+  if @goes_wrong() { @service(@any_place()) }
+  if @goes_wrong() and not @secrets.is_empty() {
+    @resolve(@secrets.remove(@rng.below(@secrets.size)))
+  }
+
+  @check_books()
 }
 
 fn Shop.serve_customer(edit self) {
@@ -207,17 +264,18 @@ fn Shop.serve_customer(edit self) {
       @insert(sale, pieces[@rng.below(pieces.size)])
     }
 
-    if @goes_wrong() { @cut_power() }
-    @check_books()
+    @interrupt()
   }
 
   @pay_out(sale)
+  @interrupt()
   if @fault_rate == 0 { expect @till.debts().is_empty() }
 }
 
 // The till owes each customer what they're really short of, plus any piece in doubt that they
 // really have. So nobody is ever overpaid, or short of more than is stated.
 fn Shop.check_books(self) {
+  var debts = List<Receipt>()
   for sale, customer in @customers {
     charged = if customer.has_goods { customer.price } else { 0 }
     short = customer.put_in - charged - customer.got_back
@@ -227,7 +285,10 @@ fn Shop.check_books(self) {
       continue
     }
 
+    if receipt.owed > 0 and @till.status().sale != sale { debts.push(receipt) }
     secrets = @secrets.filter(secret => secret.sale == sale)
+    expect @till.doubts(sale).sorted_by(order => order.ticket)
+      == secrets.map(secret => secret.order)
     expect receipt.sold == charged
     expect receipt.in_doubt == secrets.sum(secret => secret.order.piece.value)
     expect receipt.owed
@@ -235,9 +296,47 @@ fn Shop.check_books(self) {
         + secrets.filter(secret => secret.customer_has_it).sum(secret => secret.order.piece.value)
   }
 
+  expect @till.debts() == debts
+  @check_stock()
+}
+
+fn Shop.check_stock(self) {
+  requests = @till.requests()
   for at, tube in @tubes {
-    if tube.is_trusted { expect @till.tube_count(at) == tube.count }
+    expect @till.tube_count(at) == tube.count - tube.unreported
+    is_working = tube.is_trusted and tube.takes_pieces
+    expect requests.count(request => request is :inspect(job) and job.tube == at)
+      == if is_working { 0 } else { 1 }
+    expect requests.count(request => request is :refill(job) and job.tube == at)
+      == if is_working and tube.count < tube.setup.reserve { 1 } else { 0 }
   }
+
+  for form in Form.all {
+    box = @boxes[Int(form)]
+    is_nearly_full = box.count > 0 and 10 * box.count >= 9 * box.capacity
+    expect requests.count(request => request == :empty_cashbox(form))
+      == if box.is_jammed or is_nearly_full { 1 } else { 0 }
+  }
+}
+
+// Staff count a tube or empty a cashbox, whether or not they were asked to.
+fn Shop.service(edit self, place: Place) {
+  match place {
+    :tube(at) => {
+      RealTube { setup, count, unreported, .. } = @tubes[at]
+      expect @till.count_tube(at, count) == unreported
+      @tubes[at] = RealTube { setup, count }
+    }
+    :cashbox(form) => {
+      RealBox { capacity, value, .. } = @boxes[Int(form)]
+      expect @till.empty_cashbox(form) == value
+      @boxes[Int(form)] = RealBox { capacity }
+    }
+  }
+}
+
+fn Shop.resolve(edit self, secret: Secret) {
+  @till.resolve_doubt(secret.sale, secret.order.ticket, secret.customer_has_it)
 }
 
 fn Shop.send_staff(edit self) {
@@ -246,27 +345,15 @@ fn Shop.send_staff(edit self) {
       :refill(refill) => {
         @tubes[refill.tube].count += refill.add
         @till.refill(refill.tube, refill.add)
+        expect @tubes[refill.tube].count == @tubes[refill.tube].setup.refill_to
       }
-      :inspect(inspection) => {
-        @tubes[inspection.tube].is_trusted = true
-        @tubes[inspection.tube].takes_pieces = true
-        surplus = @till.count_tube(inspection.tube, @tubes[inspection.tube].count)
-        expect surplus == @secrets.count(secret => {
-          secret.order.place == :tube(inspection.tube) and not secret.customer_has_it
-        })
-      }
-      :empty_cashbox(form) => {
-        @boxes[Int(form)] = RealBox { capacity: @boxes[Int(form)].capacity }
-        _ = @till.empty_cashbox(form)
-      }
+      :inspect(inspection) => @service(:tube(inspection.tube))
+      :empty_cashbox(form) => @service(:cashbox(form))
     }
   }
 
   expect @tubes.all(tube => tube.is_trusted and tube.takes_pieces)
-  for secret in replace(edit @secrets, []) {
-    expect @till.doubts(secret.sale).has(secret.order)
-    @till.resolve_doubt(secret.sale, secret.order.ticket, secret.customer_has_it)
-  }
+  for secret in replace(edit @secrets, []) { @resolve(secret) }
 
   for debt in @till.debts() {
     if @rng.below(2) == 0 {
