@@ -194,6 +194,9 @@ pub fn Stock.next_tube(self, amount: Amount) -> Size? {
 }
 
 fn Stock.supplies(self) -> Supplies {
+  claim are_supplies_of(result, @tubes)
+  claim every at, tube in @tubes { result.get(at)?.reserve == tube.setup.reserve }
+
   @tubes.map(tube => Supply {
     value: tube.setup.piece.value,
     count: if tube.fault is none { tube.count } else { 0 },

@@ -53,3 +53,11 @@ test "the largest piece of the plan is paid first" {
   expect stock_of([9, 9, 9, 9]).next_tube(30) == 0
   expect stock_of([9, 9, 9, 9]).next_tube(5) is none
 }
+
+test "scarce notes are spared too, even in a tube that's diverting" {
+  var stock = stock_of([0, 0, 0, 0, 10, 5])
+  stock.tubes[5].is_diverting = each(false, true)
+  expect stock.next_tube(1000) == 5
+  stock.tubes[5].count = 4
+  expect stock.next_tube(1000) == 4
+}
