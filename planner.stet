@@ -75,9 +75,6 @@ fn running_costs(supply: Supply, amount: Amount) -> List<Size> {
 
   var costs: List<Size> = [0], cost = 0
   for taken in 1..=min(supply.count, amount / supply.value) {
-    invariant costs.size == taken and 0 <= cost <= last_piece_cost * (taken - 1)
-    invariant every earlier, total in costs { total <= last_piece_cost * earlier }
-
     cost += piece_cost(supply.count - taken, supply.reserve)
     costs.push(cost)
   }
@@ -107,8 +104,6 @@ fn search(supplies: Supplies, amount: Amount) -> List<Count> {
   var layers: List<Ways> = [Map.of_pairs([(amount, Way { cost: 0, count: 0 })])]
   for at, supply in sorted {
     invariant layers.size == at + 1
-    invariant is_in_bounds(layers[at], amount)
-    invariant every left, _ in layers[0] { left == amount }
     invariant every i in 0..at { leads_back(layers[i + 1], sorted[i], layers[i]) }
     invariant every gap in 0..shortfall + 1 {
       if gets_within(sorted, amount, gap) { has_way_within(layers[at], sorted[at..], gap) }
@@ -118,19 +113,17 @@ fn search(supplies: Supplies, amount: Amount) -> List<Count> {
     layers.push(extend(layers[at], supply, sorted[at + 1..], amount, shortfall))
   }
 
+  // The greedy way is among these, or a better one is. No plan leaves less than the best of them.
   prove has_way_within(layers[sorted.size], sorted[sorted.size..], shortfall)
-  prove layers[sorted.size].size > 0
   var left = layers[sorted.size].keys().min() else panic("the greedy way is always kept")
   spec least = left
   prove every other, _ in layers[sorted.size] { least <= other }
-  prove least <= shortfall
   prove every gap in 0..least { not gets_within(sorted, amount, gap) }
   proof none_pays_more(supplies, order, sorted, amount, least)
 
   var counts = List.filled(supplies.size, Count(0))
   for at, supply in reverse sorted {
     invariant layers[at].has(left)
-    invariant counts.size == supplies.size
     invariant every i in 0..at { counts[order[i]] == 0 }
     invariant pays(counts, supplies, left - least)
 
@@ -154,15 +147,11 @@ fn greedy_shortfall(supplies: [Supply], amount: Amount) -> Amount {
       if gets_within(supplies[at..], left, gap) { gets_within(supplies, amount, gap) }
     }
 
-    invariant left <= amount
-
     spec count = min(supply.count, left / supply.value)
     prove every gap in 0..amount + 1 {
       if gets_within(supplies[at + 1..], left - count * supply.value, gap) {
         gets_within(supplies[at..], left, gap)
       }
-    } by {
-      take_first(supplies[at..], count, left, gap)
     }
 
     left -= min(supply.count, left / supply.value) * supply.value

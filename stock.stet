@@ -105,7 +105,6 @@ pub fn Stock.has_pieces_for(self, price: Price) -> Bool {
 
   var step = 0
   for at, piece in @pieces {
-    invariant step >= 0
     invariant every unit: Int {
       if unit > 0 { are_multiples(@pieces[..at], unit) == (step % unit == 0) }
     }

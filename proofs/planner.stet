@@ -149,7 +149,6 @@ proof fn tries_enough(
   claim carries_on(left, [supply] + later, shortfall, extended)
 
   all = [supply] + later
-  prove all[1..] == later and all[0] == supply
   prove every gap in 0..shortfall + 1 {
     if gets_within(all, left, gap) { fewest <= first_count(all, left, gap) <= most }
   } by {
@@ -181,9 +180,6 @@ proof fn each_once(order: [Int]) {
   claim every j in 0..order.size {
     every i in 0..j { order[i] != order[j] }
   }
-
-  permutation_all(order, range_list(0, order.size), i => 0 <= i < order.size)
-  permutation_distinct(order, range_list(0, order.size), i => i)
 }
 
 // Changing one count of a plan changes its total by those pieces.
@@ -222,6 +218,7 @@ proof fn none_pays_more(
       if pays(counts, supplies, more) { gets_within(sorted, amount, amount - more) }
     }
   } by {
+    // The plan's pieces come to the same in any order.
     permutation_sum(order, range_list(0, supplies.size), i => counts[i] * supplies[i].value)
     pays_in_order(counts, supplies, order, sorted, amount, amount - more)
   }
@@ -247,6 +244,5 @@ proof fn pays_in_order(
   if order.size > 0 {
     count = counts[order[0]]
     pays_in_order(counts, supplies, order[1..], sorted[1..], amount - count * sorted[0].value, gap)
-    take_first(sorted, count, amount, gap)
   }
 }

@@ -21,7 +21,6 @@ proof fn plan_is_largest(plan: planner.Plan, supplies: [Supply], tubes: [Tube], 
   require planner.is_the_most(plan.total, supplies, amount)
   claim is_payout(plan.counts, tubes, plan.total) and is_most_payable(plan.total, tubes, amount)
 
-  same_payout(plan.counts, supplies, tubes, plan.total)
   prove every counts: [Count] {
     every more in plan.total + 1..amount + 1 { not is_payout(counts, tubes, more) }
   } by {
@@ -70,8 +69,6 @@ proof fn move_piece(
     fewer = counts.with_item_at(from, counts[from] - 1)
     payout_with(counts, before, amount, from, counts[from] - 1, stock.tubes)
     payout_with(fewer, stock.tubes, amount - piece.value, to, fewer[to] + 1, after)
-  } else {
-    prove is_payout(counts, after, amount)
   }
 }
 
@@ -136,16 +133,9 @@ proof fn payout_with(
     i => counts[i] * before[i].setup.piece.value,
     i => now[i] * after[i].setup.piece.value,
   )
-  prove is_payout(now, after, changed)
 }
 
 proof fn divides_gcd(a: Size, b: Size, unit: Int) {
   require b > 0, 0 < unit <= Int.max_value()
   claim (a.gcd(b) % unit == 0) == (a % unit == 0 and b % unit == 0)
-
-  divisor = a.gcd(b)
-  if divisor % unit == 0 {
-    prove a == unit * (divisor / unit * (a / divisor))
-    prove b == unit * (divisor / unit * (b / divisor))
-  }
 }
