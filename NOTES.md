@@ -17,11 +17,13 @@
 - A cancel that comes while a piece is being stored waits for it. If that piece completes the sale, the sale stands, since a note in the cashbox may be beyond refunding.
 - A refund is of the same value, and not always of the same pieces.
 - A piece whose intake is unknown cancels the sale, and counts as taken and in doubt. If the customer turns out to have it, it counts as returned.
+- A piece whose outcome was unknown is left out of its tube's count or its cashbox's value, even once it's resolved. If it's there, staff find it as a surplus.
+- A diverted piece counts toward the sale, but can't be paid out again. If the refund relied on it, what can't be paid is stated as owed.
 - A tube that's empty against its count, stuck or unsure neither pays nor takes pieces until staff count it. One that has diverted a piece still pays. One that just reaches 0 stays in service.
 - A piece goes to the emptiest working tube of its kind that has room, and otherwise to the cashbox. If that's full or jammed, the piece is given back.
 - Staff are asked to bring a tube up to `refill_to` once it's below its `reserve`, and to empty a cashbox at nine tenths full.
 - Change is paid largest piece first.
-- A sale's number is refused if it's the latest sale's, or that of a sale that's still owed something.
+- A sale's number is refused if it's the latest sale's, or that of a sale that was still owed something when the latest began.
 - A sale that was collecting or paying carries on after a restart. The checkout decides whether the customer is still there.
 - A debt that staff pay by hand comes from outside the till, and counts as returned.
 - The setup is part of the snapshot. To change it, settle the debts and make a new till.

@@ -52,15 +52,46 @@ The till pays as much of the amount as it can, and never more, by the cheapest p
 With lira, the slowest call in our tests took about 5 ms for 10 or 13 tubes, and 40 ms for the largest till. The search grows with the reserves, so keep those to what's really scarce. With 13 hoppers of 1,500 wholly in reserve it took 12 ms, and with the largest till wholly in reserve, 13 s.
 
 ## What's proved
-- A piece is accepted only if, once it's stored, the working tubes hold pieces that make exactly the change, or exactly the refund if the price hasn't been reached. This rests on a check of the planner's answer, which runs on every call and stops the program if it fails.
-- On every receipt, the money taken equals the sale plus the money returned plus the amount owed. A sale is charged its price or nothing, and canceling moves no money.
+The proofs are about the till's records. They take each report from a mechanism or from staff as true, and suppose that your program does its part, as above.
+
+**Taking money**
+- A piece is accepted exactly when the till is collecting, takes that kind, has a working place with room for it, and could then pay the exact change from its working tubes, or the exact refund if the price hasn't been reached. `acceptable_pieces` lists just those pieces.
+- If an accepted piece is stored, and the sale is complete or then canceled, the customer gets all of their change or refund. That stops at a fault, a diverted piece or a recount, which can leave them owed.
+- A piece goes to the emptiest tube that can take it, and to the cashbox only if none can.
+- A cancel is never lost, whatever becomes of a piece that was being stored. The till takes no more, and the sale stands only if that piece completes it.
+- A price is sent back for rounding only if the till's pieces are all multiples of some unit, and the price isn't.
+
+**Paying out**
+- Whatever has jammed so far, if nothing more does, the payout ends, and has paid the most that the working tubes could without overpaying.
 - A payout is ordered only from a working tube that's known to hold the piece, and only out of money that the customer is owed and that isn't in doubt.
-- A piece stays in doubt until it's reported or resolved, and can be paid again only if that says that the customer doesn't have it.
-- A sale that's owed something is never forgotten, and work on another sale never changes its figures.
-- Indexes and sums stay in range. The planner's bookkeeping, and totals that no till could reach, are checked at run time instead.
+- A piece stays in doubt until it's reported or resolved, and can be paid again only if that says that the customer doesn't have it. No ticket is given twice.
+
+**The books**
+- On every receipt, the money taken equals the sale plus the money returned plus the amount owed. A sale is charged its price or nothing, and canceling moves no money.
+- A sale that's owed something is never forgotten, and work on another sale never changes its figures. Once it has ended, `debts` lists it, and staff can pay the part that isn't in doubt.
+
+**The stock**
+- The stock changes only on a report from a mechanism or from staff, or a power cut while a piece is moving, and only in the places concerned. A tube gains one for a piece that's stored, and loses one for a piece that has left or may have.
+- A tube that has failed neither pays nor takes pieces until staff count that tube. One that has diverted a piece takes none until then.
+- A cashbox gains the value of each piece that's stored in it or diverted to it. Emptying it returns that total, and starts again from 0.
+- Staff are asked for just the refills, counts and emptyings that are due, with the right figures.
+
+**Power cuts**
+- Any till's snapshot can be restored, and gives the same till, with all of its debts. The one difference is that a piece that was moving is treated as if it had been reported `unknown`.
+
+**Stopping**
+- Indexes and sums stay in range, and the planner always answers. It still checks its answer on every call, but that check can't fail. Running out of memory or time isn't covered.
+
+Each call's claims are at its top, and promises.stet has those about several calls in a row.
+
+## What's checked at run time
+- That a setup is within its limits.
+- That a snapshot's checksum matches, and that the till in it is valid.
+- That totals which no till could reach, such as the number of tickets or a cashbox's value, don't overflow.
 
 ## What's only tested
-- That the planner finds a plan whenever there is one, and the cheapest. So it's only tested that the till accepts all that it could, and pays all that it can after a jam. Plans are compared with two exhaustive searches.
-- That the counts follow the real money, and the choice of places and requests. A model shop in tests/ runs customers through jams, power cuts and staff visits.
-- That a snapshot restores the same till, and that a damaged one is refused.
-- The C checkout, and the speed. test/hosts.sh runs both.
+- That the plan is the cheapest, so that scarce coins are spared, and that its largest piece is paid first. Plans are compared with two exhaustive searches.
+- That the records follow the real money through a run of sales. A model shop in tests/ runs customers through jams, faults, cancels, stopped payouts, power cuts and staff visits, on tills with random tubes and cashboxes.
+- That a damaged snapshot is refused.
+- Which reason is given for a refusal, that lists are in order and have no repeats, and that `doubts` lists nothing extra.
+- The C checkout, and the speed. test/hosts.sh runs both, and prints the times without judging them.

@@ -10,7 +10,7 @@ pub data Inspection {
   piece: Piece,
   // This is none if the tube is only diverting pieces to the cashbox.
   fault: Fault?,
-  // What it should hold, not counting a piece that's in doubt.
+  // What it should hold, not counting a piece whose outcome was unknown.
   expected: Count,
   refill_to: Count,
 }
@@ -142,7 +142,7 @@ export fn Till.count_tube(edit self, tube: Int, count: Int) -> Int fails Problem
 }
 
 // Records that staff have emptied a cashbox and cleared any jam. Returns the value that it should
-// have held, not counting a piece that's in doubt.
+// have held, not counting a piece whose outcome was unknown.
 export fn Till.empty_cashbox(edit self, form: Form) -> Int fails Problem {
   claim fails == (old @phase is :storing(_) | :dispensing(_))
   claim if fails { identical(self, old self) }
