@@ -82,7 +82,7 @@ The proofs are about the till's records. They take each report from a mechanism 
 **Stopping**
 - Indexes and sums stay in range, and the planner always answers. It still checks its answer on every call, but that check can't fail. Running out of memory or time isn't covered.
 
-Each call's claims are at its top, and promises.stet has those about several calls in a row.
+Each call's claims are at its top, and promises.stet has those about several calls in a row. The claims below `Till` cover all of its methods, so make any new call that changes a till a method.
 
 ## What's checked at run time
 - That a setup is within its limits.
