@@ -112,6 +112,29 @@ refused: nothing to pay out
 500 to pay
 END
 
+# A tube times out, and says that it's stuck once another tube has been told to pay.
+play <<'END'
+500 to pay
+> count 3 12
+surplus 0
+> note 500
+store note 500 (tube 5, ticket 13)
+> stored ticket 13
+sale 4: taken 500, sold 500, returned 0, owed 0, of which in doubt 0
+> sale 5 350
+350 to pay
+> note 500
+store note 500 (tube 5, ticket 14)
+> stored ticket 14
+dispense coin 100 (tube 4, ticket 15)
+> timeout ticket 15
+dispense coin 50 (tube 3, ticket 16)
+> stuck ticket 15
+refused: no such piece is waiting
+> dispensed ticket 16
+sale 5: taken 500, sold 350, returned 50, owed 100, of which in doubt 100
+END
+
 mkdir till.new
 stops "can't save"
 rmdir till.new
