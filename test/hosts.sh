@@ -10,6 +10,7 @@ compile() {
 
 compile checkout
 sh hosts/c/test_checkout.sh "$PWD/dist/checkout"
+sh hosts/c/test_mishaps.sh "$PWD/dist/checkout"
 
 compile test_sizes
 dist/test_sizes

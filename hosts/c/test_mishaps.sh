@@ -1,0 +1,71 @@
+#!/bin/sh
+# Plays the same events to the checkout program, whose full path is the argument, with a mishap at
+# each point where one could happen.
+set -eu
+checkout=$1
+folder=$(mktemp -d)
+trap 'rm -rf "$folder"' EXIT
+cd "$folder"
+
+# Each order is answered by the next event, and each kind of answer is here.
+cat > events <<'END'
+refill 2 12
+refill 3 12
+count 4 22
+sale 1 850
+note 500
+stored ticket 1
+note 500
+stored ticket 2
+dispensed ticket 3
+stuck ticket 4
+timeout ticket 5
+sale 2 5000
+coin 100
+given_back ticket 6
+coin 100
+diverted ticket 7
+note 500
+jammed ticket 8
+empty ticket 9
+arrived 1 5
+missing 2 8
+count 3 12
+resume 2
+stuck ticket 10
+by_hand 2
+sale 3 300
+coin 10
+stored ticket 11
+cancel
+dispensed ticket 12
+sale 4 1000
+note 1000
+stored ticket 13
+END
+
+last_ticket=13
+"$checkout" < events > usual
+mv till.state usual.state
+if grep -E '^(refused|give back|unknown event)' usual; then exit 1; fi
+
+# The file `noisy` has the events with more lines among them. Each of those must get this reply, and
+# change nothing.
+ignores_noise() {
+  "$checkout" < noisy > printed
+  grep -vx "$1" printed | diff -u usual -
+  test "$(grep -cx "$1" printed)" -eq $(($(wc -l < noisy) - $(wc -l < events)))
+  cmp usual.state till.state
+  rm till.state
+}
+
+# An answer counts only for its own piece, and only once, however early or late it comes.
+awk -v last="$last_ticket" '
+  BEGIN { split("stored given_back diverted jammed dispensed empty stuck timeout", answers) }
+  {
+    for (ticket = 0; ticket <= last; ticket++) {
+      if ($2 != "ticket" || $3 != ticket) for (i in answers) print answers[i], "ticket", ticket
+    }
+    print
+  }' events > noisy
+ignores_noise "refused: no such piece is waiting"
