@@ -10,8 +10,9 @@ To ship, write `release` in place of `build`. dist/c/ck.h documents every call.
 [hosts/c/checkout.c](hosts/c/checkout.c) is a small checkout to start from. It reads events as lines, and keeps its till in till.state in the current folder. Here 8.50 TL is paid with a 10 TL note, and the 1 TL tube sticks:
 
     cd dist && rm -f till.state
-    printf '%s\n' 'refill 3 20' 'refill 4 30' 'sale 1 850' 'note 20000' 'note 1000' stored \
-      stuck dispensed dispensed dispensed | ./checkout
+    printf '%s\n' 'refill 3 20' 'refill 4 30' 'sale 1 850' 'note 20000' 'note 1000' \
+      'stored ticket 1' 'stuck ticket 2' 'dispensed ticket 3' 'dispensed ticket 4' \
+      'dispensed ticket 5' | ./checkout
 
 It prints:
 
@@ -40,6 +41,7 @@ Each name begins with `ck_Till_`. Pieces move one at a time, each under its own 
 
 The rules depend on your program doing its part:
 - **Save a `snapshot` durably after each call that changes the till, and before you act on its answer.** `restore` then treats a piece that was moving as unknown. Never fall back to an older snapshot.
+- **Report each answer under the ticket of the order that it's about,** which needn't be the latest. That's how a late or repeated answer is refused.
 - **Report `unknown` unless you're sure,** and never retry an order yourself. If the mechanism answers later, pass that to `resolve_doubt`.
 - After a restart, ask for the `receipt` of your last sale before you begin another. It says whether that sale was paid.
 - Use a till from one thread at a time, and free each list that it returns.

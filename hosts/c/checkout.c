@@ -3,10 +3,13 @@
 // folder, so ending the program at any point is a power cut. Amounts are in kuruş.
 //
 //   Customer     sale NUMBER PRICE, coin VALUE, note VALUE, cancel
-//   Validator    stored, given_back, diverted, jammed
-//   Dispenser    dispensed, empty, stuck, timeout
+//   Validator    stored, given_back, diverted or jammed, and then ticket TICKET
+//   Dispenser    dispensed, empty, stuck or timeout, and then ticket TICKET
 //   Staff        requests, refill TUBE ADDED, count TUBE COUNT, emptied_coins, emptied_notes,
 //                arrived SALE TICKET, missing SALE TICKET, resume SALE, by_hand SALE
+//
+// An answer names its order's ticket, so that a late or repeated one is refused, and isn't taken for
+// the next piece's. After a timeout, pass on what the mechanism says as `arrived` or `missing`.
 #include <errno.h>
 #include <fcntl.h>
 #include <inttypes.h>
@@ -56,7 +59,6 @@ static const char *const problems[] = {
 };
 
 static ck_Till till;
-static int64_t ticket;  // Of the latest order. A real driver would keep one for each mechanism.
 
 static _Noreturn void die(const char *what, const char *why) {
   fprintf(stderr, "%s: %s\n", what, why);
@@ -166,12 +168,8 @@ static void carry_on(void) {
 
   ck_Step step = ck_Till_next_payout(&till).ok;  // It fails only at another stage.
   save();
-  if (step.kind == ck_Step_finished) {
-    print_receipt(step.finished);
-  } else {
-    ticket = step.dispense.ticket;
-    print_order("dispense", step.dispense);
-  }
+  if (step.kind == ck_Step_finished) print_receipt(step.finished);
+  else print_order("dispense", step.dispense);
 }
 
 static void after(ck_NothingOrProblem result) {
@@ -197,7 +195,6 @@ static void offer(ck_Form form, int64_t value) {
   }
 
   save();
-  ticket = decision.accept.ticket;
   print_order("store", decision.accept);
 }
 
@@ -206,20 +203,23 @@ static void handle(const char *line) {
   int64_t a = 0, b = 0;
   int numbers = sscanf(line, "%15s %" SCNd64 " %" SCNd64, word, &a, &b) - 1;
   if (numbers < 0) return;
+  int64_t ticket;
+  bool has_ticket = sscanf(line, "%*s ticket %" SCNd64, &ticket) == 1;
 
 #define IS(name, count) (numbers == (count) && strcmp(word, name) == 0)
+#define ANSWERS(name) (has_ticket && strcmp(word, name) == 0)
   if (IS("sale", 2)) after(ck_Till_begin_sale(&till, a, b));
   else if (IS("coin", 1)) offer(ck_Form_coin, a);
   else if (IS("note", 1)) offer(ck_Form_note, a);
   else if (IS("cancel", 0)) after(ck_Till_cancel(&till));
-  else if (IS("stored", 0)) after(ck_Till_report_intake(&till, ticket, ck_IntakeOutcome_stored));
-  else if (IS("given_back", 0)) after(ck_Till_report_intake(&till, ticket, ck_IntakeOutcome_given_back));
-  else if (IS("diverted", 0)) after(ck_Till_report_intake(&till, ticket, ck_IntakeOutcome_diverted));
-  else if (IS("jammed", 0)) after(ck_Till_report_intake(&till, ticket, ck_IntakeOutcome_unknown));
-  else if (IS("dispensed", 0)) after(ck_Till_report_payout(&till, ticket, ck_PayoutOutcome_dispensed));
-  else if (IS("empty", 0)) after(ck_Till_report_payout(&till, ticket, ck_PayoutOutcome_empty));
-  else if (IS("stuck", 0)) after(ck_Till_report_payout(&till, ticket, ck_PayoutOutcome_stuck));
-  else if (IS("timeout", 0)) after(ck_Till_report_payout(&till, ticket, ck_PayoutOutcome_unknown));
+  else if (ANSWERS("stored")) after(ck_Till_report_intake(&till, ticket, ck_IntakeOutcome_stored));
+  else if (ANSWERS("given_back")) after(ck_Till_report_intake(&till, ticket, ck_IntakeOutcome_given_back));
+  else if (ANSWERS("diverted")) after(ck_Till_report_intake(&till, ticket, ck_IntakeOutcome_diverted));
+  else if (ANSWERS("jammed")) after(ck_Till_report_intake(&till, ticket, ck_IntakeOutcome_unknown));
+  else if (ANSWERS("dispensed")) after(ck_Till_report_payout(&till, ticket, ck_PayoutOutcome_dispensed));
+  else if (ANSWERS("empty")) after(ck_Till_report_payout(&till, ticket, ck_PayoutOutcome_empty));
+  else if (ANSWERS("stuck")) after(ck_Till_report_payout(&till, ticket, ck_PayoutOutcome_stuck));
+  else if (ANSWERS("timeout")) after(ck_Till_report_payout(&till, ticket, ck_PayoutOutcome_unknown));
   else if (IS("requests", 0)) show_staff_screen();
   else if (IS("refill", 2)) after(ck_Till_refill(&till, a, b));
   else if (IS("count", 2)) after_number("surplus", ck_Till_count_tube(&till, a, b));

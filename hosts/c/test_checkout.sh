@@ -36,17 +36,17 @@ refused: round the price
 give back: no change
 > note 1000
 store note 1000 (note box, ticket 1)
-> stored
+> stored ticket 1
 dispense coin 100 (tube 4, ticket 2)
-> dispensed
+> dispensed ticket 2
 dispense coin 50 (tube 3, ticket 3)
-> stuck
+> stuck ticket 3
 dispense coin 25 (tube 2, ticket 4)
-> dispensed
+> dispensed ticket 4
 dispense coin 25 (tube 2, ticket 5)
-> dispensed
+> dispensed ticket 5
 sale 1: taken 1000, sold 850, returned 150, owed 0, of which in doubt 0
-> dispensed
+> dispensed ticket 5
 refused: no such piece is waiting
 END
 
@@ -56,23 +56,23 @@ play <<'END'
 5000 to pay
 > note 5000
 store note 5000 (note box, ticket 6)
-> given_back
+> given_back ticket 6
 5000 to pay
 > note 500
 store note 500 (tube 5, ticket 7)
-> stored
+> stored ticket 7
 4500 to pay
 > coin 100
 store coin 100 (tube 4, ticket 8)
 > cancel
-> stored
+> stored ticket 8
 dispense note 500 (tube 5, ticket 9)
 END
 
 # The note isn't paid again until staff find it still in its tube.
 play <<'END'
 dispense coin 100 (tube 4, ticket 10)
-> dispensed
+> dispensed ticket 10
 sale 2: taken 600, sold 0, returned 100, owed 500, of which in doubt 500
 > resume 2
 refused: nothing to pay out
@@ -89,7 +89,7 @@ surplus 1
 > missing 2 9
 > resume 2
 dispense note 500 (tube 5, ticket 11)
-> dispensed
+> dispensed ticket 11
 sale 2: taken 600, sold 0, returned 600, owed 0, of which in doubt 0
 END
 
@@ -99,7 +99,7 @@ play <<'END'
 1000 to pay
 > note 1000
 store note 1000 (note box, ticket 12)
-> jammed
+> jammed ticket 12
 sale 3: taken 1000, sold 0, returned 0, owed 1000, of which in doubt 1000
 > emptied_notes
 expect 1000
