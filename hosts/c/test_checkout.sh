@@ -135,6 +135,15 @@ refused: no such piece is waiting
 sale 5: taken 500, sold 350, returned 50, owed 100, of which in doubt 100
 END
 
+# The checkout stops at the first line that it can't print, before it takes the note.
+status=0
+printf 'sale 6 1000\nnote 1000\n' | "$checkout" 1< scene 2> errors || status=$?
+test "$status" = 1
+grep -q "can't print" errors
+play <<'END'
+1000 to pay
+END
+
 mkdir till.new
 stops "can't save"
 rmdir till.new
