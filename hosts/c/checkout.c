@@ -80,6 +80,11 @@ static void save(void) {
   ck_drop_U8List(&snapshot);
 }
 
+// The checkout also stops if its orders and receipts aren't getting out.
+static void check_printed(void) {
+  if (fflush(stdout) || ferror(stdout)) die("can't print", strerror(errno));
+}
+
 static void set_up(void) {
   ck_Setup setup = {
     .tubes = {tubes, LENGTH(tubes), 0},
@@ -236,10 +241,15 @@ int main(void) {
   setvbuf(stdout, NULL, _IOLBF, 0);
   load();
   carry_on();
+  check_printed();
 
   char *line = NULL;
   size_t size = 0;
-  while (getline(&line, &size, stdin) >= 0) handle(line);
+  while (getline(&line, &size, stdin) >= 0) {
+    handle(line);
+    check_printed();
+  }
+
   free(line);
   ck_drop_Till(&till);
 }
