@@ -144,6 +144,17 @@ play <<'END'
 1000 to pay
 END
 
+# The screen dies just before that sale's receipt, so the receipt is shown after the restart.
+mkfifo screen
+{
+  echo "note 1000"
+  head -n 2 < screen > printed
+  echo "stored ticket 17"
+} | "$checkout" > screen 2> errors || true
+play <<'END'
+sale 6: taken 1000, sold 1000, returned 0, owed 0, of which in doubt 0
+END
+
 mkdir till.new
 stops "can't save"
 rmdir till.new
