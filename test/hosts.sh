@@ -10,7 +10,9 @@ compile() {
 
 compile checkout
 sh hosts/c/test_checkout.sh "$PWD/dist/checkout"
-sh hosts/c/test_mishaps.sh "$PWD/dist/checkout"
+
+compile power_cut
+sh hosts/c/test_mishaps.sh "$PWD/dist/checkout" "$PWD/dist/power_cut"
 
 compile test_sizes
 dist/test_sizes

@@ -1,8 +1,9 @@
 #!/bin/sh
-# Plays the same events to the checkout program, whose full path is the argument, with a mishap at
-# each point where one could happen.
+# Plays the same events to the checkout, with a mishap at each point where one could happen. The
+# arguments are the full paths of the programs from checkout.c and power_cut.c.
 set -eu
 checkout=$1
+power_cut=$2
 folder=$(mktemp -d)
 trap 'rm -rf "$folder"' EXIT
 cd "$folder"
@@ -69,3 +70,35 @@ awk -v last="$last_ticket" '
     print
   }' events > noisy
 ignores_noise "refused: no such piece is waiting"
+
+# After a power cut the customer gives up, the tubes pay what they're told to, and another customer
+# begins.
+{
+  echo cancel
+  awk 'BEGIN { for (ticket = 1; ticket <= 50; ticket++) print "dispensed ticket", ticket }'
+  printf '%s\n' emptied_notes 'sale 9 20000' 'note 20000'
+} > recovery
+
+# Wherever the power fails, no order is forgotten, and the customer gets a receipt that stays true.
+step=1
+until CUT_AT=$step "$power_cut" < events > printed; do
+  test $? = 3
+  "$checkout" < recovery >> printed
+  rm till.state
+  awk -v step="$step" '
+    function fail(why) { print "power cut at step " step ": " why; failed = 1 }
+    /^(store|dispense) / { if (ordered[$NF]++) fail("a ticket is given twice"); needs_receipt = 1 }
+    /^sale / {
+      if ($2 in charge && charge[$2] != $4 $6) fail("a receipt is contradicted")
+      charge[$2] = $4 $6
+      needs_receipt = 0
+    }
+    /^20000 to pay/ { if (needs_receipt) fail("the customer gets no receipt") }
+    END { if ($0 !~ /^store note 20000/) fail("the next sale is refused"); exit failed }
+  ' printed
+  step=$((step + 1))
+done
+
+# The last run outlasted every step.
+diff -u usual printed
+test "$step" -gt "$(wc -l < events)"
