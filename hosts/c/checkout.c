@@ -164,17 +164,23 @@ static void refuse(ck_Problem problem) { printf("refused: %s\n", problems[proble
 
 // Saves the till after a call, and takes the next step of the sale.
 static void carry_on(void) {
+  save();
   ck_Status status = ck_Till_status(&till);
-  if (status.stage != ck_Stage_paying) {
+  if (status.stage == ck_Stage_collecting) printf("%" PRId64 " to pay\n", status.still_due);
+  if (status.stage != ck_Stage_paying) return;
+
+  ck_Step step = ck_Till_next_payout(&till).ok;  // It fails only at another stage.
+  if (step.kind == ck_Step_dispense) {
     save();
-    if (status.stage == ck_Stage_collecting) printf("%" PRId64 " to pay\n", status.still_due);
+    print_order("dispense", step.dispense);
     return;
   }
 
-  ck_Step step = ck_Till_next_payout(&till).ok;  // It fails only at another stage.
+  // The receipt's figures were saved above. Its sale is saved as over only once it has been printed,
+  // so a power cut can repeat a receipt, but can't lose one.
+  print_receipt(step.finished);
+  check_printed();
   save();
-  if (step.kind == ck_Step_finished) print_receipt(step.finished);
-  else print_order("dispense", step.dispense);
 }
 
 static void after(ck_NothingOrProblem result) {
