@@ -155,6 +155,14 @@ play <<'END'
 sale 6: taken 1000, sold 1000, returned 0, owed 0, of which in doubt 0
 END
 
+# A price in lira isn't read as 10 kuruş, nor a count of 1,200 as 1.
+play <<'END'
+> sale 7 10.50
+unknown event
+> count 3 1,200
+unknown event
+END
+
 mkdir till.new
 stops "can't save"
 rmdir till.new
