@@ -71,6 +71,22 @@ awk -v last="$last_ticket" '
   }' events > noisy
 ignores_noise "refused: no such piece is waiting"
 
+# A line counts only if all of it is understood. Each word of each event is spoiled in turn.
+awk '
+  BEGIN { split(".50|,200|x|-1| x| 1 1 1|00000000000000000000", endings, "|") }
+  {
+    event = $0
+    for (word = 1; word <= NF; word++) {
+      for (i in endings) {
+        $word = $word endings[i]
+        print
+        $0 = event
+      }
+    }
+    print
+  }' events > noisy
+ignores_noise "unknown event"
+
 # After a power cut the customer gives up, the tubes pay what they're told to, and another customer
 # begins.
 {
