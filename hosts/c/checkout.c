@@ -209,37 +209,62 @@ static void offer(ck_Form form, int64_t value) {
   print_order("store", decision.accept);
 }
 
-static void handle(const char *line) {
-  char word[16];
-  int64_t a = 0, b = 0;
-  int numbers = sscanf(line, "%15s %" SCNd64 " %" SCNd64, word, &a, &b) - 1;
-  if (numbers < 0) return;
-  int64_t ticket;
-  bool has_ticket = sscanf(line, "%*s ticket %" SCNd64, &ticket) == 1;
+static const char blanks[] = " \t\r\n";
 
-#define IS(name, count) (numbers == (count) && strcmp(word, name) == 0)
-#define ANSWERS(name) (has_ticket && strcmp(word, name) == 0)
-  if (IS("sale", 2)) after(ck_Till_begin_sale(&till, a, b));
-  else if (IS("coin", 1)) offer(ck_Form_coin, a);
-  else if (IS("note", 1)) offer(ck_Form_note, a);
-  else if (IS("cancel", 0)) after(ck_Till_cancel(&till));
-  else if (ANSWERS("stored")) after(ck_Till_report_intake(&till, ticket, ck_IntakeOutcome_stored));
-  else if (ANSWERS("given_back")) after(ck_Till_report_intake(&till, ticket, ck_IntakeOutcome_given_back));
-  else if (ANSWERS("diverted")) after(ck_Till_report_intake(&till, ticket, ck_IntakeOutcome_diverted));
-  else if (ANSWERS("jammed")) after(ck_Till_report_intake(&till, ticket, ck_IntakeOutcome_unknown));
-  else if (ANSWERS("dispensed")) after(ck_Till_report_payout(&till, ticket, ck_PayoutOutcome_dispensed));
-  else if (ANSWERS("empty")) after(ck_Till_report_payout(&till, ticket, ck_PayoutOutcome_empty));
-  else if (ANSWERS("stuck")) after(ck_Till_report_payout(&till, ticket, ck_PayoutOutcome_stuck));
-  else if (ANSWERS("timeout")) after(ck_Till_report_payout(&till, ticket, ck_PayoutOutcome_unknown));
-  else if (IS("requests", 0)) show_staff_screen();
-  else if (IS("refill", 2)) after(ck_Till_refill(&till, a, b));
-  else if (IS("count", 2)) after_number("surplus", ck_Till_count_tube(&till, a, b));
-  else if (IS("emptied_coins", 0)) after_number("expect", ck_Till_empty_cashbox(&till, ck_Form_coin));
-  else if (IS("emptied_notes", 0)) after_number("expect", ck_Till_empty_cashbox(&till, ck_Form_note));
-  else if (IS("arrived", 2)) after(ck_Till_resolve_doubt(&till, a, b, true));
-  else if (IS("missing", 2)) after(ck_Till_resolve_doubt(&till, a, b, false));
-  else if (IS("resume", 1)) after(ck_Till_resume_payout(&till, a));
-  else if (IS("by_hand", 1)) after_number("hand over", ck_Till_pay_by_hand(&till, a));
+// Says whether the whole line has this form, and reads a number for each # in it.
+static bool has_form(const char *line, const char *form, int64_t *numbers) {
+  for (line += strspn(line, blanks); *form; form++) {
+    size_t size;
+    if (*form == '#') {
+      char *end;
+      errno = 0;
+      *numbers++ = strtoll(line, &end, 10);
+      size = errno ? 0 : (size_t)(end - line);
+    } else {
+      size = *form == ' ' ? strspn(line, blanks) : *line == *form;
+    }
+
+    if (size == 0) return false;
+    line += size;
+  }
+
+  return line[strspn(line, blanks)] == '\0';
+}
+
+static void report_intake(int64_t ticket, ck_IntakeOutcome outcome) {
+  after(ck_Till_report_intake(&till, ticket, outcome));
+}
+
+static void report_payout(int64_t ticket, ck_PayoutOutcome outcome) {
+  after(ck_Till_report_payout(&till, ticket, outcome));
+}
+
+static void handle(const char *line) {
+  int64_t n[2];
+
+#define IS(form) has_form(line, form, n)
+  if (IS("")) return;
+  if (IS("sale # #")) after(ck_Till_begin_sale(&till, n[0], n[1]));
+  else if (IS("coin #")) offer(ck_Form_coin, n[0]);
+  else if (IS("note #")) offer(ck_Form_note, n[0]);
+  else if (IS("cancel")) after(ck_Till_cancel(&till));
+  else if (IS("stored ticket #")) report_intake(n[0], ck_IntakeOutcome_stored);
+  else if (IS("given_back ticket #")) report_intake(n[0], ck_IntakeOutcome_given_back);
+  else if (IS("diverted ticket #")) report_intake(n[0], ck_IntakeOutcome_diverted);
+  else if (IS("jammed ticket #")) report_intake(n[0], ck_IntakeOutcome_unknown);
+  else if (IS("dispensed ticket #")) report_payout(n[0], ck_PayoutOutcome_dispensed);
+  else if (IS("empty ticket #")) report_payout(n[0], ck_PayoutOutcome_empty);
+  else if (IS("stuck ticket #")) report_payout(n[0], ck_PayoutOutcome_stuck);
+  else if (IS("timeout ticket #")) report_payout(n[0], ck_PayoutOutcome_unknown);
+  else if (IS("requests")) show_staff_screen();
+  else if (IS("refill # #")) after(ck_Till_refill(&till, n[0], n[1]));
+  else if (IS("count # #")) after_number("surplus", ck_Till_count_tube(&till, n[0], n[1]));
+  else if (IS("emptied_coins")) after_number("expect", ck_Till_empty_cashbox(&till, ck_Form_coin));
+  else if (IS("emptied_notes")) after_number("expect", ck_Till_empty_cashbox(&till, ck_Form_note));
+  else if (IS("arrived # #")) after(ck_Till_resolve_doubt(&till, n[0], n[1], true));
+  else if (IS("missing # #")) after(ck_Till_resolve_doubt(&till, n[0], n[1], false));
+  else if (IS("resume #")) after(ck_Till_resume_payout(&till, n[0]));
+  else if (IS("by_hand #")) after_number("hand over", ck_Till_pay_by_hand(&till, n[0]));
   else puts("unknown event");
 }
 
