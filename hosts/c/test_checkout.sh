@@ -163,6 +163,16 @@ unknown event
 unknown event
 END
 
+# A second checkout can't use the till while the first is running.
+mkfifo keyboard
+"$checkout" < keyboard > screen &
+exec 3> keyboard 4< screen
+echo cancel >&3
+read -r _ <&4
+stops "in use"
+exec 3>&- 4<&-
+wait $!
+
 mkdir till.new
 stops "can't save"
 rmdir till.new
