@@ -44,7 +44,7 @@ The rules depend on your program doing its part:
 - **Report each answer under the ticket of the order that it's about,** which needn't be the latest. That's how a late or repeated answer is refused.
 - **Report `unknown` unless you're sure,** and never retry an order yourself. If the mechanism answers later, pass that to `resolve_doubt`.
 - After a restart, ask for the `receipt` of your last sale before you begin another. It says whether that sale was paid. Or do as the checkout does: when `next_payout` gives a receipt, which moves no money, pass that on before you save. A restart may then give it again, so release a sale's goods only once.
-- Use a till from one thread at a time, and free each list that it returns.
+- Use a till from one thread at a time, let only one program load its snapshot, and free each list that it returns.
 
 A setup has up to 64 tubes of up to 10,000 pieces, each worth up to 10,000 TL. Call `new` inside `ck_TRY`, as the checkout does, since a setup that breaks the header's rules stops the call. A price is at most 100 million TL.
 

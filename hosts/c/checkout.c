@@ -16,6 +16,7 @@
 #include <stdio.h>
 #include <stdlib.h>
 #include <string.h>
+#include <sys/file.h>
 #include <sys/stat.h>
 #include <unistd.h>
 
@@ -59,24 +60,30 @@ static const char *const problems[] = {
 };
 
 static ck_Till till;
+static int folder;
 
 static _Noreturn void die(const char *what, const char *why) {
   fprintf(stderr, "%s: %s\n", what, why);
   exit(1);
 }
 
+// Two checkouts would each pay the same debts, and save over each other's records.
+static void lock_folder(void) {
+  folder = open(".", O_RDONLY);
+  if (folder < 0 || flock(folder, LOCK_EX | LOCK_NB)) {
+    die("can't load", errno == EWOULDBLOCK ? "the till is in use" : strerror(errno));
+  }
+}
+
 // Nothing may move until this has returned, so if it fails the checkout stops.
 static void save(void) {
   ck_U8List snapshot = ck_Till_snapshot(&till);
   FILE *file = fopen("till.new", "wb");
-  int folder = open(".", O_RDONLY);
-  if (!file || folder < 0 || fwrite(snapshot.data, 1, snapshot.size, file) != snapshot.size ||
-      fflush(file) || fsync(fileno(file)) || fclose(file) || rename("till.new", "till.state") ||
-      fsync(folder)) {
+  if (!file || fwrite(snapshot.data, 1, snapshot.size, file) != snapshot.size || fflush(file) ||
+      fsync(fileno(file)) || fclose(file) || rename("till.new", "till.state") || fsync(folder)) {
     die("can't save", strerror(errno));
   }
 
-  close(folder);
   ck_drop_U8List(&snapshot);
 }
 
@@ -270,6 +277,7 @@ static void handle(const char *line) {
 
 int main(void) {
   setvbuf(stdout, NULL, _IOLBF, 0);
+  lock_folder();
   load();
   carry_on();
   check_printed();
