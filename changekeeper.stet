@@ -588,14 +588,16 @@ pub data Status {
   still_due: Amount,
 }
 
+// Says what the till is doing, and for which sale.
 export fn Till.status(self) -> Status {
+  // **No debt is forgotten.** `debts` leaves out the current sale, so an idle till must have none.
   claim result.sale == @current_sale()
   claim match @phase {
-    :idle => result.stage is :idle
-    :collecting(_) => result.stage is :collecting
-    :storing(_) => result.stage is :storing
-    :paying(_) => result.stage is :paying
-    :dispensing(_) => result.stage is :dispensing
+    :idle => result.stage is :idle and result.sale is none
+    :collecting(sale) => result.stage is :collecting and result.sale == sale
+    :storing(intake) => result.stage is :storing and result.sale == intake.sale
+    :paying(sale) => result.stage is :paying and result.sale == sale
+    :dispensing(payout) => result.stage is :dispensing and result.sale == payout.sale
   }
 
   claim if result.stage is :collecting | :storing {
