@@ -1,3 +1,4 @@
+import codec
 import ./lira { coin, note, small_setup }
 
 // The counts are of 10, 25 and 50 kuruş, and 1, 5 and 10 TL.
@@ -443,6 +444,39 @@ test "a snapshot that's damaged or cut short is refused" {
     expect Till.restore(snapshot) fails :damaged_snapshot
     snapshot[at] ^= 1
   }
+}
+
+test "blank storage isn't taken for a new till" {
+  // Four zeros, and eight bytes of erased flash, each end with their own checksum.
+  snapshot = List.filled(each(0..=16), each(u8(0), u8(255)))
+  expect Till.restore(snapshot) fails :damaged_snapshot
+}
+
+// The first version saved this, with a debt, three failed tubes and a note on its way in. Tills
+// keep their snapshots through an update, so never write this one afresh.
+const first_version_snapshot: List<Text> = [
+  "84994119906bb978e884a72cdf309c45a08f841105949191a545e4000a183201a9021f879491c041d40ac041",
+  "d41819c041d41832c041d41864c0a79d19f401c0a79d19e803c041d419f401c0a79d19d007c0a79d19204ea6",
+  "04784c4a50a86c45e4e0844006e018623c91a5821f879491c041d40a0a04140107e0844006e018623c91a582",
+  "1f879491c041d418190a04140000c0dd69844006e018623c91a5821f879491c041d418320a04140001c05e4f",
+  "844006e018623c91a5821f879491c041d418640a04140000e0844006e018623c91a5821f879491c0a79d19f4",
+  "010a04140000e0844006e018623c91a5821f879491c0a79d19e8030a04140002841105949191a545e4000018",
+  "3200066401876e4e044fa75edc6f78a57cdd2ceb19520319e80318321864001952036202834006f2d62afa82",
+  "1f879491c041d4186402c15bea0302876e4e044fa75edc6f78a57cdd2ceb19d00719f20319f20300000060c1",
+  "1c0d83bb632a8cb0ed834006f2d62afa821f879491c0a79d19e80306c15bea05010226ca4706",
+]
+
+test "a snapshot from the first version is restored" {
+  snapshot = codec.from_hex(first_version_snapshot.join("")) else panic("it's hex")
+  var till = Till.restore(snapshot)
+  expect till.status() == Status { stage: :paying, sale: 2, still_due: 0 }
+  expect till.figures(1) == (1000, 850, 0, 150) and till.figures(2) == (2010, 0, 0, 2010)
+  expect till.doubts(1) == [Order { ticket: 2, piece: coin(100), place: :tube(3) }]
+  expect till.doubts(2) == [Order { ticket: 6, piece: note(1000), place: :tube(5) }]
+  expect till.stock.tubes.map(tube => tube.count) == [7, 0, 1, 0, 0, 2]
+  expect till.stock.tubes.map(tube => tube.fault) == [none, none, :stuck, :unsure, none, :unsure]
+  expect till.stock.tubes[0].is_diverting and till.empty_cashbox(:coin) == 10
+  expect till.ordered() == Order { ticket: 7, piece: coin(10), place: :tube(0) }
 }
 
 test "a sale that the till doesn't know has nothing in doubt" {
