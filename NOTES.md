@@ -4,6 +4,12 @@
 - **Who rounds a price?** The 1 kuruş coin is hardly used, and the spec gives no rounding rule. The library never rounds. It refuses a price that the till's pieces can't add up to, such as 12.99 TL where the smallest coin is 5 kuruş, so the checkout has to round first.
 - **Should a till overpay when it can't pay exactly?** It doesn't. It pays as much as it can, and states the rest as owed.
 - **Who gets the benefit of the doubt?** A piece whose fate is unknown is stated as owed, but isn't paid until someone finds that the customer doesn't have it. A shop may prefer to pay small amounts at once.
+- **May a refund rely on the piece that's being accepted?** It does, so that an empty till can take part of a price. If an empty till's first 20 TL note is then diverted to the cashbox, a cancel pays nothing, and 20 TL is stated as owed. Likewise a note that completes a sale is checked only for its change, so if it jams, the till may be unable to refund it. Asking for a refund from the stock alone would close both, and turn more money away.
+- **Should a refund be limited in how many coins it spends?** It isn't. Putting in a 100 TL note and canceling can take 135 coins, scarce ones included, so a till can be used to change money. It could refuse a part payment that it could refund only from its reserves.
+- **Should a tube with no reserve ask for a refill?** It never does, even when it's empty, as `reserve` sets both what's scarce and when staff are called. They could be two settings.
+- **Should paying by hand be confirmed?** A debt counts as paid once `pay_by_hand` is saved, which is before staff are told the amount. If the power fails just then, it's gone from `debts`, and only the staff who asked know that it's unpaid. It could stay in doubt until they confirm.
+- **Should a resolved piece be put back in the count?** A piece whose outcome was unknown is left out of its tube's count or its cashbox's value, even once it's resolved, since staff may have counted it by then. If it's there, they find it as a surplus.
+- **Should the setup's limits be tighter?** They allow tills far beyond a checkout's, on which one call takes half a minute or more. README.md has the times.
 
 ## Rules that must always hold
 1. **The till takes my money only if it can give me my change, or my money back,** from stock that it's sure of.
@@ -17,12 +23,11 @@
 - A cancel that comes while a piece is being stored waits for it. If that piece completes the sale, the sale stands, since a note in the cashbox may be beyond refunding.
 - A refund is of the same value, and not always of the same pieces.
 - A piece whose intake is unknown cancels the sale, and counts as taken and in doubt. If the customer turns out to have it, it counts as returned.
-- A piece whose outcome was unknown is left out of its tube's count or its cashbox's value, even once it's resolved. If it's there, staff find it as a surplus.
 - A diverted piece counts toward the sale, but can't be paid out again. If the refund relied on it, what can't be paid is stated as owed.
 - A tube that's empty against its count, stuck or unsure neither pays nor takes pieces until staff count it. One that has diverted a piece still pays. One that just reaches 0 stays in service.
 - A piece goes to the emptiest working tube of its kind that has room, and otherwise to the cashbox. If that's full or jammed, the piece is given back.
 - Staff are asked to bring a tube up to `refill_to` once it's below its `reserve`, and to empty a cashbox at nine tenths full.
-- Change is paid largest piece first.
+- Each piece paid is the largest in a fresh plan for what's left. So large pieces come first, except now and then where two plans cost the same.
 - A sale's number is refused if it's the latest sale's, or that of a sale that was still owed something when the latest began.
 - A sale that was collecting or paying carries on after a restart. The checkout decides whether the customer is still there.
 - A debt that staff pay by hand comes from outside the till, and counts as returned.

@@ -51,7 +51,14 @@ A setup has up to 64 tubes of up to 10,000 pieces, each worth up to 10,000 TL. C
 ## How change is chosen
 The till pays as much of the amount as it can, and never more, by the cheapest plan. A piece costs 1 while its tube stays at or above its `reserve`. Below that it costs `1 + 9 × (reserve − pieces left) / reserve`, rounded up, so the last one costs 10. A scarce coin is therefore spared if a few others will do, but not if it would take a heap.
 
-With lira, the slowest call in our tests took about 5 ms for 10 or 13 tubes, and 40 ms for the largest till. The search grows with the reserves, so keep those to what's really scarce. With 13 hoppers of 1,500 wholly in reserve it took 12 ms, and with the largest till wholly in reserve, 13 s.
+With lira and up to 13 tubes of 1,500, the slowest call that we've measured took about 30 ms, with every piece in reserve. The search grows with the reserves and the amount, so keep reserves to what's really scarce. Time any setup that's larger, since its limits allow these:
+
+| Setup | Call | Time |
+|-|-|-|
+| 64 tubes of 7,500, with reserves of 1,250 | The slowest in our tests | Under 40 ms |
+| The same, run down to 1,200 each | One piece of a 20,000 TL refund | 1.4 s |
+| 64 tubes of 7,500, wholly in reserve | One piece of a 20,000 TL refund | 32 s |
+| 64 tubes with random values up to 200 TL, in place of lira | An offer of a 10,000 TL piece | 30 s |
 
 ## What's proved
 The proofs are about the till's records. They take each report from a mechanism or from staff as true, and suppose that your program does its part, as above.
@@ -94,6 +101,7 @@ Each call's claims are at its top, and promises.stet has those about several cal
 ## What's only tested
 - That the plan is the cheapest, so that scarce coins are spared, and that its largest piece is paid first. Plans are compared with two exhaustive searches.
 - That the records follow the real money through a run of sales. A model shop in tests/ runs customers through jams, faults, cancels, stopped payouts, power cuts and staff visits, on tills with random tubes and cashboxes.
-- That a damaged snapshot is refused.
-- Which reason is given for a refusal, that lists are in order and have no repeats, and that `doubts` lists nothing extra.
-- The C checkout, and the speed. test/hosts.sh runs both, and prints the times without judging them.
+- That a damaged snapshot is refused, and that one from the first version is restored.
+- Which reason is given for a refusal, that `debts` and `requests` are in order, that lists have no repeats, and that `doubts` lists nothing extra.
+- The C checkout, with stray answers and garbled lines before every event, and a power cut at every save.
+- The speed. test/hosts.sh prints some times without judging them.

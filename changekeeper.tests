@@ -208,6 +208,14 @@ test "a diverted piece counts toward the sale, but not as change" {
   expect till.accepted(coin(100)).place == :cashbox(:coin)
 }
 
+test "a refund that relied on a diverted piece is stated as owed" {
+  var till = selling(5000, [])
+  till.insert(note(1000), :diverted)
+  expect till.offer(:coin, 100) == :give_back(:no_refund)
+  till.cancel()
+  expect till.pay_out().is_empty() and till.figures() == (1000, 0, 0, 1000)
+}
+
 test "a piece that jams on its way in is in doubt, and the earlier ones are refunded" {
   var till = selling(1100, [])
   till.insert(coin(100))

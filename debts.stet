@@ -21,7 +21,7 @@ export fn Till.debts(self) -> List<Receipt> {
   })
 }
 
-// Returns a sale's orders whose outcome was unknown, and hasn't been resolved.
+// Returns a sale's orders whose outcome was unknown, and hasn't been resolved, in no set order.
 export fn Till.doubts(self, sale: Int) -> List<Order> {
   claim if @accounts.get(sale) is some(account) {
     every _, order in account.doubts {
