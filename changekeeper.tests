@@ -1,5 +1,5 @@
 import codec
-import ./lira { coin, note, small_setup }
+import ./lira { coin, note, sample_setup, small_setup }
 
 // The counts are of 10, 25 and 50 kuruş, and 1, 5 and 10 TL.
 fn till_with(counts: [Int], box_capacity: Count = 50) -> Till {
@@ -498,4 +498,27 @@ test "staff can't pay out a customer's credit while a piece is being stored" {
   till.insert(coin(100))
   _ = till.accepted(coin(100))
   expect till.pay_by_hand(1) fails :wrong_stage
+}
+
+// The sample checkout's till has thirty 1 TL coins, and fails on the first of sale number 1's
+// three.
+fn owing_three_lira(outcome: PayoutOutcome = :stuck) -> Till {
+  var till = Till.new(sample_setup())
+  _ = till.count_tube(4, 30)
+  till.begin_sale(1, 700)
+  till.insert(note(1000))
+  expect till.pay_out([outcome]) == [100]
+  till
+}
+
+// Returns each debt's sale, what it's owed, and how much of that is in doubt.
+fn Till.listed(self) -> List<(Int, Int, Int)> {
+  @debts().map(debt => (debt.sale, debt.owed, debt.in_doubt))
+}
+
+test "a payment by hand that a power cut interrupted is still owed" {
+  var till = owing_three_lira()
+  _ = till.pay_by_hand(1)
+  till = Till.restore(till.snapshot())
+  expect till.listed() == [(1, 300, 300)]
 }
