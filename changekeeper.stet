@@ -85,6 +85,10 @@ pub type Till {
   claim every method except [report_payout, resolve_doubt] {
     keeps_doubts(old @accounts, @accounts, none)
   }
+  // **No debt is wiped out.** Money counts as returned only on word that the customer has it.
+  claim every method except [report_payout, resolve_doubt] {
+    keeps_returns(old @accounts, @accounts)
+  }
   // **Known stock.** It changes only on a report from a mechanism or from staff.
   claim every method except [
     report_intake,
@@ -132,6 +136,11 @@ spec fn keeps_charges(before: Map<Int, Account>, after: Map<Int, Account>) -> Bo
       and now.taken == was.taken
       and now.sold == was.sold
   }
+}
+
+// Says that each sale has returned the same as before, which is nothing if it's new.
+spec fn keeps_returns(before: Map<Int, Account>, after: Map<Int, Account>) -> Bool {
+  every sale, now in after { now.returned == (before.get(sale)?.returned else 0) }
 }
 
 // Says that each piece that was in doubt still is, apart from the one with that ticket.
