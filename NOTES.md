@@ -7,17 +7,17 @@
 - **May a refund rely on the piece that's being accepted?** It does, so that an empty till can take part of a price. If an empty till's first 20 TL note is then diverted to the cashbox, a cancel pays nothing, and 20 TL is stated as owed. Likewise a note that completes a sale is checked only for its change, so if it jams, the till may be unable to refund it. Asking for a refund from the stock alone would close both, and turn more money away.
 - **Should a refund be limited in how many coins it spends?** It isn't. Putting in a 100 TL note and canceling can take 135 coins, scarce ones included, so a till can be used to change money. It could refuse a part payment that it could refund only from its reserves.
 - **Should a tube with no reserve ask for a refill?** It never does, even when it's empty, as `reserve` sets both what's scarce and when staff are called. They could be two settings.
-- **Should paying by hand be confirmed?** A debt counts as paid once `pay_by_hand` is saved, which is before staff are told the amount. If the power fails just then, it's gone from `debts`, and only the staff who asked know that it's unpaid. It could stay in doubt until they confirm.
 - **Should a resolved piece be put back in the count?** A piece whose outcome was unknown is left out of its tube's count or its cashbox's value, even once it's resolved, since staff may have counted it by then. If it's there, they find it as a surplus.
 - **Should the setup's limits be tighter?** They allow tills far beyond a checkout's, on which one call takes half a minute or more. README.md has the times.
 
 ## Rules that must always hold
 1. **The till takes my money only if it can give me my change, or my money back,** from stock that it's sure of.
 2. **Every kuruş is accounted for.** What I put in equals the sale, plus what I got back, plus what I'm told that I'm owed.
-3. **Nothing is paid out twice.** A payout with an unknown outcome isn't repeated until someone has found out what happened, even after a power cut.
+3. **Nothing is paid out twice.** That goes for the till, for staff and for both together. A payout with an unknown outcome isn't repeated until someone has found out what happened, even after a power cut.
 4. **A jam doesn't cost me my change.** The till pays all that it can from its other tubes, and remembers the rest until it's paid.
 5. **I'm charged the price once, or not at all.** If I cancel before my last piece is accepted, all that I put in is mine again.
 6. **Scarce coins are kept for the customers who need them,** and staff are told which tube needs how many.
+7. **My debt counts as paid by hand only once staff have said that they handed it over.**
 
 ## Other rules
 - A cancel that comes while a piece is being stored waits for it. If that piece completes the sale, the sale stands, since a note in the cashbox may be beyond refunding.
@@ -30,5 +30,6 @@
 - Each piece paid is the largest in a fresh plan for what's left. So large pieces come first, except now and then where two plans cost the same.
 - A sale's number is refused if it's the latest sale's, or that of a sale that was still owed something when the latest began.
 - A sale that was collecting or paying carries on after a restart. The checkout decides whether the customer is still there.
-- A debt that staff pay by hand comes from outside the till, and counts as returned.
+- A payment by hand comes from outside the till, and is of all that's payable to a sale that isn't under way. A sale can have several waiting, each under its own ticket.
+- Staff answer a payment by hand with its sale's number and its ticket, at any stage. If it wasn't handed over and the till is paying that sale, the till pays it too.
 - The setup is part of the snapshot. To change it, settle the debts and make a new till.

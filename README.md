@@ -37,12 +37,14 @@ Each name begins with `ck_Till_`. Pieces move one at a time, each under its own 
 | The stage is `paying` | `next_payout` and `report_payout` in turn, until it gives the receipt |
 | A mechanism notices a fault | `report_fault` |
 | Staff look after the stock | `requests` and `tube_count`, and then `refill`, `count_tube` or `empty_cashbox` |
-| Someone is owed money | `debts` and `doubts`, and then `resolve_doubt`, `resume_payout` or `pay_by_hand` |
+| Someone is owed money | `debts`, with each one's `doubts` and `hand_payments`, and then `resolve_doubt` or `resume_payout` |
+| Staff pay a debt themselves | `pay_by_hand` for the amount and a ticket, and `report_hand_payment` once they say whether they handed it over |
 
 The rules depend on your program doing its part:
-- **Save a `snapshot` durably after each call that changes the till, and before you act on its answer.** `restore` then treats a piece that was moving as unknown. Never fall back to an older snapshot.
+- **Save a `snapshot` durably after each call that changes the till, and before you act on its answer.** `restore` then treats a piece that was moving as unknown. Never fall back to an older snapshot. One from an earlier version restores, but a version without `report_hand_payment` can't read today's.
 - **Report each answer under the ticket of the order that it's about,** which needn't be the latest. That's how a late or repeated answer is refused.
 - **Report `unknown` unless you're sure,** and never retry an order yourself. If the mechanism answers later, pass that to `resolve_doubt`.
+- **Show each debt's `hand_payments` to staff,** and report only what they say. Until then the amount is owed and in doubt, through any restarts and other sales.
 - After a restart, ask for the `receipt` of your last sale before you begin another. It says whether that sale was paid. Or do as the checkout does: when `next_payout` gives a receipt, which moves no money, pass that on before you save. A restart may then give it again, so release a sale's goods only once.
 - Use a till from one thread at a time, let only one program load its snapshot, and free each list that it returns.
 
@@ -74,10 +76,12 @@ The proofs are about the till's records. They take each report from a mechanism 
 - Whatever has jammed so far, if nothing more does, the payout ends, and has paid the most that the working tubes could without overpaying.
 - A payout is ordered only from a working tube that's known to hold the piece, and only out of money that the customer is owed and that isn't in doubt.
 - A piece stays in doubt until it's reported or resolved, and can be paid again only if that says that the customer doesn't have it. No ticket is given twice.
+- A payment by hand is of just what's owed and not in doubt, and puts that in doubt. `hand_payments` lists it until staff answer under its ticket, which they can do once. It's then returned if they handed it over, and otherwise payable again. No other call changes it.
 
 **The books**
 - On every receipt, the money taken equals the sale plus the money returned plus the amount owed. A sale is charged its price or nothing, and canceling moves no money.
 - A sale that's owed something is never forgotten, and work on another sale never changes its figures. Once it has ended, `debts` lists it, and staff can pay the part that isn't in doubt.
+- Money counts as returned only on a report or a finding that the customer has a piece, or on staff's word that they handed it over.
 
 **The stock**
 - The stock changes only on a report from a mechanism or from staff, or a power cut while a piece is moving, and only in the places concerned. A tube gains one for a piece that's stored, and loses one for a piece that has left or may have.
@@ -101,7 +105,7 @@ Each call's claims are at its top, and promises.stet has those about several cal
 ## What's only tested
 - That the plan is the cheapest, so that scarce coins are spared, and that its largest piece is paid first. Plans are compared with two exhaustive searches.
 - That the records follow the real money through a run of sales. A model shop in tests/ runs customers through jams, faults, cancels, stopped payouts, power cuts and staff visits, on tills with random tubes and cashboxes.
-- That a damaged snapshot is refused, and that one from the first version is restored.
+- That a damaged snapshot is refused, and that those from earlier versions are restored.
 - Which reason is given for a refusal, that `debts` and `requests` are in order, that lists have no repeats, and that `doubts` lists nothing extra.
 - The C checkout, with stray answers and garbled lines before every event, and a power cut at every save.
 - The speed. test/hosts.sh prints some times without judging them.

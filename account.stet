@@ -4,6 +4,8 @@ import bytes { Bytes }
 import ./money { Amount, PieceValue, Price, max_price }
 import ./stock { Order, Ticket }
 
+pub type HandAmount = Amount where it > 0
+
 pub type Account {
   pub readonly price: Price,
   pub readonly taken: Amount = 0,
@@ -11,13 +13,15 @@ pub type Account {
   pub readonly returned: Amount = 0,
   // The customer's money that the till is sure it still has. Nothing else is ever paid out.
   pub readonly payable: Amount = 0,
-  // The value of the pieces that the customer may or may not have, and the orders for them.
+  // The money that the customer may or may not have, and the orders and payments that make it up.
   pub readonly in_doubt: Amount = 0,
   pub readonly doubts: Map<Ticket, Order> = Map(),
+  pub readonly hand_payments: Map<Ticket, HandAmount> = Map(),
 }
   // **Every kuruş is accounted for.**
   claim @taken == @sold + @returned + @payable + @in_doubt
-  claim @in_doubt == @doubts.values().sum(order => order.piece.value)
+  claim @in_doubt
+    == @doubts.values().sum(order => order.piece.value) + @hand_payments.values().sum()
   // **Charged once, or not at all.**
   claim @sold == 0 or @sold == @price
 
@@ -85,8 +89,18 @@ pub fn Account.resolve(edit self, ticket: Ticket, customer_has_it: Bool) {
   if customer_has_it { @returned += value } else { @payable += value }
 }
 
-// Counts all that's payable as returned, and returns that amount.
-pub fn Account.return_all(edit self) -> Amount {
-  @returned += @payable
-  replace(edit @payable, 0)
+// Sets aside all that's payable for staff to hand over, and returns that amount.
+pub fn Account.start_hand_payment(edit self, ticket: Ticket) -> HandAmount {
+  require @payable > 0, not @hand_payments.has(ticket)
+
+  amount = replace(edit @payable, 0)
+  @in_doubt += amount
+  @hand_payments[ticket] = amount
+  amount
+}
+
+pub fn Account.end_hand_payment(edit self, ticket: Ticket, was_handed_over: Bool) {
+  amount = @hand_payments.swap_remove(ticket) else panic("only a payment that was started is ended")
+  @in_doubt -= amount
+  if was_handed_over { @returned += amount } else { @payable += amount }
 }

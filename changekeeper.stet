@@ -8,7 +8,7 @@ must only panic explicitly
 
 import bytes { Bytes }
 import crc
-import ./account { Account, Receipt }
+import ./account { Account, HandAmount, Receipt }
 import ./money { Amount, Count, Form, Piece, PieceValue, Price }
 import ./stock {
   Cashbox, Fault, Order, Place, Setup, Stock, Ticket, Tube, TubeSetup, any_tube_will_do,
@@ -20,7 +20,7 @@ import ./stock {
 pub type Problem =
   // The call doesn't belong to the stage that the till is in.
   | wrong_stage
-  // No piece with that ticket is waiting for this answer. It may have been answered already.
+  // Nothing with that ticket is waiting for this answer. It may have been answered already.
   | wrong_ticket
   | bad_price
   // The till's pieces can't add up to this price, so it has to be rounded first.
@@ -52,7 +52,7 @@ pub type Till {
     :storing(intake) => {
       @accounts.get(intake.sale) is some(account)
         and is_part_paid(account)
-        and intake.order.ticket == @last_ticket
+        and intake.order.ticket <= @last_ticket
         and fits(intake.order.piece, intake.order.place, @stock.tubes)
     }
     :paying(sale) => @accounts.has(sale)
@@ -67,6 +67,12 @@ pub type Till {
   claim every _, account in @accounts {
     every ticket, _ in account.doubts { ticket <= @last_ticket }
   }
+  // Nor can a payment by hand be mistaken for a piece, so no mechanism's report can settle it.
+  claim every _, account in @accounts {
+    every ticket, _ in account.hand_payments {
+      ticket <= @last_ticket and not account.doubts.has(ticket) and not is_moving(ticket, @phase)
+    }
+  }
   // **No debt is forgotten,** and a sale's figures change only in the calls that move its money.
   claim every method except [
     begin_sale,
@@ -75,6 +81,7 @@ pub type Till {
     report_payout,
     resolve_doubt,
     pay_by_hand,
+    report_hand_payment,
     give_up_on_moving_piece,
   ] { identical(@accounts, old @accounts) }
   // **Charged once, or not at all.** Only a piece that comes in changes what's taken or sold.
@@ -85,8 +92,12 @@ pub type Till {
   claim every method except [report_payout, resolve_doubt] {
     keeps_doubts(old @accounts, @accounts, none)
   }
+  // Only staff's answer takes a payment by hand out of doubt.
+  claim every method except [report_hand_payment] {
+    keeps_hand_payments(old @accounts, @accounts, none)
+  }
   // **No debt is wiped out.** Money counts as returned only on word that the customer has it.
-  claim every method except [report_payout, resolve_doubt] {
+  claim every method except [report_payout, resolve_doubt, report_hand_payment] {
     keeps_returns(old @accounts, @accounts)
   }
   // **Known stock.** It changes only on a report from a mechanism or from staff.
@@ -149,6 +160,28 @@ spec fn keeps_doubts(before: Map<Int, Account>, after: Map<Int, Account>, but: I
     every ticket, order in account.doubts {
       ticket == but or (after.get(sale) is some(now) and now.doubts.get(ticket) == order)
     }
+  }
+}
+
+// Says that each payment by hand that was waiting still is, apart from the one with that ticket.
+spec fn keeps_hand_payments(
+  before: Map<Int, Account>,
+  after: Map<Int, Account>,
+  but: Int?,
+) -> Bool {
+  every sale, account in before {
+    every ticket, amount in account.hand_payments {
+      ticket == but or (after.get(sale) is some(now) and now.hand_payments.get(ticket) == amount)
+    }
+  }
+}
+
+// Says that a mechanism is moving the piece with this ticket.
+spec fn is_moving(ticket: Ticket, phase: Phase) -> Bool {
+  match phase {
+    :storing(intake) => intake.order.ticket == ticket
+    :dispensing(payout) => payout.ticket == ticket
+    :idle | :collecting(_) | :paying(_) => false
   }
 }
 

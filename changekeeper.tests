@@ -368,8 +368,10 @@ test "staff pay a debt once, and not the part in doubt" {
   var (till, ticket) = with_debt()
   till.begin_sale(2, 100)
   expect till.debts().map(debt => (debt.sale, debt.owed)) == [(1, 150)]
-  expect till.pay_by_hand(1) == 50
+  payment = till.pay_by_hand(1)
+  expect payment.amount == 50
   expect till.pay_by_hand(each(1, 3)) fails :nothing_payable
+  till.report_hand_payment(1, payment.ticket, was_handed_over: true)
 
   till.resolve_doubt(1, ticket, customer_has_it: true)
   expect till.resolve_doubt(1, ticket, customer_has_it: false) fails :wrong_ticket
@@ -516,9 +518,108 @@ fn Till.listed(self) -> List<(Int, Int, Int)> {
   @debts().map(debt => (debt.sale, debt.owed, debt.in_doubt))
 }
 
+// The version that paid by hand in one step saved this, at the end of `owing_three_lira`. Never
+// write it afresh.
+const one_step_snapshot: List<Text> = [
+  "84994119906bb978e884a72cdf309c45a08f841105949191a545e4000019e80300ac021f879491c041d405c0",
+  "41d40ac041d41819c041d41832c041d41864c0a79d19f401c0a79d19d007c041d419f401c0a79d19e803c0a7",
+  "9d198813c0a79d191027c0a79d19204ea704784c4a50a86c45e4e0844006e018623c91a5821f879491c041d4",
+  "0518280a18500000e0844006e018623c91a5821f879491c041d40a18280a18500000e0844006e018623c91a5",
+  "821f879491c041d4181918280a18500000e0844006e018623c91a5821f879491c041d4183218280a18500000",
+  "c0dd69844006e018623c91a5821f879491c041d41864183c14185000181ee0844006e018623c91a5821f8794",
+  "91c0a79d19f4011405183c0000e0844006e018623c91a5821f879491c0a79d19d0071405183c000084110594",
+  "9191a545e40019e80319580201026201876e4e044fa75edc6f78a57cdd2ceb19bc0219e803192c01000019bc",
+  "0260c0920ca23357de",
+]
+
+test "a debt is paid by hand once staff say so, even one from before they had to" {
+  saved = codec.from_hex(one_step_snapshot.join("")) else panic("it's hex")
+  var till = if each(false, true) { Till.restore(saved) } else { owing_three_lira() }
+  expect till.figures() == (1000, 700, 0, 300) and till.listed() == [(1, 300, 0)]
+  payment = till.pay_by_hand(1)
+  expect payment.amount == 300 and till.listed() == [(1, 300, 300)]
+
+  till.report_hand_payment(1, payment.ticket, was_handed_over: true)
+  expect till.report_hand_payment(1, payment.ticket, each(false, true)) fails :wrong_ticket
+  expect till.figures() == (1000, 700, 300, 0) and till.listed().is_empty()
+}
+
 test "a payment by hand that a power cut interrupted is still owed" {
   var till = owing_three_lira()
-  _ = till.pay_by_hand(1)
+  payment = till.pay_by_hand(1)
   till = Till.restore(till.snapshot())
+  expect till.listed() == [(1, 300, 300)] and till.hand_payments(1) == [payment]
+  expect till.pay_by_hand(1) fails :nothing_payable
+  expect till.resume_payout(1) fails :nothing_payable
+
+  till.report_hand_payment(1, payment.ticket, was_handed_over: false)
+  expect till.listed() == [(1, 300, 0)] and till.hand_payments(1).is_empty()
+  _ = till.count_tube(4, 30)
+  till.resume_payout(1)
+  expect till.pay_out() == [100, 100, 100] and till.figures() == (1000, 700, 300, 0)
+}
+
+test "what becomes payable during a payment by hand is paid under another ticket" {
+  var till = owing_three_lira(:unknown)
+  expect till.listed() == [(1, 300, 100)]
+  first = till.pay_by_hand(1)
+  expect first.amount == 200 and till.listed() == [(1, 300, 300)]
+  till.resolve_doubt(1, till.doubts(1)[0].ticket, customer_has_it: false)
+  expect till.listed() == [(1, 300, 200)]
+  second = till.pay_by_hand(1)
+  expect second.amount == 100 and second.ticket != first.ticket
+  expect till.listed() == [(1, 300, 300)] and till.hand_payments(1) == [first, second]
+
+  till.report_hand_payment(1, first.ticket, was_handed_over: true)
+  till.report_hand_payment(1, second.ticket, was_handed_over: false)
+  expect till.figures() == (1000, 700, 200, 100) and till.listed() == [(1, 100, 0)]
+}
+
+test "or the till pays it, and the payment by hand too if that comes to nothing" {
+  var till = owing_three_lira(:unknown)
+  piece = till.doubts(1)[0]
+  payment = till.pay_by_hand(1)
+  expect till.report_hand_payment(1, piece.ticket, each(false, true)) fails :wrong_ticket
+  till.resolve_doubt(1, piece.ticket, customer_has_it: false)
+  _ = till.count_tube(4, 30)
+  till.resume_payout(1)
+  order = till.ordered()
+
+  was_handed_over = each(false, true)
+  till.report_hand_payment(1, payment.ticket, was_handed_over)
+  till.report_payout(order.ticket, :dispensed)
+  expect till.pay_out().sum() == if was_handed_over { 0 } else { 200 }
+  expect till.figures() == (1000, 700, 300, 0)
+}
+
+test "a payment by hand holds up no other customer, and no mechanism answers for it" {
+  var till = owing_three_lira()
+  ticket = till.pay_by_hand(1).ticket
+  till.begin_sale(2, 1000)
+  till.insert(note(1000))
+  expect till.pay_out().is_empty() and till.figures(2) == (1000, 1000, 0, 0)
+
+  expect till.report_payout(ticket, :dispensed) fails :wrong_ticket
+  expect till.resolve_doubt(1, ticket, customer_has_it: true) fails :wrong_ticket
+  expect till.report_hand_payment(each(2, 3), ticket, true) fails :wrong_ticket
   expect till.listed() == [(1, 300, 300)]
+  till.report_hand_payment(1, ticket, was_handed_over: true)
+  expect till.figures() == (1000, 700, 300, 0) and till.listed().is_empty()
+}
+
+test "staff can start to pay by hand while another customer's note is being stored" {
+  var till = owing_three_lira()
+  till.begin_sale(2, 1000)
+  order = till.accepted(note(1000))
+  payment = till.pay_by_hand(1)
+  expect till.report_intake(payment.ticket, :stored) fails :wrong_ticket
+  if each(false, true) {
+    till = Till.restore(till.snapshot())
+    expect till.doubts(2) == [order]
+  } else {
+    till.report_intake(order.ticket, :stored)
+    expect till.figures(2) == (1000, 1000, 0, 0)
+  }
+
+  expect till.hand_payments(1) == [payment]
 }

@@ -76,26 +76,72 @@ export fn Till.resume_payout(edit self, sale: Int) fails Problem {
   @phase = :paying(sale)
 }
 
-// Records that staff are paying a debt from outside the till, and returns the amount to hand over.
-// That leaves out whatever is in doubt.
-export fn Till.pay_by_hand(edit self, sale: Int) -> Int fails Problem {
+// Tells staff to hand over an amount from outside the till. Report back with the ticket.
+pub data HandPayment { ticket: Ticket, amount: HandAmount }
+
+// Starts to pay a debt by hand, leaving out whatever is in doubt. The amount stays owed, and is
+// itself in doubt until staff answer with `report_hand_payment`.
+export fn Till.pay_by_hand(edit self, sale: Int) -> HandPayment fails Problem {
   claim keeps_other_sales(old @accounts, @accounts, sale)
   claim succeeds
     == (@current_sale() != sale
       and (old @accounts).get(sale) is some(before)
       and before.payable > 0)
   claim if fails { identical(self, old self) }
+
+  // **Never paid twice.** It's paid from money that's not in doubt, and puts that in doubt.
   claim if succeeds {
     (old @accounts).get(sale) is some(before)
       and @accounts.get(sale) is some(after)
-      and result == before.payable
+      and result.amount == before.payable
       and after.payable == 0
-      and after.returned == before.returned + result
+      and after.in_doubt == before.in_doubt + result.amount
+      and after.hand_payments.get(result.ticket) == result.amount
+      and result.ticket > old @last_ticket
   }
 
   if @current_sale() == sale { fail :wrong_stage }
   if @payable_to(sale) == 0 { fail :nothing_payable }
-  @accounts[sale].return_all()
+  @last_ticket += 1
+  HandPayment { ticket: @last_ticket, amount: @accounts[sale].start_hand_payment(@last_ticket) }
+}
+
+// Returns a sale's payments by hand that staff haven't answered, in no set order.
+export fn Till.hand_payments(self, sale: Int) -> List<HandPayment> {
+  claim every payment: HandPayment {
+    result.has(payment)
+      == (@accounts.get(sale) is some(account)
+        and account.hand_payments.get(payment.ticket) == payment.amount)
+  }
+
+  account = @accounts.get(sale) else return []
+  account.hand_payments.map((ticket, amount) => HandPayment { ticket, amount })
+}
+
+// Records staff's answer about a payment by hand, at any stage. If it wasn't handed over, its
+// amount can be paid again.
+export fn Till.report_hand_payment(edit self, sale: Int, ticket: Int, was_handed_over: Bool)
+    fails Problem {
+  claim keeps_other_sales(old @accounts, @accounts, sale)
+  claim keeps_hand_payments(old @accounts, @accounts, ticket)
+  claim succeeds
+    == ((old @accounts).get(sale) is some(before)
+      and Ticket.of(ticket) is some(valid)
+      and before.hand_payments.has(valid))
+  claim if fails { identical(self, old self) }
+  claim if succeeds {
+    (old @accounts).get(sale) is some(before)
+      and before.hand_payments.get(ticket) is some(amount)
+      and @accounts.get(sale) is some(after)
+      and not after.hand_payments.has(ticket)
+      and after.payable == before.payable + (if was_handed_over { 0 } else { amount })
+      and after.returned == before.returned + (if was_handed_over { amount } else { 0 })
+  }
+
+  valid_ticket = Ticket.of(ticket) else fail :wrong_ticket
+  edit account = @accounts.get(sale) else fail :wrong_ticket
+  if not account.hand_payments.has(valid_ticket) { fail :wrong_ticket }
+  account.end_hand_payment(valid_ticket, was_handed_over)
 }
 
 fn Till.payable_to(self, sale: Int) -> Amount { @accounts.get(sale)?.payable else 0 }

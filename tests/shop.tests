@@ -339,6 +339,12 @@ fn Shop.resolve(edit self, secret: Secret) {
   @till.resolve_doubt(secret.sale, secret.order.ticket, secret.customer_has_it)
 }
 
+fn Shop.pay_by_hand(edit self, sale: Int) {
+  payment = @till.pay_by_hand(sale)
+  @customers[sale].got_back += payment.amount
+  @till.report_hand_payment(sale, payment.ticket, was_handed_over: true)
+}
+
 fn Shop.send_staff(edit self) {
   for request in @till.requests() {
     match request {
@@ -357,7 +363,7 @@ fn Shop.send_staff(edit self) {
 
   for debt in @till.debts() {
     if @rng.below(2) == 0 {
-      @customers[debt.sale].got_back += @till.pay_by_hand(debt.sale)
+      @pay_by_hand(debt.sale)
     } else {
       @till.resume_payout(debt.sale)
       @pay_out(debt.sale)
@@ -409,9 +415,7 @@ test "through jams and power cuts, nobody is overpaid or forgotten" (seed: u32) 
   // Once the faults stop, staff can settle everything.
   shop.fault_rate = 0
   shop.send_staff()
-  for debt in shop.till.debts() {
-    shop.customers[debt.sale].got_back += shop.till.pay_by_hand(debt.sale)
-  }
+  for debt in shop.till.debts() { shop.pay_by_hand(debt.sale) }
 
   for customer in shop.customers {
     expect customer.put_in - customer.got_back

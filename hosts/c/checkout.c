@@ -6,7 +6,8 @@
 //   Validator    stored, given_back, diverted or jammed, and then ticket TICKET
 //   Dispenser    dispensed, empty, stuck or timeout, and then ticket TICKET
 //   Staff        requests, refill TUBE ADDED, count TUBE COUNT, emptied_coins, emptied_notes,
-//                arrived SALE TICKET, missing SALE TICKET, resume SALE, by_hand SALE
+//                arrived SALE TICKET, missing SALE TICKET, resume SALE, by_hand SALE,
+//                handed_over SALE TICKET, not_handed_over SALE TICKET
 //
 // An answer names its order's ticket, so that a late or repeated one is refused, and isn't taken for
 // the next piece's. After a timeout, pass on what the mechanism says as `arrived` or `missing`.
@@ -137,6 +138,10 @@ static void print_receipt(ck_Receipt receipt) {
          receipt.sale, receipt.taken, receipt.sold, receipt.returned, receipt.owed, receipt.in_doubt);
 }
 
+static void print_hand_payment(const char *verb, ck_HandPayment payment) {
+  printf("%s %" PRId64 " (ticket %" PRId64 ")\n", verb, payment.amount, payment.ticket);
+}
+
 static void print_request(ck_Request request) {
   if (request.kind == ck_Request_refill) {
     ck_Refill refill = request.refill;
@@ -162,6 +167,13 @@ static void show_staff_screen(void) {
     ck_OrderList doubts = ck_Till_doubts(&till, debts.data[i].sale);
     for (size_t j = 0; j < doubts.size; j++) print_order("  look for", doubts.data[j]);
     ck_drop_OrderList(&doubts);
+
+    ck_HandPaymentList payments = ck_Till_hand_payments(&till, debts.data[i].sale);
+    for (size_t j = 0; j < payments.size; j++) {
+      print_hand_payment("  say whether you handed over", payments.data[j]);
+    }
+
+    ck_drop_HandPaymentList(&payments);
   }
 
   ck_drop_ReceiptList(&debts);
@@ -214,6 +226,18 @@ static void offer(ck_Form form, int64_t value) {
 
   save();
   print_order("store", decision.accept);
+}
+
+// If the power fails just after the save, staff find the payment on their screen.
+static void pay_by_hand(int64_t sale) {
+  ck_HandPaymentOrProblem result = ck_Till_pay_by_hand(&till, sale);
+  if (result.kind == ck_HandPaymentOrProblem_failed) {
+    refuse(result.failed);
+    return;
+  }
+
+  save();
+  print_hand_payment("hand over", result.ok);
 }
 
 static const char blanks[] = " \t\r\n";
@@ -271,7 +295,9 @@ static void handle(const char *line) {
   else if (IS("arrived # #")) after(ck_Till_resolve_doubt(&till, n[0], n[1], true));
   else if (IS("missing # #")) after(ck_Till_resolve_doubt(&till, n[0], n[1], false));
   else if (IS("resume #")) after(ck_Till_resume_payout(&till, n[0]));
-  else if (IS("by_hand #")) after_number("hand over", ck_Till_pay_by_hand(&till, n[0]));
+  else if (IS("by_hand #")) pay_by_hand(n[0]);
+  else if (IS("handed_over # #")) after(ck_Till_report_hand_payment(&till, n[0], n[1], true));
+  else if (IS("not_handed_over # #")) after(ck_Till_report_hand_payment(&till, n[0], n[1], false));
   else puts("unknown event");
 }
 

@@ -105,9 +105,10 @@ sale 3: taken 1000, sold 0, returned 0, owed 1000, of which in doubt 1000
 expect 1000
 > missing 3 12
 > by_hand 3
-hand over 1000
+hand over 1000 (ticket 13)
 > by_hand 3
 refused: nothing to pay out
+> handed_over 3 13
 > sale 4 500
 500 to pay
 END
@@ -118,20 +119,20 @@ play <<'END'
 > count 3 12
 surplus 0
 > note 500
-store note 500 (tube 5, ticket 13)
-> stored ticket 13
+store note 500 (tube 5, ticket 14)
+> stored ticket 14
 sale 4: taken 500, sold 500, returned 0, owed 0, of which in doubt 0
 > sale 5 350
 350 to pay
 > note 500
-store note 500 (tube 5, ticket 14)
-> stored ticket 14
-dispense coin 100 (tube 4, ticket 15)
-> timeout ticket 15
-dispense coin 50 (tube 3, ticket 16)
-> stuck ticket 15
+store note 500 (tube 5, ticket 15)
+> stored ticket 15
+dispense coin 100 (tube 4, ticket 16)
+> timeout ticket 16
+dispense coin 50 (tube 3, ticket 17)
+> stuck ticket 16
 refused: no such piece is waiting
-> dispensed ticket 16
+> dispensed ticket 17
 sale 5: taken 500, sold 350, returned 50, owed 100, of which in doubt 100
 END
 
@@ -149,7 +150,7 @@ mkfifo screen
 {
   echo "note 1000"
   head -n 2 < screen > printed
-  echo "stored ticket 17"
+  echo "stored ticket 18"
 } | "$checkout" > screen 2> errors || true
 play <<'END'
 sale 6: taken 1000, sold 1000, returned 0, owed 0, of which in doubt 0
@@ -161,6 +162,52 @@ play <<'END'
 unknown event
 > count 3 1,200
 unknown event
+END
+
+# The power fails during a payment by hand, on a new till. Staff find it on their screen.
+rm till.state
+play <<'END'
+> count 4 30
+surplus 30
+> sale 1 700
+700 to pay
+> note 1000
+store note 1000 (note box, ticket 1)
+> stored ticket 1
+dispense coin 100 (tube 4, ticket 2)
+> stuck ticket 2
+sale 1: taken 1000, sold 700, returned 0, owed 300, of which in doubt 0
+> by_hand 1
+hand over 300 (ticket 3)
+END
+play <<'END'
+> requests
+add 40 of coin 5 to tube 0
+add 40 of coin 10 to tube 1
+add 40 of coin 25 to tube 2
+add 40 of coin 50 to tube 3
+clear and count tube 4 (stuck), which should hold 30
+add 20 of note 500 to tube 5
+add 20 of note 2000 to tube 6
+sale 1: taken 1000, sold 700, returned 0, owed 300, of which in doubt 300
+  say whether you handed over 300 (ticket 3)
+> by_hand 1
+refused: nothing to pay out
+> resume 1
+refused: nothing to pay out
+> not_handed_over 1 3
+> handed_over 1 3
+refused: no such piece is waiting
+> count 4 30
+surplus 0
+> resume 1
+dispense coin 100 (tube 4, ticket 4)
+> dispensed ticket 4
+dispense coin 100 (tube 4, ticket 5)
+> dispensed ticket 5
+dispense coin 100 (tube 4, ticket 6)
+> dispensed ticket 6
+sale 1: taken 1000, sold 700, returned 300, owed 0, of which in doubt 0
 END
 
 # A second checkout can't use the till while the first is running.

@@ -35,17 +35,18 @@ count 3 12
 resume 2
 stuck ticket 10
 by_hand 2
+handed_over 2 11
 sale 3 300
 coin 10
-stored ticket 11
+stored ticket 12
 cancel
-dispensed ticket 12
+dispensed ticket 13
 sale 4 1000
 note 1000
-stored ticket 13
+stored ticket 14
 END
 
-last_ticket=13
+last_ticket=14
 "$checkout" < events > usual
 mv till.state usual.state
 if grep -E '^(refused|give back|unknown event)' usual; then exit 1; fi
