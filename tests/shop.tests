@@ -3,7 +3,7 @@
 
 import random
 import ../account { Receipt }
-import ../changekeeper { IntakeOutcome, PayoutOutcome, Till }
+import ../changekeeper { HandPayment, IntakeOutcome, PayoutOutcome, Till }
 import ../lira { small_setup }
 import ../money { Form, Piece }
 import ../stock { Fault, Order, Place, Setup, TubeSetup }
@@ -52,6 +52,9 @@ data Customer { price: Int, put_in: Int = 0, got_back: Int = 0, has_goods: Bool 
 // What really became of a piece that the till wasn't told about.
 data Secret { sale: Int, order: Order, customer_has_it: Bool }
 
+// A payment by hand that staff have made, or not, and haven't yet told the till about.
+data Errand { sale: Int, payment: HandPayment, was_handed_over: Bool }
+
 type Shop {
   rng: random.Rng,
   // One movement in this many goes wrong, or none if it's 0.
@@ -62,6 +65,8 @@ type Shop {
   boxes: [RealBox; 2],
   customers: List<Customer> = [],
   secrets: List<Secret> = [],
+  errands: List<Errand> = [],
+  tickets: Set<Int> = Set(),
 }
 
 // Returns the most that the trusted tubes can pay of the amount.
@@ -110,6 +115,11 @@ fn Shop.goes_wrong(edit self) -> Bool { @fault_rate > 0 and @rng.below(@fault_ra
 
 fn Shop.cut_power(edit self) { @till = Till.restore(@till.snapshot()) }
 
+fn Shop.note_ticket(edit self, ticket: Int) {
+  expect not @tickets.has(ticket)
+  @tickets.add(ticket)
+}
+
 fn Shop.store(edit self, piece: Piece, place: Place, is_reported: Bool) {
   match place {
     :tube(at) => {
@@ -152,9 +162,11 @@ fn Shop.insert(edit self, sale: Int, piece: Piece) {
   }
 
   expect right.has(order.place)
+  @note_ticket(order.ticket)
   is_canceled = @rng.below(10) == 0
   if is_canceled { @till.cancel() }
   @risk_fault()
+  @run_errands()
 
   outcome: IntakeOutcome = if @goes_wrong() { IntakeOutcome.all[@rng.below(4)] } else { :stored }
   @take_in(sale, order, outcome)
@@ -186,7 +198,9 @@ fn Shop.take_in(edit self, sale: Int, order: Order, outcome: IntakeOutcome) {
 fn Shop.dispense(edit self, sale: Int, order: Order) {
   :tube(at) = order.place else panic("a cashbox can't pay")
   expect @tubes[at].is_trusted and @tubes[at].count > 0 and order.piece == @tubes[at].setup.piece
+  @note_ticket(order.ticket)
   @risk_fault()
+  @run_errands()
 
   outcome: PayoutOutcome = if @goes_wrong() { PayoutOutcome.all[@rng.below(4)] } else { :dispensed }
   came_out = outcome is :dispensed or (outcome is :unknown and @rng.below(2) == 0)
@@ -242,6 +256,7 @@ fn Shop.interrupt(edit self) {
     @resolve(@secrets.remove(@rng.below(@secrets.size)))
   }
 
+  @run_errands()
   @check_books()
 }
 
@@ -272,7 +287,7 @@ fn Shop.serve_customer(edit self) {
   if @fault_rate == 0 { expect @till.debts().is_empty() }
 }
 
-// The till owes each customer what they're really short of, plus any piece in doubt that they
+// The till owes each customer what they're really short of, plus any money in doubt that they
 // really have. So nobody is ever overpaid, or short of more than is stated.
 fn Shop.check_books(self) {
   var debts = List<Receipt>()
@@ -289,11 +304,17 @@ fn Shop.check_books(self) {
     secrets = @secrets.filter(secret => secret.sale == sale)
     expect @till.doubts(sale).sorted_by(order => order.ticket)
       == secrets.map(secret => secret.order)
+    errands = @errands.filter(errand => errand.sale == sale)
+    expect @till.hand_payments(sale).sorted_by(payment => payment.ticket)
+      == errands.map(errand => errand.payment)
     expect receipt.sold == charged
-    expect receipt.in_doubt == secrets.sum(secret => secret.order.piece.value)
+    expect receipt.in_doubt
+      == secrets.sum(secret => secret.order.piece.value)
+        + errands.sum(errand => errand.payment.amount)
     expect receipt.owed
       == short
         + secrets.filter(secret => secret.customer_has_it).sum(secret => secret.order.piece.value)
+        + errands.filter(errand => errand.was_handed_over).sum(errand => errand.payment.amount)
   }
 
   expect @till.debts() == debts
@@ -339,10 +360,40 @@ fn Shop.resolve(edit self, secret: Secret) {
   @till.resolve_doubt(secret.sale, secret.order.ticket, secret.customer_has_it)
 }
 
+// Staff may not hand it over, as when the power fails before they've seen the amount.
 fn Shop.pay_by_hand(edit self, sale: Int) {
+  payable = @payable(sale)
   payment = @till.pay_by_hand(sale)
-  @customers[sale].got_back += payment.amount
-  @till.report_hand_payment(sale, payment.ticket, was_handed_over: true)
+  expect payment.amount == payable
+  @note_ticket(payment.ticket)
+  was_handed_over = not @goes_wrong()
+  if was_handed_over { @customers[sale].got_back += payment.amount }
+  @errands.push(Errand { sale, payment, was_handed_over })
+}
+
+fn Shop.answer(edit self, errand: Errand) {
+  Errand { sale, payment: HandPayment { ticket, .. }, was_handed_over } = errand
+  expect @till.report_intake(ticket, :stored) fails :wrong_ticket
+  expect @till.report_payout(ticket, :dispensed) fails :wrong_ticket
+  expect @till.resolve_doubt(sale, ticket, not was_handed_over) fails :wrong_ticket
+  @till.report_hand_payment(sale, ticket, was_handed_over)
+  expect @till.report_hand_payment(sale, ticket, not was_handed_over) fails :wrong_ticket
+}
+
+fn Shop.answer_all(edit self) {
+  for errand in replace(edit @errands, []) { @answer(errand) }
+}
+
+// Staff pay earlier customers while the till serves this one, even as a piece is moving.
+fn Shop.run_errands(edit self) {
+  for debt in @till.debts() {
+    if @payable(debt.sale) > 0 and @goes_wrong() and @rng.below(3) == 0 { @pay_by_hand(debt.sale) }
+  }
+
+  if @goes_wrong()
+      and @errands.find_last_where(errand => @till.status().sale != errand.sale) is some(at) {
+    @answer(@errands.remove(at))
+  }
 }
 
 fn Shop.send_staff(edit self) {
@@ -362,6 +413,7 @@ fn Shop.send_staff(edit self) {
   for secret in replace(edit @secrets, []) { @resolve(secret) }
 
   for debt in @till.debts() {
+    if @payable(debt.sale) == 0 { continue }
     if @rng.below(2) == 0 {
       @pay_by_hand(debt.sale)
     } else {
@@ -415,7 +467,10 @@ test "through jams and power cuts, nobody is overpaid or forgotten" (seed: u32) 
   // Once the faults stop, staff can settle everything.
   shop.fault_rate = 0
   shop.send_staff()
+  shop.answer_all()
   for debt in shop.till.debts() { shop.pay_by_hand(debt.sale) }
+  shop.answer_all()
+  expect shop.till.debts().is_empty()
 
   for customer in shop.customers {
     expect customer.put_in - customer.got_back

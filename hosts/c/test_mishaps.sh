@@ -35,18 +35,20 @@ count 3 12
 resume 2
 stuck ticket 10
 by_hand 2
-handed_over 2 11
+not_handed_over 2 11
+by_hand 2
+handed_over 2 12
 sale 3 300
 coin 10
-stored ticket 12
+stored ticket 13
 cancel
-dispensed ticket 13
+dispensed ticket 14
 sale 4 1000
 note 1000
-stored ticket 14
+stored ticket 15
 END
 
-last_ticket=14
+last_ticket=15
 "$checkout" < events > usual
 mv till.state usual.state
 if grep -E '^(refused|give back|unknown event)' usual; then exit 1; fi
@@ -61,12 +63,17 @@ ignores_noise() {
   rm till.state
 }
 
-# An answer counts only for its own piece, and only once, however early or late it comes.
+# An answer counts only for its own piece or payment, and only once, however early or late it comes.
 awk -v last="$last_ticket" '
   BEGIN { split("stored given_back diverted jammed dispensed empty stuck timeout", answers) }
   {
     for (ticket = 0; ticket <= last; ticket++) {
       if ($2 != "ticket" || $3 != ticket) for (i in answers) print answers[i], "ticket", ticket
+      for (sale = 1; sale <= 4; sale++) {
+        if ($1 ~ /handed_over/ && $2 == sale && $3 == ticket) continue
+        print "handed_over", sale, ticket
+        print "not_handed_over", sale, ticket
+      }
     }
     print
   }' events > noisy
