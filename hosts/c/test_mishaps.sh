@@ -126,3 +126,26 @@ done
 # The last run outlasted every step.
 diff -u usual printed
 test "$step" -gt "$(wc -l < events)"
+
+# Staff empty a box with one note in it, and find a tube three coins short. After a power cut they
+# repeat whatever they weren't told was recorded.
+rm till.state
+printf '%s\n' 'count 4 30' 'sale 1 1000' 'note 1000' 'stored ticket 1' | "$checkout" > printed
+mv till.state before.state
+printf '%s\n' emptied_notes 'count 4 27' > work
+step=1
+until cp before.state till.state && CUT_AT=$step "$power_cut" < work > printed; do
+  test $? = 3
+  told=$(awk '$0 == "recorded" { told++ } END { print told + 0 }' printed)
+  tail -n +$((told + 1)) work | "$checkout" >> printed
+  for figure in 'expect 1000' 'surplus -3'; do
+    grep -qx "$figure" printed || { echo "power cut at step $step: no \"$figure\""; exit 1; }
+  done
+
+  "$checkout" < work > printed
+  grep -qx 'expect 0' printed
+  grep -qx 'surplus 0' printed
+  step=$((step + 1))
+done
+
+test "$step" -gt 6
