@@ -31,6 +31,7 @@ jammed ticket 8
 empty ticket 9
 arrived 1 5
 missing 2 8
+emptied_coins
 count 3 12
 resume 2
 stuck ticket 10
@@ -46,6 +47,7 @@ dispensed ticket 14
 sale 4 1000
 note 1000
 stored ticket 15
+emptied_notes
 END
 
 last_ticket=15
@@ -126,6 +128,40 @@ done
 # The last run outlasted every step.
 diff -u usual printed
 test "$step" -gt "$(wc -l < events)"
+
+# Wherever the power fails in any of staff's work, they get all of its figures, at the latest by
+# asking again. They're told that it's recorded once it is, and no sooner.
+status=0
+fail() {
+  echo "$event: $1"
+  status=1
+}
+
+for line in $(grep -nEv '^(sale|coin|note|cancel|resume|.* ticket)' events | cut -d: -f1); do
+  event=$(sed -n "${line}p" events)
+  rm till.state
+  head -n $((line - 1)) events | "$checkout" > printed
+  cp till.state before.state
+  echo "$event" | "$checkout" > reply
+  mv till.state after.state
+  tail -n 1 reply | grep -Eq '^(recorded|hand over)' || fail "staff are never told"
+
+  step=1
+  until cp before.state till.state && echo "$event" | CUT_AT=$step "$power_cut" > printed; do
+    test $? = 3
+    if grep -Eq '^(recorded|hand over)' printed; then
+      cmp -s after.state till.state || fail "staff are told before step $step"
+    elif [ "${event%% *}" != refill ]; then  # A refill is checked by a count, and never repeated.
+      printf '%s\n' "$event" requests | "$checkout" | sed 's/.*you handed/hand/' >> printed
+      cmp -s after.state till.state || fail "asking again after step $step leaves another till"
+    fi
+
+    if grep -vx recorded reply | grep -vxFf printed > lost; then fail "a cut at step $step loses $(cat lost)"; fi
+    step=$((step + 1))
+  done
+done
+
+test "$status" = 0
 
 # Staff empty a box with one note in it, and find a tube three coins short. After a power cut they
 # repeat whatever they weren't told was recorded.
