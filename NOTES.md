@@ -18,6 +18,7 @@
 5. **I'm charged the price once, or not at all.** If I cancel before my last piece is accepted, all that I put in is mine again.
 6. **Scarce coins are kept for the customers who need them,** and staff are told which tube needs how many.
 7. **My debt counts as paid by hand only once staff have said that they handed it over.**
+8. **Staff get their figures, wherever the power fails,** at the latest by asking again. They're told when their work is recorded, and never before it is.
 
 ## Other rules
 - A cancel that comes while a piece is being stored waits for it. If that piece completes the sale, the sale stands, since a note in the cashbox may be beyond refunding.
@@ -32,4 +33,5 @@
 - A sale that was collecting or paying carries on after a restart. The checkout decides whether the customer is still there.
 - A payment by hand comes from outside the till, and is of all that's payable to a sale that isn't under way. A sale can have several waiting, each under its own ticket.
 - Staff answer a payment by hand with its sale's number and its ticket, at any stage. If it wasn't handed over and the till is paying that sale, the till pays it too.
+- The checkout answers "recorded" to each report from staff: a refill, a count, an emptied cashbox, a finding about a piece, or an answer about a payment by hand.
 - The setup is part of the snapshot. To change it, settle the debts and make a new till.

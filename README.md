@@ -16,6 +16,8 @@ To ship, write `release` in place of `build`. dist/c/ck.h documents every call.
 
 It prints:
 
+    recorded
+    recorded
     850 to pay
     give back: no change
     store note 1000 (note box, ticket 1)
@@ -42,6 +44,8 @@ Each name begins with `ck_Till_`. Pieces move one at a time, each under its own 
 
 The rules depend on your program doing its part:
 - **Save a `snapshot` durably after each call that changes the till, and before you act on its answer.** `restore` then treats a piece that was moving as unknown. Never fall back to an older snapshot. One from an earlier version restores, but a version without `report_hand_payment` can't read today's.
+- **But show staff the figure from `count_tube` or `empty_cashbox` before you save,** since the till doesn't keep it. Make sure that it got out, then save, and only then tell them that their work is recorded. If you can't show it, stop without saving.
+- **After a restart, have staff repeat what they weren't told was recorded,** emptying or counting afresh if the till has been used since. If it wasn't saved they get the figure again. If it was, they've seen the figure already, and now get 0. The exception is a refill, which would be added twice, so have them count that tube.
 - **Report each answer under the ticket of the order that it's about,** which needn't be the latest. That's how a late or repeated answer is refused.
 - **Report `unknown` unless you're sure,** and never retry an order yourself. If the mechanism answers later, pass that to `resolve_doubt`.
 - **Show each debt's `hand_payments` to staff,** and report only what they say. Until then the amount is owed and in doubt, through any restarts and other sales.
@@ -107,5 +111,5 @@ Each call's claims are at its top, and promises.stet has those about several cal
 - That the records follow the real money through a run of sales. A model shop in tests/ runs customers through jams, faults, cancels, stopped payouts, power cuts and staff visits, on tills with random tubes and cashboxes.
 - That a damaged snapshot is refused, and that those from earlier versions are restored.
 - Which reason is given for a refusal, that `debts` and `requests` are in order, that lists have no repeats, and that `doubts` lists nothing extra.
-- The C checkout, with stray answers and garbled lines before every event, and a power cut at every save.
+- The C checkout, with stray answers and garbled lines before every event, and a power cut at every save. That includes that staff get their figures, and are told that their work is recorded only once it is.
 - The speed. test/hosts.sh prints some times without judging them.

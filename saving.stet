@@ -16,7 +16,7 @@ spec fn is_snapshot_of(till: Till, snapshot: [u8]) -> Bool {
 
 // Returns the till's whole state. Save it durably after each call that changes the till, and before
 // acting on that call's answer. Otherwise a power cut could lose an order, which would then be
-// given again.
+// given again. But show staff the figure from `count_tube` or `empty_cashbox` before you save.
 export fn Till.snapshot(self) -> List<u8> {
   claim is_snapshot_of(self, result)
 

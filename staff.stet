@@ -117,7 +117,8 @@ export fn Till.refill(edit self, tube: Int, added: Int) fails Problem {
 }
 
 // Records that staff have cleared a tube and counted it, which puts it back in service. Returns how
-// many more pieces it holds than were expected, which is negative if some are missing.
+// many more pieces it holds than were expected, which is negative if some are missing. Show staff
+// that before you save, since the till doesn't keep it.
 export fn Till.count_tube(edit self, tube: Int, count: Int) -> Int fails Problem {
   claim if fails { identical(self, old self) }
   claim succeeds
@@ -142,7 +143,8 @@ export fn Till.count_tube(edit self, tube: Int, count: Int) -> Int fails Problem
 }
 
 // Records that staff have emptied a cashbox and cleared any jam. Returns the value that it should
-// have held, not counting a piece whose outcome was unknown.
+// have held, not counting a piece whose outcome was unknown. Show staff that before you save, since
+// the till doesn't keep it.
 export fn Till.empty_cashbox(edit self, form: Form) -> Int fails Problem {
   claim fails == (old @phase is :storing(_) | :dispensing(_))
   claim if fails { identical(self, old self) }

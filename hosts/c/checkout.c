@@ -11,6 +11,9 @@
 //
 // An answer names its order's ticket, so that a late or repeated one is refused, and isn't taken for
 // the next piece's. After a timeout, pass on what the mechanism says as `arrived` or `missing`.
+//
+// Staff are told "recorded" once their report is saved. If the power fails first they report again,
+// except that they count a refilled tube, since a second `refill` could add its pieces twice.
 #include <errno.h>
 #include <fcntl.h>
 #include <inttypes.h>
@@ -181,9 +184,8 @@ static void show_staff_screen(void) {
 
 static void refuse(ck_Problem problem) { printf("refused: %s\n", problems[problem]); }
 
-// Saves the till after a call, and takes the next step of the sale.
+// Takes the next step of the sale. The till has to be saved first.
 static void carry_on(void) {
-  save();
   ck_Status status = ck_Till_status(&till);
   if (status.stage == ck_Stage_collecting) printf("%" PRId64 " to pay\n", status.still_due);
   if (status.stage != ck_Stage_paying) return;
@@ -203,18 +205,40 @@ static void carry_on(void) {
 }
 
 static void after(ck_NothingOrProblem result) {
-  if (result.kind == ck_NothingOrProblem_failed) refuse(result.failed);
-  else carry_on();
-}
-
-static void after_number(const char *label, ck_IntOrProblem result) {
-  if (result.kind == ck_IntOrProblem_failed) {
+  if (result.kind == ck_NothingOrProblem_failed) {
     refuse(result.failed);
     return;
   }
 
   save();
+  carry_on();
+}
+
+static void record_work(void) {
+  save();
+  puts("recorded");
+}
+
+static void after_work(ck_NothingOrProblem result) {
+  if (result.kind == ck_NothingOrProblem_failed) {
+    refuse(result.failed);
+    return;
+  }
+
+  record_work();
+  carry_on();
+}
+
+// The save erases what the figure was worked out from, so staff have to get the figure first.
+static void after_figure(const char *label, ck_IntOrProblem result) {
+  if (result.kind == ck_IntOrProblem_failed) {
+    refuse(result.failed);
+    return;
+  }
+
   printf("%s %" PRId64 "\n", label, result.ok);
+  check_printed();
+  record_work();
 }
 
 static void offer(ck_Form form, int64_t value) {
@@ -270,6 +294,10 @@ static void report_payout(int64_t ticket, ck_PayoutOutcome outcome) {
   after(ck_Till_report_payout(&till, ticket, outcome));
 }
 
+static void report_hand_payment(int64_t sale, int64_t ticket, bool was_handed_over) {
+  after_work(ck_Till_report_hand_payment(&till, sale, ticket, was_handed_over));
+}
+
 static void handle(const char *line) {
   int64_t n[2];
 
@@ -288,16 +316,16 @@ static void handle(const char *line) {
   else if (IS("stuck ticket #")) report_payout(n[0], ck_PayoutOutcome_stuck);
   else if (IS("timeout ticket #")) report_payout(n[0], ck_PayoutOutcome_unknown);
   else if (IS("requests")) show_staff_screen();
-  else if (IS("refill # #")) after(ck_Till_refill(&till, n[0], n[1]));
-  else if (IS("count # #")) after_number("surplus", ck_Till_count_tube(&till, n[0], n[1]));
-  else if (IS("emptied_coins")) after_number("expect", ck_Till_empty_cashbox(&till, ck_Form_coin));
-  else if (IS("emptied_notes")) after_number("expect", ck_Till_empty_cashbox(&till, ck_Form_note));
-  else if (IS("arrived # #")) after(ck_Till_resolve_doubt(&till, n[0], n[1], true));
-  else if (IS("missing # #")) after(ck_Till_resolve_doubt(&till, n[0], n[1], false));
+  else if (IS("refill # #")) after_work(ck_Till_refill(&till, n[0], n[1]));
+  else if (IS("count # #")) after_figure("surplus", ck_Till_count_tube(&till, n[0], n[1]));
+  else if (IS("emptied_coins")) after_figure("expect", ck_Till_empty_cashbox(&till, ck_Form_coin));
+  else if (IS("emptied_notes")) after_figure("expect", ck_Till_empty_cashbox(&till, ck_Form_note));
+  else if (IS("arrived # #")) after_work(ck_Till_resolve_doubt(&till, n[0], n[1], true));
+  else if (IS("missing # #")) after_work(ck_Till_resolve_doubt(&till, n[0], n[1], false));
   else if (IS("resume #")) after(ck_Till_resume_payout(&till, n[0]));
   else if (IS("by_hand #")) pay_by_hand(n[0]);
-  else if (IS("handed_over # #")) after(ck_Till_report_hand_payment(&till, n[0], n[1], true));
-  else if (IS("not_handed_over # #")) after(ck_Till_report_hand_payment(&till, n[0], n[1], false));
+  else if (IS("handed_over # #")) report_hand_payment(n[0], n[1], true);
+  else if (IS("not_handed_over # #")) report_hand_payment(n[0], n[1], false);
   else puts("unknown event");
 }
 
@@ -305,6 +333,7 @@ int main(void) {
   setvbuf(stdout, NULL, _IOLBF, 0);
   lock_folder();
   load();
+  save();
   carry_on();
   check_printed();
 

@@ -26,8 +26,11 @@ stops() {
 # A sale, with a tube that sticks partway through the change.
 play <<'END'
 > refill 2 12
+recorded
 > refill 3 12
+recorded
 > refill 4 22
+recorded
 > sale 1 849
 refused: round the price
 > sale 1 850
@@ -86,7 +89,9 @@ sale 2: taken 600, sold 0, returned 100, owed 500, of which in doubt 500
   look for note 500 (tube 5, ticket 9)
 > count 5 1
 surplus 1
+recorded
 > missing 2 9
+recorded
 > resume 2
 dispense note 500 (tube 5, ticket 11)
 > dispensed ticket 11
@@ -103,12 +108,15 @@ store note 1000 (note box, ticket 12)
 sale 3: taken 1000, sold 0, returned 0, owed 1000, of which in doubt 1000
 > emptied_notes
 expect 1000
+recorded
 > missing 3 12
+recorded
 > by_hand 3
 hand over 1000 (ticket 13)
 > by_hand 3
 refused: nothing to pay out
 > handed_over 3 13
+recorded
 > sale 4 500
 500 to pay
 END
@@ -118,6 +126,7 @@ play <<'END'
 500 to pay
 > count 3 12
 surplus 0
+recorded
 > note 500
 store note 500 (tube 5, ticket 14)
 > stored ticket 14
@@ -169,6 +178,7 @@ rm till.state
 play <<'END'
 > count 4 30
 surplus 30
+recorded
 > sale 1 700
 700 to pay
 > note 1000
@@ -196,10 +206,12 @@ refused: nothing to pay out
 > resume 1
 refused: nothing to pay out
 > not_handed_over 1 3
+recorded
 > handed_over 1 3
 refused: no such piece is waiting
 > count 4 30
 surplus 0
+recorded
 > resume 1
 dispense coin 100 (tube 4, ticket 4)
 > dispensed ticket 4
@@ -208,6 +220,16 @@ dispense coin 100 (tube 4, ticket 5)
 dispense coin 100 (tube 4, ticket 6)
 > dispensed ticket 6
 sale 1: taken 1000, sold 700, returned 300, owed 0, of which in doubt 0
+END
+
+# The screen dies as staff empty the note box, so that isn't recorded and they can ask again.
+status=0
+echo emptied_notes | "$checkout" 1< scene 2> errors || status=$?
+test "$status" = 1
+play <<'END'
+> emptied_notes
+expect 1000
+recorded
 END
 
 # A second checkout can't use the till while the first is running.
