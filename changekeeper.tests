@@ -267,6 +267,27 @@ test "staff are asked for a particular refill once a tube is below its reserve" 
   expect till.requests().is_empty() and till.tube_count(3) == 10
 }
 
+test "a tube with no reserve is asked for once it's empty, if it's meant to be stocked" {
+  var till = Till.new(Setup {
+    tubes: [
+      TubeSetup { piece: coin(100), capacity: 80, reserve: 0, refill_to: 40 },
+      TubeSetup { piece: coin(50), capacity: 80, reserve: 0, refill_to: 0 },
+    ],
+    cashbox_pieces: [note(1000)],
+    coin_box_capacity: 0,
+    note_box_capacity: 600,
+  })
+
+  till.refill(0, 1)
+  expect till.requests().is_empty()
+  till.begin_sale(1, 900)
+  till.insert(note(1000))
+  expect till.pay_out() == [100]
+  expect till.requests() == [:refill(Refill { tube: 0, piece: coin(100), add: 40 })]
+  till.refill(0, 1)
+  expect till.requests().is_empty()
+}
+
 test "a failed tube has to be counted, which shows what was missing" {
   var till = owing_change([10, 10, 10, 10, 10, 10])
   _ = till.pay_out([:empty])
