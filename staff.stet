@@ -27,6 +27,13 @@ pub type Request =
 export fn Till.requests(self) -> List<Request> {
   claim every request: Request { result.has(request) == is_needed(request, @stock) }
 
+  // **No tube runs dry unnoticed,** if it's meant to be stocked, whatever its reserve or its state.
+  claim every at, tube in @stock.tubes {
+    if tube.count == 0 and tube.setup.refill_to > 0 {
+      any request in result { is_about(request, at) }
+    }
+  }
+
   var requests = List<Request>()
   for at, tube in @stock.tubes {
     invariant every request: Request {
@@ -45,6 +52,10 @@ export fn Till.requests(self) -> List<Request> {
   }
 
   requests
+}
+
+spec fn is_about(request: Request, tube: Int) -> Bool {
+  request is :refill(Refill { tube: at, .. }) | :inspect(Inspection { tube: at, .. }) and at == tube
 }
 
 // **Staff are told which tube needs how many.** Says that the request is due, and its figures
