@@ -6,7 +6,6 @@
 - **Who gets the benefit of the doubt?** A piece whose fate is unknown is stated as owed, but isn't paid until someone finds that the customer doesn't have it. A shop may prefer to pay small amounts at once.
 - **May a refund rely on the piece that's being accepted?** It does, so that an empty till can take part of a price. If an empty till's first 20 TL note is then diverted to the cashbox, a cancel pays nothing, and 20 TL is stated as owed. Likewise a note that completes a sale is checked only for its change, so if it jams, the till may be unable to refund it. Asking for a refund from the stock alone would close both, and turn more money away.
 - **Should a refund be limited in how many coins it spends?** It isn't. Putting in a 100 TL note and canceling can take 135 coins, scarce ones included, so a till can be used to change money. It could refuse a part payment that it could refund only from its reserves.
-- **Should a tube with no reserve ask for a refill?** It never does, even when it's empty, as `reserve` sets both what's scarce and when staff are called. They could be two settings.
 - **Should a resolved piece be put back in the count?** A piece whose outcome was unknown is left out of its tube's count or its cashbox's value, even once it's resolved, since staff may have counted it by then. If it's there, they find it as a surplus.
 - **Should the setup's limits be tighter?** They allow tills far beyond a checkout's, on which one call takes half a minute or more. README.md has the times.
 
@@ -16,7 +15,7 @@
 3. **Nothing is paid out twice.** That goes for the till, for staff and for both together. A payout with an unknown outcome isn't repeated until someone has found out what happened, even after a power cut.
 4. **A jam doesn't cost me my change.** The till pays all that it can from its other tubes, and remembers the rest until it's paid.
 5. **I'm charged the price once, or not at all.** If I cancel before my last piece is accepted, all that I put in is mine again.
-6. **Scarce coins are kept for the customers who need them,** and staff are told which tube needs how many.
+6. **Scarce coins are kept for the customers who need them,** and staff are told which tube needs how many. They're told of every empty tube that's meant to be stocked.
 7. **My debt counts as paid by hand only once staff have said that they handed it over.**
 8. **Staff get their figures, wherever the power fails,** at the latest by asking again. They're told when their work is recorded, and never before it is.
 
@@ -27,7 +26,7 @@
 - A diverted piece counts toward the sale, but can't be paid out again. If the refund relied on it, what can't be paid is stated as owed.
 - A tube that's empty against its count, stuck or unsure neither pays nor takes pieces until staff count it. One that has diverted a piece still pays. One that just reaches 0 stays in service.
 - A piece goes to the emptiest working tube of its kind that has room, and otherwise to the cashbox. If that's full or jammed, the piece is given back.
-- Staff are asked to bring a tube up to `refill_to` once it's below its `reserve`, and to empty a cashbox at nine tenths full.
+- Staff are asked to bring a tube up to `refill_to` once it's below its `reserve` or empty, and to empty a cashbox at nine tenths full. A tube whose `refill_to` is 0 never asks for a refill, but still asks to be counted if it fails.
 - Each piece paid is the largest in a fresh plan for what's left. So large pieces come first, except now and then where two plans cost the same.
 - A sale's number is refused if it's the latest sale's, or that of a sale that was still owed something when the latest began.
 - A sale that was collecting or paying carries on after a restart. The checkout decides whether the customer is still there.

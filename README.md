@@ -91,7 +91,7 @@ The proofs are about the till's records. They take each report from a mechanism 
 - The stock changes only on a report from a mechanism or from staff, or a power cut while a piece is moving, and only in the places concerned. A tube gains one for a piece that's stored, and loses one for a piece that has left or may have.
 - A tube that has failed neither pays nor takes pieces until staff count that tube. One that has diverted a piece takes none until then.
 - A cashbox gains the value of each piece that's stored in it or diverted to it. Emptying it returns that total, and starts again from 0.
-- Staff are asked for just the refills, counts and emptyings that are due, with the right figures.
+- Staff are asked for just the refills, counts and emptyings that are due, with the right figures. They're told of every empty tube whose `refill_to` isn't 0.
 
 **Power cuts**
 - Any till's snapshot can be restored, and gives the same till, with all of its debts. The one difference is that a piece that was moving is treated as if it had been reported `unknown`.

@@ -44,6 +44,12 @@ export fn Till.requests(self) -> List<Request> {
           and done < at)
     }
 
+    invariant every done in 0..at {
+      if @stock.tubes[done].count == 0 and @stock.tubes[done].setup.refill_to > 0 {
+        any request in requests { is_about(request, done) }
+      }
+    }
+
     if request_for(at, tube) is some(request) { requests.push(request) }
   }
 
@@ -64,7 +70,8 @@ spec fn is_needed(request: Request, stock: Stock) -> Bool {
   match request {
     :refill(refill) => {
       stock.tubes.get(refill.tube) is some(Tube { setup, count, fault: none, is_diverting: false })
-        and count < setup.reserve
+        and (count < setup.reserve or count == 0)
+        and refill.add > 0
         and refill.piece == setup.piece
         and count + refill.add == setup.refill_to
     }
@@ -87,7 +94,7 @@ fn request_for(at: Int, tube: Tube) -> Request? {
   TubeSetup { piece, reserve, refill_to, .. } = tube.setup
   if needs_inspection(tube) {
     :inspect(Inspection { tube: at, piece, fault: tube.fault, expected: tube.count, refill_to })
-  } else if tube.count < reserve {
+  } else if tube.count < reserve or (tube.count == 0 and refill_to > 0) {
     :refill(Refill { tube: at, piece, add: refill_to - tube.count })
   } else {
     none

@@ -6,8 +6,8 @@ import ./money { Amount, Count, Form, Piece, Price, max_tubes }
 import ./planner { Supplies, Supply }
 
 // Anything that stores one kind of piece and can pay it out: a coin tube, a hopper or a note
-// recycler. Its last `reserve` pieces are scarce. Below that, staff are asked to bring it up to
-// `refill_to`.
+// recycler. Its last `reserve` pieces are scarce. Below that, or once it's empty, staff are asked
+// to bring it up to `refill_to`, unless that's 0.
 pub data TubeSetup { piece: Piece, capacity: Count, reserve: Count, refill_to: Count }
   where reserve <= refill_to <= capacity
 

@@ -328,8 +328,9 @@ fn Shop.check_stock(self) {
     is_working = tube.is_trusted and tube.takes_pieces
     expect requests.count(request => request is :inspect(job) and job.tube == at)
       == if is_working { 0 } else { 1 }
+    is_low = tube.count < tube.setup.reserve or tube.count == 0
     expect requests.count(request => request is :refill(job) and job.tube == at)
-      == if is_working and tube.count < tube.setup.reserve { 1 } else { 0 }
+      == if is_working and is_low and tube.setup.refill_to > 0 { 1 } else { 0 }
   }
 
   for form in Form.all {
