@@ -136,6 +136,24 @@ test "scarce coins are kept" {
   expect till.pay_out() == [50, 50, 50]
 }
 
+test "scarce coins are kept in hoppers with large reserves too" {
+  var till = Till.new(Setup {
+    tubes: [
+      TubeSetup { piece: coin(100), capacity: 500, reserve: 200, refill_to: 300 },
+      TubeSetup { piece: coin(50), capacity: 500, reserve: 20, refill_to: 300 },
+    ],
+    cashbox_pieces: [note(2000)],
+    coin_box_capacity: 0,
+    note_box_capacity: 600,
+  })
+
+  till.refill(0, 100)
+  till.refill(1, 300)
+  till.begin_sale(1, 1000)
+  till.insert(note(2000))
+  expect till.pay_out() == List.filled(20, 50)
+}
+
 test "the rest of the change is planned around an empty or stuck tube" {
   var till = owing_change()
   expect till.pay_out([:dispensed, each(:empty, :stuck)]) == [100, 50, 25, 25]

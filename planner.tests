@@ -91,6 +91,7 @@ fn table_best(supplies: [Supply], amount: Int) -> (Int, Int) {
   for from in supplies {
     before = copy costs
     for count in 1..=from.count {
+      if count * from.value > amount { break }
       extra = model_cost(from, count)
       for paid in count * from.value..=amount {
         cost = before[paid - count * from.value] else continue
@@ -113,4 +114,24 @@ test "skipping counts in a full tube never loses the best plan" (seed: u32) {
     amount = rng.below(supplies.sum(each => each.value * each.count) + 5)
     expect shortfall_and_cost(supplies, amount) == table_best(supplies, amount)
   }
+}
+
+test "a plan is the cheapest on tills as large as real ones" (seed: u32) {
+  set_time_limit(120s)
+  var rng = random.new(seed)
+
+  // These are lira in units of 5 kuruş, which keeps the table small. Change is up to 50 TL.
+  values: [PieceValue; 8] = [1, 2, 5, 10, 20, 100, 200, 400]
+  supplies = List.filled_by(2 + rng.below(12), _ => {
+    capacity = [80, 500, 1500, 10_000][rng.below(4)]
+    reserve = rng.below(capacity + 1)
+
+    // The choice is hardest where a tube runs into its reserve, or runs out.
+    count =
+      [rng.below(capacity + 1), max(reserve + 20 - rng.below(40), 0), rng.below(20)][rng.below(3)]
+    supply(values[rng.below(values.size)], min(count, capacity), reserve)
+  })
+
+  amount = rng.below(1001)
+  expect shortfall_and_cost(supplies, amount) == table_best(supplies, amount)
 }
