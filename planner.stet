@@ -28,6 +28,22 @@ pub spec fn is_the_most(total: Int, supplies: [Supply], amount: Int) -> Bool {
   }
 }
 
+// The cost that README.md gives for the piece that leaves `left` in its tube.
+pub spec fn stated_cost(left: Int, reserve: Int) -> Int {
+  claim result >= 1
+
+  if 0 <= left < reserve { 1 + (9 * (reserve - left) + reserve - 1) / reserve } else { 1 }
+}
+
+// The cost of taking that many pieces from the supply, one after another.
+pub spec fn cost_of_taking(taken: Int, supply: Supply) -> Int {
+  claim result >= max(taken, 0)
+  claim if 0 <= taken <= supply.count - supply.reserve { result == taken }
+
+  if taken <= 0 { return 0 }
+  cost_of_taking(taken - 1, supply) + stated_cost(supply.count - taken, supply.reserve)
+}
+
 // Returns the cheapest plan that pays the amount, or else as much of it as any plan can.
 pub fn plan(supplies: Supplies, amount: Amount) -> Plan {
   claim pays(result.counts, supplies, result.total) and result.total <= amount
@@ -63,6 +79,7 @@ const last_piece_cost = 10
 // Returns the cost of taking the piece that leaves `left` in the tube.
 fn piece_cost(left: Count, reserve: Count) -> Int {
   claim 1 <= result <= last_piece_cost
+  claim result == stated_cost(left, reserve)
 
   if left >= reserve { return 1 }
   1 + ((last_piece_cost - 1) * (reserve - left)).ceil_div(reserve)
@@ -72,9 +89,13 @@ fn piece_cost(left: Count, reserve: Count) -> Int {
 fn running_costs(supply: Supply, amount: Amount) -> List<Size> {
   claim result.size == min(supply.count, amount / supply.value) + 1
   claim every taken, total in result { total <= last_piece_cost * taken }
+  claim every taken, total in result { total == cost_of_taking(taken, supply) }
 
   var costs: List<Size> = [0], cost = 0
   for taken in 1..=min(supply.count, amount / supply.value) {
+    invariant cost == cost_of_taking(taken - 1, supply) and costs.size == taken
+    invariant every fewer, total in costs { total == cost_of_taking(fewer, supply) }
+
     cost += piece_cost(supply.count - taken, supply.reserve)
     costs.push(cost)
   }
