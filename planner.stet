@@ -44,10 +44,23 @@ pub spec fn cost_of_taking(taken: Int, supply: Supply) -> Int {
   cost_of_taking(taken - 1, supply) + stated_cost(supply.count - taken, supply.reserve)
 }
 
+pub spec fn cost_of(counts: [Count], supplies: [Supply]) -> Int {
+  if counts.size != supplies.size { return 0 }
+  range_list(0, counts.size).sum(i => cost_of_taking(counts[i], supplies[i]))
+}
+
+// Says that no pieces from the supplies pay the total for less than this cost.
+pub spec fn is_the_least(cost: Int, supplies: [Supply], total: Int) -> Bool {
+  every counts: [Count] {
+    if pays(counts, supplies, total) { cost <= cost_of(counts, supplies) }
+  }
+}
+
 // Returns the cheapest plan that pays the amount, or else as much of it as any plan can.
 pub fn plan(supplies: Supplies, amount: Amount) -> Plan {
   claim pays(result.counts, supplies, result.total) and result.total <= amount
   claim is_the_most(result.total, supplies, amount)
+  claim is_the_least(cost_of(result.counts, supplies), supplies, result.total)
   claim never panics
   claim terminates
 
@@ -114,6 +127,7 @@ fn search(supplies: Supplies, amount: Amount) -> List<Count> {
   claim result.size == supplies.size
   claim pays(result, supplies, value_of(result, supplies)) and value_of(result, supplies) <= amount
   claim is_the_most(value_of(result, supplies), supplies, amount)
+  claim is_the_least(cost_of(result, supplies), supplies, value_of(result, supplies))
 
   // With the large pieces first, few different amounts are left after each supply.
   order = List.filled_by(supplies.size, i => i).sorted_by(i => -supplies[i].value)
@@ -126,30 +140,41 @@ fn search(supplies: Supplies, amount: Amount) -> List<Count> {
   for at, supply in sorted {
     invariant layers.size == at + 1
     invariant every i in 0..at { leads_back(layers[i + 1], sorted[i], layers[i]) }
-    invariant every gap in 0..shortfall + 1 {
-      if gets_within(sorted, amount, gap) { has_way_within(layers[at], sorted[at..], gap) }
+    invariant every goal: Goal {
+      if goal.gap <= shortfall and meets(sorted, amount, 0, goal) {
+        has_way_to(goal, layers[at], sorted[at..])
+      }
     }
 
+    prove every other in sorted[at + 1..] { other.value <= supply.value }
     prove sorted[at..] == [supply] + sorted[at + 1..]
     layers.push(extend(layers[at], supply, sorted[at + 1..], amount, shortfall))
   }
 
-  // The greedy way is among these, or a better one is. No plan leaves less than the best of them.
-  prove has_way_within(layers[sorted.size], sorted[sorted.size..], shortfall)
+  // The greedy way is among these, or a better one is. No plan beats the best of them.
+  prove any goal: Goal {
+    goal.gap == shortfall and has_way_to(goal, layers[sorted.size], sorted[sorted.size..])
+  }
+
   var left = layers[sorted.size].keys().min() else panic("the greedy way is always kept")
-  spec least = left
-  prove every other, _ in layers[sorted.size] { least <= other }
-  prove every gap in 0..least { not gets_within(sorted, amount, gap) }
-  proof none_pays_more(supplies, order, sorted, amount, least)
+  spec best = Goal { gap: left, cost: layers[sorted.size][left].cost }
+  prove every other, _ in layers[sorted.size] { best.gap <= other }
+  prove best.gap <= shortfall
+  prove every goal: Goal {
+    if meets(sorted, amount, 0, goal) { is_as_good(best.gap, best.cost, goal) }
+  }
+
+  proof none_is_better(supplies, order, sorted, amount, best)
 
   var counts = List.filled(supplies.size, Count(0))
   for at, supply in reverse sorted {
-    invariant layers[at].has(left)
+    invariant leaves(layers[at], left, best.cost - cost_of(counts, supplies))
     invariant every i in 0..at { counts[order[i]] == 0 }
-    invariant pays(counts, supplies, left - least)
+    invariant pays(counts, supplies, left - best.gap)
 
     way = layers[at + 1].get(left) else panic("each way extends an earlier one")
-    proof pays_with(counts, supplies, left - least, order[at], way.count)
+    proof pays_with(counts, supplies, left - best.gap, order[at], way.count)
+    proof cost_with(counts, supplies, order[at], way.count)
     counts[order[at]] = way.count
     left += way.count * supply.value
   }
@@ -160,24 +185,28 @@ fn search(supplies: Supplies, amount: Amount) -> List<Count> {
 // Returns what's left unpaid by taking all that fits from each supply in turn. The best plan leaves
 // no more than that.
 fn greedy_shortfall(supplies: [Supply], amount: Amount) -> Amount {
-  claim gets_within(supplies, amount, result)
+  claim any goal: Goal { goal.gap == result and meets(supplies, amount, 0, goal) }
 
   var left = amount
+  spec var spent = 0
   for at, supply in supplies {
-    invariant every gap in 0..amount + 1 {
-      if gets_within(supplies[at..], left, gap) { gets_within(supplies, amount, gap) }
+    invariant every goal: Goal {
+      if meets(supplies[at..], left, spent, goal) { meets(supplies, amount, 0, goal) }
     }
 
     spec count = min(supply.count, left / supply.value)
-    prove every gap in 0..amount + 1 {
-      if gets_within(supplies[at + 1..], left - count * supply.value, gap) {
-        gets_within(supplies[at..], left, gap)
+    spec cost = cost_of_taking(count, supply)
+    prove every goal: Goal {
+      if meets(supplies[at + 1..], left - count * supply.value, spent + cost, goal) {
+        meets(supplies[at..], left, spent, goal)
       }
     }
 
+    spec spent += cost
     left -= min(supply.count, left / supply.value) * supply.value
   }
 
+  prove meets(supplies[supplies.size..], left, spent, Goal { gap: left, cost: spent })
   left
 }
 
@@ -210,10 +239,13 @@ fn worth(supplies: [Supply]) -> Size {
 fn extend(ways: Ways, supply: Supply, later: [Supply], amount: Amount, shortfall: Amount) -> Ways {
   require later.size <= max_tubes
   proved require is_in_bounds(ways, amount)
+  proved require every other in later { other.value <= supply.value }
   claim is_in_bounds(result, amount)
   claim leads_back(result, supply, ways)
-  claim every gap in 0..shortfall + 1 {
-    if has_way_within(ways, [supply] + later, gap) { has_way_within(result, later, gap) }
+  claim every goal: Goal {
+    if goal.gap <= shortfall and has_way_to(goal, ways, [supply] + later) {
+      has_way_to(goal, result, later)
+    }
   }
 
   costs = running_costs(supply, amount)
@@ -224,8 +256,8 @@ fn extend(ways: Ways, supply: Supply, later: [Supply], amount: Amount, shortfall
   for left, way in ways {
     invariant is_in_bounds(extended, amount)
     invariant leads_back(extended, supply, ways)
-    invariant every done, _ in ways {
-      _rest.has(done) or carries_on(done, [supply] + later, shortfall, extended)
+    invariant every done, earlier in ways {
+      _rest.has(done) or carries_on(done, earlier.cost, [supply] + later, shortfall, extended)
     }
 
     if left > amount { panic("no way leaves more than it started with") }
@@ -236,8 +268,10 @@ fn extend(ways: Ways, supply: Supply, later: [Supply], amount: Amount, shortfall
     for count in fewest..=most {
       invariant is_in_bounds(extended, amount)
       invariant leads_back(extended, supply, ways)
-      invariant every key, _ in before { extended.has(key) }
-      invariant every tried in fewest..count { leaves(extended, left - tried * supply.value) }
+      invariant every key, known in before { leaves(extended, key, known.cost) }
+      invariant every tried in fewest..count {
+        leaves(extended, left - tried * supply.value, way.cost + cost_of_taking(tried, supply))
+      }
 
       cost = Size.of(way.cost + costs[count]) else panic("a till doesn't hold that many pieces")
       next = Way { cost, count }
@@ -245,9 +279,10 @@ fn extend(ways: Ways, supply: Supply, later: [Supply], amount: Amount, shortfall
       if next.cost < best.cost { best = next }
     }
 
-    prove every key, _ in before { extended.has(key) }
-    proof tries_enough(supply, later, left, shortfall, fewest, extended)
+    prove every key, known in before { leaves(extended, key, known.cost) }
+    proof tries_enough(supply, later, left, way.cost, shortfall, fewest, extended)
   }
 
+  proof keeps_goals(ways, supply, later, shortfall, extended)
   extended
 }
