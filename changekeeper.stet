@@ -13,7 +13,7 @@ import ./money { Amount, Count, Form, Piece, PieceValue, Price }
 import ./stock {
   Cashbox, Fault, Order, Place, Setup, Stock, Ticket, Tube, TubeSetup, any_tube_will_do,
   changes_only, fits, has_payout, has_payout_with, is_open, is_boxed, is_taken_out, is_most_payable,
-  keeps_faults, rest_is_largest, starts_largest_payout,
+  keeps_faults, rest_is_largest, starts_best_payout,
 }
 
 // Why a call was refused. A call that's refused changes nothing.
@@ -503,10 +503,11 @@ export fn Till.next_payout(edit self) -> Step fails Problem {
 
   // **A jam doesn't cost me my change.** Each piece is a step toward the most that the working
   // tubes can pay, and the till finishes only when they can pay no more.
+  // **Scarce coins are kept.** It's a step of a cheapest plan for that.
   claim if succeeds {
     old @phase is :paying(sale) and (old @accounts).get(sale) is some(before) and match result {
       :dispense(order) =>
-        order.place is :tube(at) and starts_largest_payout(at, @stock.tubes, before.payable)
+        order.place is :tube(at) and starts_best_payout(at, @stock.tubes, before.payable)
       :finished(_) => is_most_payable(0, @stock.tubes, before.payable)
     }
   }

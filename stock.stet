@@ -149,11 +149,31 @@ pub spec fn is_most_payable(total: Int, tubes: [Tube], amount: Int) -> Bool {
     and every more in total + 1..amount + 1 { not has_payout(tubes, more) }
 }
 
-// Says that a piece from this tube is part of a payout of the most that can be paid of the amount.
-pub spec fn starts_largest_payout(at: Int, tubes: [Tube], amount: Int) -> Bool {
+// The cost of taking that many pieces from the tube, which rises once they reach its reserve.
+pub spec fn tube_cost(taken: Int, tube: Tube) -> Int {
+  TubeSetup { piece, reserve, .. } = tube.setup
+  planner.cost_of_taking(taken, Supply { value: piece.value, count: tube.count, reserve })
+}
+
+pub spec fn payout_cost(counts: [Count], tubes: [Tube]) -> Int {
+  if counts.size != tubes.size { return 0 }
+  range_list(0, counts.size).sum(i => tube_cost(counts[i], tubes[i]))
+}
+
+// Says that the working tubes can't pay the total for less than this cost.
+pub spec fn is_least_cost(cost: Int, tubes: [Tube], total: Int) -> Bool {
+  every counts: [Count] {
+    if is_payout(counts, tubes, total) { cost <= payout_cost(counts, tubes) }
+  }
+}
+
+// Says that a piece from this tube is part of a cheapest payout of the most that can be paid of the
+// amount.
+pub spec fn starts_best_payout(at: Int, tubes: [Tube], amount: Int) -> Bool {
   any plan: planner.Plan {
     is_payout(plan.counts, tubes, plan.total)
       and is_most_payable(plan.total, tubes, amount)
+      and is_least_cost(payout_cost(plan.counts, tubes), tubes, plan.total)
       and 0 <= at < tubes.size
       and plan.counts[at] > 0
   }
@@ -182,13 +202,14 @@ pub fn Stock.next_tube(self, amount: Amount) -> Size? {
   }
 
   claim if result is some(at) {
-    starts_largest_payout(at, @tubes, amount)
+    starts_best_payout(at, @tubes, amount)
   } else {
     is_most_payable(0, @tubes, amount)
   }
 
   plan = planner.plan(@supplies(), amount)
   proof plan_is_largest(plan, @supplies(), @tubes, amount)
+  proof plan_is_cheapest(plan, @supplies(), @tubes)
   @tube_numbers().filter(at => plan.counts[at] > 0).max_by(at => @tubes[at].setup.piece.value)
 }
 

@@ -28,6 +28,35 @@ proof fn plan_is_largest(plan: planner.Plan, supplies: [Supply], tubes: [Tube], 
   }
 }
 
+proof fn same_cost(counts: [Count], supplies: [Supply], tubes: [Tube], total: Int) {
+  require are_supplies_of(supplies, tubes), is_payout(counts, tubes, total)
+  require every at, tube in tubes { supplies[at].reserve == tube.setup.reserve }
+  claim payout_cost(counts, tubes) == planner.cost_of(counts, supplies)
+
+  sum_same(
+    range_list(0, counts.size),
+    i => tube_cost(counts[i], tubes[i]),
+    i => planner.cost_of_taking(counts[i], supplies[i]),
+  )
+}
+
+proof fn plan_is_cheapest(plan: planner.Plan, supplies: [Supply], tubes: [Tube]) {
+  require are_supplies_of(supplies, tubes), is_payout(plan.counts, tubes, plan.total)
+  require every at, tube in tubes { supplies[at].reserve == tube.setup.reserve }
+  require planner.is_the_least(planner.cost_of(plan.counts, supplies), supplies, plan.total)
+  claim is_least_cost(payout_cost(plan.counts, tubes), tubes, plan.total)
+
+  same_cost(plan.counts, supplies, tubes, plan.total)
+  prove every counts: [Count] {
+    if is_payout(counts, tubes, plan.total) {
+      payout_cost(plan.counts, tubes) <= payout_cost(counts, tubes)
+    }
+  } by {
+    same_payout(counts, supplies, tubes, plan.total)
+    same_cost(counts, supplies, tubes, plan.total)
+  }
+}
+
 // Whatever could be paid with the piece in one place could be paid with it in any tube that's open.
 pub proof fn any_tube_will_do(
   stock: Stock,
@@ -76,7 +105,7 @@ proof fn move_piece(
 pub proof fn rest_is_largest(order: Order, before: [Tube], after: [Tube], amount: Int, rest: Int) {
   require after.size == before.size <= max_tubes
   require order.place is :tube(at)
-    and starts_largest_payout(at, before, amount)
+    and starts_best_payout(at, before, amount)
     and 0 <= at < before.size
     and before[at].setup.piece == order.piece
     and after[at].count == before[at].count - 1
