@@ -77,7 +77,7 @@ The proofs are about the till's records. They take each report from a mechanism 
 - A price is sent back for rounding only if the till's pieces are all multiples of some unit, and the price isn't.
 
 **Paying out**
-- Whatever has jammed so far, if nothing more does, the payout ends, and has paid the most that the working tubes could without overpaying.
+- Whatever has jammed so far, if nothing more does, the payout ends, and has paid the most that the working tubes could without overpaying. No other pieces would have paid that more cheaply, by the costs above, on a till of any size.
 - A payout is ordered only from a working tube that's known to hold the piece, and only out of money that the customer is owed and that isn't in doubt.
 - A piece stays in doubt until it's reported or resolved, and can be paid again only if that says that the customer doesn't have it. No ticket is given twice.
 - A payment by hand is of just what's owed and not in doubt, and puts that in doubt. `hand_payments` lists it until staff answer under its ticket, which they can do once. It's then returned if they handed it over, and otherwise payable again. No other call changes it.
@@ -107,8 +107,8 @@ Each call's claims are at its top, and promises.stet has those about several cal
 - That totals which no till could reach, such as the number of tickets or a cashbox's value, don't overflow.
 
 ## What's only tested
-- That the plan is the cheapest, so that scarce coins are spared, and that its largest piece is paid first. Plans are compared with two exhaustive searches.
-- That the records follow the real money through a run of sales. A model shop in tests/ runs customers through jams, faults, cancels, stopped payouts, power cuts and staff visits, on tills with random tubes and cashboxes.
+- That a plan's largest piece is paid first.
+- That the records follow the real money through a run of sales. A model shop in tests/ runs customers through jams, faults, cancels, stopped payouts, power cuts, staff visits and payments by hand, on tills with random tubes and cashboxes.
 - That a damaged snapshot is refused, and that those from earlier versions are restored.
 - Which reason is given for a refusal, that `debts` and `requests` are in order, that lists have no repeats, and that `doubts` lists nothing extra.
 - The C checkout, with stray answers and garbled lines before every event, and a power cut at every save. That includes that staff get their figures, and are told that their work is recorded only once it is.

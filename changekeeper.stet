@@ -13,7 +13,8 @@ import ./money { Amount, Count, Form, Piece, PieceValue, Price }
 import ./stock {
   Cashbox, Fault, Order, Place, Setup, Stock, Ticket, Tube, TubeSetup, any_tube_will_do,
   changes_only, fits, has_payout, has_payout_with, is_open, is_boxed, is_taken_out, is_most_payable,
-  keeps_faults, rest_is_largest, starts_best_payout,
+  keeps_faults, rest_is_largest, starts_best_payout, cost_between, ends_cheapest, is_least_cost,
+  is_on_course, starts_on_course, stays_on_course,
 }
 
 // Why a call was refused. A call that's refused changes nothing.

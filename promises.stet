@@ -15,7 +15,12 @@ pub fn pay_out_without_faults(edit till: Till, sale: Int) -> Amount fails Proble
   claim keeps_charges(old till.accounts, till.accounts)
   claim terminates
 
+  // **Scarce coins are kept.** No other pieces would have paid that sum more cheaply.
+  spec start = old till.stock.tubes
+  claim succeeds and is_least_cost(cost_between(start, till.stock.tubes), start, result)
+
   var paid: Amount = 0
+  proof starts_on_course(start, due)
   loop {
     invariant till.phase == :paying(sale) and till.payable_to(sale) == due - paid
     invariant till.accounts.get(sale)?.in_doubt == (old till).accounts.get(sale)?.in_doubt
@@ -26,11 +31,17 @@ pub fn pay_out_without_faults(edit till: Till, sale: Int) -> Amount fails Proble
       }
     }
 
+    invariant is_on_course(start, till.stock.tubes, paid, due)
     decreases due - paid
 
     spec tubes = till.stock.tubes
+    spec returned = till.accounts[sale].returned
+    proof ends_cheapest(start, tubes, paid, due)
     :dispense(order) = till.next_payout() else return paid
+    prove till.accounts[sale].returned == returned
     till.report_payout(order.ticket, :dispensed)
+    prove till.accounts[sale].returned == returned + order.piece.value
+    proof stays_on_course(order, start, tubes, till.stock.tubes, paid, due)
     prove every rest in 0..due + 1 {
       if is_most_payable(rest, till.stock.tubes, due - paid - order.piece.value) {
         is_most_payable(rest + order.piece.value, tubes, due - paid)

@@ -167,6 +167,12 @@ pub spec fn is_least_cost(cost: Int, tubes: [Tube], total: Int) -> Bool {
   }
 }
 
+// The cost of the pieces that have left the tubes.
+pub spec fn cost_between(before: [Tube], after: [Tube]) -> Int {
+  if after.size != before.size { return 0 }
+  range_list(0, before.size).sum(i => tube_cost(before[i].count - after[i].count, before[i]))
+}
+
 // Says that a piece from this tube is part of a cheapest payout of the most that can be paid of the
 // amount.
 pub spec fn starts_best_payout(at: Int, tubes: [Tube], amount: Int) -> Bool {

@@ -101,10 +101,10 @@ proof fn move_piece(
   }
 }
 
-// After a piece that starts a largest payout, the most that's left to pay completes that payout.
-pub proof fn rest_is_largest(order: Order, before: [Tube], after: [Tube], amount: Int, rest: Int) {
-  require after.size == before.size <= max_tubes
-  require order.place is :tube(at)
+// Says that the order's piece starts a best payout of the amount, and has left its tube.
+pub spec fn is_best_step(order: Order, before: [Tube], after: [Tube], amount: Int) -> Bool {
+  after.size == before.size <= max_tubes
+    and order.place is :tube(at)
     and starts_best_payout(at, before, amount)
     and 0 <= at < before.size
     and before[at].setup.piece == order.piece
@@ -113,7 +113,11 @@ pub proof fn rest_is_largest(order: Order, before: [Tube], after: [Tube], amount
     and every i, tube in before {
       after[i].setup == tube.setup and (i == at or after[i] == tube)
     }
+}
 
+// After a piece that starts a largest payout, the most that's left to pay completes that payout.
+pub proof fn rest_is_largest(order: Order, before: [Tube], after: [Tube], amount: Int, rest: Int) {
+  require is_best_step(order, before, after, amount)
   require is_most_payable(rest, after, amount - order.piece.value)
   claim is_most_payable(rest + order.piece.value, before, amount)
 
@@ -133,6 +137,126 @@ pub proof fn rest_is_largest(order: Order, before: [Tube], after: [Tube], amount
       payout_with(plan.counts, before, plan.total, at, plan.counts[at] - 1, after)
     }
   }
+}
+
+spec fn has_payout_for(budget: Int, tubes: [Tube], amount: Int) -> Bool {
+  any counts: [Count] {
+    is_payout(counts, tubes, amount) and payout_cost(counts, tubes) <= budget
+  }
+}
+
+// Says that a payout that has got this far can still be finished as cheaply as any from the start.
+pub spec fn is_on_course(start: [Tube], now: [Tube], paid: Int, due: Int) -> Bool {
+  now.size == start.size
+    and (every i, tube in start { now[i].setup == tube.setup and now[i].count <= tube.count })
+    and every rival: [Count] {
+      every rest in 0..due - paid + 1 {
+        if is_most_payable(rest, now, due - paid) and is_payout(rival, start, paid + rest) {
+          has_payout_for(payout_cost(rival, start) - cost_between(start, now), now, rest)
+        }
+      }
+    }
+}
+
+pub proof fn starts_on_course(start: [Tube], due: Int) {
+  claim is_on_course(start, start, 0, due)
+
+  prove cost_between(start, start) == 0
+}
+
+pub proof fn stays_on_course(
+  order: Order,
+  start: [Tube],
+  before: [Tube],
+  after: [Tube],
+  paid: Int,
+  due: Int,
+) {
+  require is_on_course(start, before, paid, due), is_best_step(order, before, after, due - paid)
+  claim is_on_course(start, after, paid + order.piece.value, due)
+
+  value = order.piece.value
+  if order.place is :tube(at) {
+    sum_differs_at(
+      range_list(0, start.size),
+      at,
+      i => tube_cost(start[i].count - before[i].count, start[i]),
+      i => tube_cost(start[i].count - after[i].count, start[i]),
+    )
+    prove cost_between(start, after) == cost_between(start, before) + tube_cost(1, before[at])
+    prove every rival: [Count] {
+      every rest in 0..due - paid - value + 1 {
+        if is_most_payable(rest, after, due - paid - value)
+            and is_payout(rival, start, paid + value + rest) {
+          has_payout_for(payout_cost(rival, start) - cost_between(start, after), after, rest)
+        }
+      }
+    } by {
+      rest_is_largest(order, before, after, due - paid, rest)
+      rest_is_cheapest(
+        order,
+        before,
+        after,
+        due - paid,
+        rest,
+        payout_cost(rival, start) - cost_between(start, before),
+      )
+    }
+  }
+}
+
+pub proof fn ends_cheapest(start: [Tube], now: [Tube], paid: Int, due: Int) {
+  require is_on_course(start, now, paid, due)
+  claim if is_most_payable(0, now, due - paid) {
+    is_least_cost(cost_between(start, now), start, paid)
+  }
+
+  prove every counts: [Count] { payout_cost(counts, now) >= 0 }
+}
+
+// After a piece that starts a cheapest payout, the rest of that payout costs that piece less.
+proof fn rest_is_cheapest(
+  order: Order,
+  before: [Tube],
+  after: [Tube],
+  amount: Int,
+  rest: Int,
+  budget: Int,
+) {
+  spec total = rest + order.piece.value
+
+  require is_best_step(order, before, after, amount), is_most_payable(total, before, amount)
+  require has_payout_for(budget, before, total)
+
+  claim order.place is :tube(at) and has_payout_for(budget - tube_cost(1, before[at]), after, rest)
+
+  if order.place is :tube(at) {
+    prove every counts: [Count] {
+      if is_payout(counts, before, total)
+          and payout_cost(counts, before) <= budget
+          and counts[at] > 0 {
+        has_payout_for(budget - tube_cost(1, before[at]), after, rest)
+      }
+    } by {
+      fewer = counts.with_item_at(at, counts[at] - 1)
+      payout_with(counts, before, total, at, counts[at] - 1, after)
+      first_piece_cost(counts[at], before[at], after[at])
+      sum_differs_at(
+        range_list(0, counts.size),
+        at,
+        i => tube_cost(counts[i], before[i]),
+        i => tube_cost(fewer[i], after[i]),
+      )
+    }
+  }
+}
+
+proof fn first_piece_cost(taken: Int, before: Tube, after: Tube) {
+  require taken > 0, after.setup == before.setup, after.count == before.count - 1
+  claim tube_cost(taken, before) == tube_cost(1, before) + tube_cost(taken - 1, after)
+  decreases taken
+
+  if taken > 1 { first_piece_cost(taken - 1, before, after) }
 }
 
 // Changing one tube, and the count that a payout takes from it, changes the amount by those pieces.
