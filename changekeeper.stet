@@ -485,6 +485,7 @@ export fn Till.next_payout(edit self) -> Step fails Problem {
       and (old @accounts).get(sale) is some(before)
       and @accounts.get(sale) is some(after)
       and after.payable == before.payable - order.piece.value
+      and after.in_doubt == before.in_doubt + order.piece.value
       and after.doubts.get(order.ticket) == order
       and order.ticket > old @last_ticket
       and @phase is :dispensing(payout)
@@ -563,6 +564,7 @@ export fn Till.report_payout(edit self, ticket: Int, outcome: PayoutOutcome) fai
       and @accounts.get(payout.sale) is some(after)
       and after.payable == before.payable + (if outcome is :empty | :stuck { value } else { 0 })
       and after.returned == before.returned + (if outcome is :dispensed { value } else { 0 })
+      and after.in_doubt == before.in_doubt - (if outcome is :unknown { 0 } else { value })
       and after.doubts.has(payout.ticket) == (outcome is :unknown)
       and after.taken == before.taken
       and after.sold == before.sold

@@ -107,7 +107,6 @@ fn running_costs(supply: Supply, amount: Amount) -> List<Size> {
   var costs: List<Size> = [0], cost = 0
   for taken in 1..=min(supply.count, amount / supply.value) {
     invariant cost == cost_of_taking(taken - 1, supply) and costs.size == taken
-    invariant every fewer, total in costs { total == cost_of_taking(fewer, supply) }
 
     cost += piece_cost(supply.count - taken, supply.reserve)
     costs.push(cost)

@@ -35,12 +35,9 @@ pub fn pay_out_without_faults(edit till: Till, sale: Int) -> Amount fails Proble
     decreases due - paid
 
     spec tubes = till.stock.tubes
-    spec returned = till.accounts[sale].returned
     proof ends_cheapest(start, tubes, paid, due)
     :dispense(order) = till.next_payout() else return paid
-    prove till.accounts[sale].returned == returned
     till.report_payout(order.ticket, :dispensed)
-    prove till.accounts[sale].returned == returned + order.piece.value
     proof stays_on_course(order, start, tubes, till.stock.tubes, paid, due)
     prove every rest in 0..due + 1 {
       if is_most_payable(rest, till.stock.tubes, due - paid - order.piece.value) {

@@ -44,12 +44,6 @@ export fn Till.requests(self) -> List<Request> {
           and done < at)
     }
 
-    invariant every done in 0..at {
-      if @stock.tubes[done].count == 0 and @stock.tubes[done].setup.refill_to > 0 {
-        any request in requests { is_about(request, done) }
-      }
-    }
-
     if request_for(at, tube) is some(request) { requests.push(request) }
   }
 

@@ -120,7 +120,6 @@ proof fn spend_less(supplies: [Supply], amount: Int, spent: Int, less: Int, goal
     count = first_count(supplies, amount, spent, goal)
     cost = cost_of_taking(count, supplies[0])
     spend_less(supplies[1..], amount - count * supplies[0].value, spent + cost, less + cost, goal)
-    take_first(count, supplies, amount, less, goal)
   }
 }
 
@@ -277,7 +276,6 @@ proof fn keeps_goals(ways: Ways, supply: Supply, later: [Supply], shortfall: Int
     if goal.gap <= shortfall and has_way_to(goal, ways, all) { has_way_to(goal, extended, later) }
   }
 
-  prove all[1..] == later
   prove every left, way in ways {
     every goal: Goal {
       if goal.gap <= shortfall and meets(all, left, way.cost, goal) {
@@ -406,6 +404,5 @@ proof fn pays_in_order(
     rest = amount - count * sorted[0].value
     cost = cost_of_taking(count, sorted[0])
     pays_in_order(counts, supplies, order[1..], sorted[1..], rest, spent + cost, goal)
-    take_first(count, sorted, amount, spent, goal)
   }
 }

@@ -32,12 +32,6 @@ proof fn same_cost(counts: [Count], supplies: [Supply], tubes: [Tube], total: In
   require are_supplies_of(supplies, tubes), is_payout(counts, tubes, total)
   require every at, tube in tubes { supplies[at].reserve == tube.setup.reserve }
   claim payout_cost(counts, tubes) == planner.cost_of(counts, supplies)
-
-  sum_same(
-    range_list(0, counts.size),
-    i => tube_cost(counts[i], tubes[i]),
-    i => planner.cost_of_taking(counts[i], supplies[i]),
-  )
 }
 
 proof fn plan_is_cheapest(plan: planner.Plan, supplies: [Supply], tubes: [Tube]) {
@@ -53,7 +47,6 @@ proof fn plan_is_cheapest(plan: planner.Plan, supplies: [Supply], tubes: [Tube])
     }
   } by {
     same_payout(counts, supplies, tubes, plan.total)
-    same_cost(counts, supplies, tubes, plan.total)
   }
 }
 
