@@ -148,6 +148,39 @@ static void refund(const char *what, ck_Till till, int notes) {
   print_slowest(what);
 }
 
+// Each customer walks away from a refund, and staff start to pay them all before a power cut.
+static void pay_by_hand(const char *what, ck_Till till, int debts) {
+  for (int sale = 0; sale < debts; sale++) {
+    CHECK(ck_Till_begin_sale(&till, sale, 1000).kind == ck_NothingOrProblem_ok);
+    CHECK(insert(&till, piece_of(0)) == 1);
+    CHECK(ck_Till_cancel(&till).kind == ck_NothingOrProblem_ok);
+    CHECK(ck_Till_stop_payout(&till).kind == ck_ReceiptOrProblem_ok);
+    CHECK(ck_Till_pay_by_hand(&till, sale).kind == ck_HandPaymentOrProblem_ok);
+  }
+
+  ck_U8List snapshot = ck_Till_snapshot(&till);
+  ck_drop_Till(&till);
+  double start = now_ms();
+  ck_TillOrProblem restored = ck_Till_restore((ck_Bytes){snapshot.data, snapshot.size});
+  time_since(start);
+  ck_drop_U8List(&snapshot);
+  CHECK(restored.kind == ck_TillOrProblem_ok);
+
+  till = restored.ok;
+  for (int sale = 0; sale < debts; sale++) {
+    ck_HandPaymentList payments = ck_Till_hand_payments(&till, sale);
+    CHECK(payments.size == 1 && payments.data[0].amount == 1);
+    CHECK(ck_Till_report_hand_payment(&till, sale, payments.data[0].ticket, true).kind == ck_NothingOrProblem_ok);
+    ck_drop_HandPaymentList(&payments);
+  }
+
+  ck_ReceiptList left = ck_Till_debts(&till);
+  CHECK(left.size == 0);
+  ck_drop_ReceiptList(&left);
+  ck_drop_Till(&till);
+  print_slowest(what);
+}
+
 int main(void) {
   setvbuf(stdout, NULL, _IOLBF, 0);
   trade("10 tubes of 80", make_till(10, 10, 80, 10), 500);
@@ -156,6 +189,7 @@ int main(void) {
   refund("1,000 TL refunded from 6 coin hoppers of 1,500", make_till(6, 6, 1500, 187), 5);
   trade("64 hoppers of 10,000", make_till(64, 13, 10000, 1250), 10);
   refund("20,000 TL refunded from 64 hoppers of 10,000", make_till(64, 13, 10000, 1250), 100);
+  pay_by_hand("10,000 payments by hand through a power cut", make_till(10, 10, 80, 10), 10000);
 
   // The search has the most to try when every piece is scarce.
   trade("13 hoppers of 1,500, all in reserve", make_till(13, 13, 1500, 1500), 5);
