@@ -55,7 +55,7 @@ static const char *const refusals[] = {
 };
 
 static const char *const problems[] = {
-  [ck_Problem_wrong_stage] = "not now", [ck_Problem_wrong_ticket] = "no such piece is waiting",
+  [ck_Problem_wrong_stage] = "not now", [ck_Problem_wrong_ticket] = "no such ticket is waiting",
   [ck_Problem_bad_price] = "bad price", [ck_Problem_price_needs_rounding] = "round the price",
   [ck_Problem_sale_number_in_use] = "that sale number is in use",
   [ck_Problem_nothing_payable] = "nothing to pay out", [ck_Problem_no_such_tube] = "no such tube",

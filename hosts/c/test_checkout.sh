@@ -50,7 +50,7 @@ dispense coin 25 (tube 2, ticket 5)
 > dispensed ticket 5
 sale 1: taken 1000, sold 850, returned 150, owed 0, of which in doubt 0
 > dispensed ticket 5
-refused: no such piece is waiting
+refused: no such ticket is waiting
 END
 
 # A customer cancels, and the power fails during the refund.
@@ -140,7 +140,7 @@ dispense coin 100 (tube 4, ticket 16)
 > timeout ticket 16
 dispense coin 50 (tube 3, ticket 17)
 > stuck ticket 16
-refused: no such piece is waiting
+refused: no such ticket is waiting
 > dispensed ticket 17
 sale 5: taken 500, sold 350, returned 50, owed 100, of which in doubt 100
 END
@@ -208,7 +208,7 @@ refused: nothing to pay out
 > not_handed_over 1 3
 recorded
 > handed_over 1 3
-refused: no such piece is waiting
+refused: no such ticket is waiting
 > count 4 30
 surplus 0
 recorded

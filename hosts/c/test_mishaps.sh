@@ -79,7 +79,7 @@ awk -v last="$last_ticket" '
     }
     print
   }' events > noisy
-ignores_noise "refused: no such piece is waiting"
+ignores_noise "refused: no such ticket is waiting"
 
 # A line counts only if all of it is understood. Each word of each event is spoiled in turn.
 awk '
