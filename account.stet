@@ -65,7 +65,7 @@ pub fn Account.take_in(edit self, value: PieceValue) {
   @payable += value
 }
 
-pub fn Account.charge(edit self) {
+pub fn Account.sell(edit self) {
   require @sold == 0, @price <= @payable
 
   @payable -= @price

@@ -3,7 +3,7 @@ import ./lira { coin }
 fn with_change_in_doubt() -> Account {
   var account = Account.new(850)
   account.take_in(1000)
-  account.charge()
+  account.sell()
   account.put_in_doubt(Order { ticket: 7, piece: coin(100), place: :tube(0) })
   account
 }

@@ -87,7 +87,7 @@ pub type Till {
   ] { identical(@accounts, old @accounts) }
   // **Charged once, or not at all.** Only a piece that comes in changes what's taken or sold.
   claim every method except [begin_sale, report_intake, give_up_on_moving_piece] {
-    keeps_charges(old @accounts, @accounts)
+    keeps_takings(old @accounts, @accounts)
   }
   // **Never paid twice.** Only a report or a finding takes a piece out of doubt.
   claim every method except [report_payout, resolve_doubt] {
@@ -141,7 +141,7 @@ spec fn keeps_other_sales(before: Map<Int, Account>, after: Map<Int, Account>, b
 }
 
 // Says that each sale has the same price, and has taken and sold the same.
-spec fn keeps_charges(before: Map<Int, Account>, after: Map<Int, Account>) -> Bool {
+spec fn keeps_takings(before: Map<Int, Account>, after: Map<Int, Account>) -> Bool {
   every sale, was in before {
     after.get(sale) is some(now)
       and now.price == was.price
@@ -444,7 +444,7 @@ export fn Till.report_intake(edit self, ticket: Int, outcome: IntakeOutcome) fai
   }
 
   is_paid = account.payable >= account.price
-  if is_paid { account.charge() }
+  if is_paid { account.sell() }
   is_over = is_paid or intake.is_canceled or outcome is :unknown
   @phase = if is_over { :paying(intake.sale) } else { :collecting(intake.sale) }
 }

@@ -12,7 +12,7 @@ pub fn pay_out_without_faults(edit till: Till, sale: Int) -> Amount fails Proble
   claim succeeds and is_most_payable(result, old till.stock.tubes, due)
   claim succeeds and till.payable_to(sale) == due - result
   claim till.accounts.get(sale)?.in_doubt == (old till).accounts.get(sale)?.in_doubt
-  claim keeps_charges(old till.accounts, till.accounts)
+  claim keeps_takings(old till.accounts, till.accounts)
   claim terminates
 
   // **Scarce coins are kept.** No other pieces would have paid that sum more cheaply.
@@ -24,7 +24,7 @@ pub fn pay_out_without_faults(edit till: Till, sale: Int) -> Amount fails Proble
   loop {
     invariant till.phase == :paying(sale) and till.payable_to(sale) == due - paid
     invariant till.accounts.get(sale)?.in_doubt == (old till).accounts.get(sale)?.in_doubt
-    invariant keeps_charges(old till.accounts, till.accounts)
+    invariant keeps_takings(old till.accounts, till.accounts)
     invariant every rest in 0..due + 1 {
       if is_most_payable(rest, till.stock.tubes, due - paid) {
         is_most_payable(paid + rest, old till.stock.tubes, due)
