@@ -6,28 +6,65 @@ import ./stock { Order, Ticket }
 
 pub type HandAmount = Amount where it > 0
 
+// Tells the card terminal to charge an amount. Report back with the ticket.
+pub data Charge { ticket: Ticket, amount: Price }
+
+// What has to happen next for a charge to go back to its card.
+pub type Awaited =
+  // Nobody knows whether the card was charged.
+  | finding
+  | refund
+
+pub data OwedCharge { ticket: Ticket, amount: Price, awaits: Awaited }
+
+// The part of each of a sale's figures that's card money. The rest is cash.
+pub data CardShare {
+  taken: Amount = 0,
+  returned: Amount = 0,
+  owed: Amount = 0,
+  in_doubt: Amount = 0,
+}
+
+// Its figures cover cash and cards together, apart from `payable` and `cards`.
 pub type Account {
   pub readonly price: Price,
   pub readonly taken: Amount = 0,
   pub readonly sold: Amount = 0,
   pub readonly returned: Amount = 0,
-  // The customer's money that the till is sure it still has. Nothing else is ever paid out.
+  // The customer's cash that the till is sure it still has. Nothing else is ever paid out.
   pub readonly payable: Amount = 0,
-  // The money that the customer may or may not have, and the orders and payments that make it up.
+  // The money that the customer may or may not have, and the cash orders and payments among it.
   pub readonly in_doubt: Amount = 0,
   pub readonly doubts: Map<Ticket, Order> = Map(),
   pub readonly hand_payments: Map<Ticket, HandAmount> = Map(),
+  pub readonly cards: CardShare = CardShare {},
+  // Each charge that has neither paid for the sale nor gone back to its card.
+  pub readonly charges: Map<Ticket, OwedCharge> = Map(),
 }
   // **Every kuruş is accounted for.**
-  claim @taken == @sold + @returned + @payable + @in_doubt
+  claim @taken == @sold + @returned + @payable + @in_doubt + (@cards.owed - @cards.in_doubt)
   claim @in_doubt
-    == @doubts.values().sum(order => order.piece.value) + @hand_payments.values().sum()
+    == @doubts.values().sum(order => order.piece.value)
+      + @hand_payments.values().sum()
+      + @cards.in_doubt
+  claim @cards.owed == @charges.values().sum(charge => charge.amount)
+  claim @cards.in_doubt
+    == @charges.values().sum(charge => if charge.awaits is :refund { 0 } else { charge.amount })
+  claim every ticket, charge in @charges { charge.ticket == ticket }
   // **Charged once, or not at all.**
   claim @sold == 0 or @sold == @price
+  // **Card money goes back only to its card.** All of it pays for the sale, or else none does.
+  claim @cards.returned <= @returned
+    and if @sold == 0 {
+      @cards.taken == @cards.returned + @cards.owed
+    } else {
+      @cards.taken <= @sold and @cards.returned == 0 and @cards.owed == 0
+    }
 
 pub Account is Bytes
 
-// What became of the money that a customer put in. `taken` always equals `sold + returned + owed`.
+// What became of the money that a customer paid, in cash and by card. `taken` always equals
+// `sold + returned + owed`.
 pub data Receipt {
   sale: Int,
   taken: Amount,
@@ -37,11 +74,15 @@ pub data Receipt {
   owed: Amount,
   // The part of `owed` that the customer may already have. Don't pay it until it's resolved.
   in_doubt: Amount,
+  cards: CardShare = CardShare {},
 }
 
 pub fn Account.new(price: Price) -> Account { Account { price } }
 
-pub fn Account.owed(self) -> Amount { @payable + @in_doubt }
+pub fn Account.owed(self) -> Amount { @taken - @sold - @returned }
+
+// Returns whether the money that the till is sure of, in cash and on cards, reaches the price.
+pub fn Account.is_paid(self) -> Bool { @owed() - @in_doubt >= @price }
 
 pub fn Account.still_due(self) -> Amount { max(@price - @taken, 0) }
 
@@ -55,6 +96,7 @@ pub fn Account.receipt(self, sale: Int) -> Receipt {
     returned: @returned,
     owed: @owed(),
     in_doubt: @in_doubt,
+    cards: @cards,
   }
 }
 
@@ -65,10 +107,29 @@ pub fn Account.take_in(edit self, value: PieceValue) {
   @payable += value
 }
 
-pub fn Account.sell(edit self) {
-  require @sold == 0, @price <= @payable
+// Credits a charge that was approved or, if it isn't sure, that may have been.
+pub fn Account.take_charge(edit self, charge: Charge, is_sure: Bool) {
+  require @sold == 0, @taken + charge.amount <= @price, not @charges.has(charge.ticket)
 
-  @payable -= @price
+  Charge { ticket, amount } = charge
+  @taken += amount
+  @cards.taken += amount
+  @cards.owed += amount
+  @charges[ticket] = OwedCharge { ticket, amount, awaits: if is_sure { :refund } else { :finding } }
+  if not is_sure {
+    @in_doubt += amount
+    @cards.in_doubt += amount
+  }
+}
+
+// Spends all of the card money on the price, so that any change is cash.
+pub fn Account.sell(edit self) {
+  require @sold == 0, @returned == 0, @cards.in_doubt == 0
+  require @cards.owed <= @price <= @cards.owed + @payable
+
+  @payable -= @price - @cards.owed
+  @cards.owed = 0
+  @charges.clear()
   @sold = @price
 }
 

@@ -1,14 +1,14 @@
 // Decides which notes and coins a self-service till accepts, and how it pays change. The checkout
-// program works the mechanisms, a piece at a time, and reports what each one did.
+// program works the mechanisms, a piece at a time, and the card terminal. It reports what they did.
 
-part debts, promises, saving, staff
+part cards, debts, promises, saving, staff
 
 // A panic would end the checkout program in the middle of a sale.
 must only panic explicitly
 
 import bytes { Bytes }
 import crc
-import ./account { Account, HandAmount, Receipt }
+import ./account { Account, Charge, HandAmount, OwedCharge, Receipt }
 import ./money { Amount, Count, Form, Piece, PieceValue, Price }
 import ./stock {
   Cashbox, Fault, Order, Place, Setup, Stock, Ticket, Tube, TubeSetup, any_tube_will_do,
@@ -33,12 +33,23 @@ pub type Problem =
   // The tube's count can't be trusted, so it has to be counted and not added to.
   | needs_counting
   | damaged_snapshot
+  // A charge has to be for at least 1 kuruş, and no more than is still due.
+  | bad_amount
+  // The till's pieces couldn't add up to what this charge would leave due.
+  | rest_needs_rounding
 
 data Intake { sale: Int, order: Order, is_canceled: Bool = false }
 data Payout { sale: Int, ticket: Ticket, tube: Size }
+data Charging { sale: Int, charge: Charge, is_canceled: Bool = false }
 
 // `collecting` and `paying` hold the sale's number.
-type Phase = idle | collecting(Int) | storing(Intake) | paying(Int) | dispensing(Payout)
+type Phase =
+  | idle
+  | collecting(Int)
+  | storing(Intake)
+  | paying(Int)
+  | dispensing(Payout)
+  | charging(Charging)
 
 pub type Till {
   stock: Stock,
@@ -63,6 +74,12 @@ pub type Till {
         and payout.tube < @stock.tubes.size
         and @stock.tubes[payout.tube].count > 0
     }
+    :charging(Charging { sale, charge, .. }) => {
+      @accounts.get(sale) is some(account)
+        and is_part_paid(account)
+        and charge.ticket <= @last_ticket
+        and account.taken + charge.amount <= account.price
+    }
   }
   // A new ticket can't be mistaken for an old one.
   claim every _, account in @accounts {
@@ -71,7 +88,16 @@ pub type Till {
   // Nor can a payment by hand be mistaken for a piece, so no mechanism's report can settle it.
   claim every _, account in @accounts {
     every ticket, _ in account.hand_payments {
-      ticket <= @last_ticket and not account.doubts.has(ticket) and not is_moving(ticket, @phase)
+      ticket <= @last_ticket and not account.doubts.has(ticket) and not is_pending(ticket, @phase)
+    }
+  }
+  // Nor can a charge be mistaken for either.
+  claim every _, account in @accounts {
+    every ticket, _ in account.charges {
+      ticket <= @last_ticket
+        and not account.doubts.has(ticket)
+        and not account.hand_payments.has(ticket)
+        and not is_pending(ticket, @phase)
     }
   }
   // **No debt is forgotten,** and a sale's figures change only in the calls that move its money.
@@ -83,10 +109,11 @@ pub type Till {
     resolve_doubt,
     pay_by_hand,
     report_hand_payment,
-    give_up_on_moving_piece,
+    report_charge,
+    give_up_waiting,
   ] { identical(@accounts, old @accounts) }
-  // **Charged once, or not at all.** Only a piece that comes in changes what's taken or sold.
-  claim every method except [begin_sale, report_intake, give_up_on_moving_piece] {
+  // **Charged once, or not at all.** Only a piece or a charge changes what's taken or sold.
+  claim every method except [begin_sale, report_intake, report_charge, give_up_waiting] {
     keeps_takings(old @accounts, @accounts)
   }
   // **Never paid twice.** Only a report or a finding takes a piece out of doubt.
@@ -109,7 +136,7 @@ pub type Till {
     refill,
     count_tube,
     empty_cashbox,
-    give_up_on_moving_piece,
+    give_up_waiting,
   ] { @stock == old @stock }
   // A tube that has failed stays out of service until staff count it.
   claim every method except [count_tube] { keeps_faults(old @stock.tubes, @stock.tubes) }
@@ -123,7 +150,9 @@ pub type Till {
     report_payout,
     stop_payout,
     resume_payout,
-    give_up_on_moving_piece,
+    start_charge,
+    report_charge,
+    give_up_waiting,
   ] { @phase == old @phase }
   // No ticket is given twice, so a late or repeated report can't be taken for another piece's.
   claim every method { @last_ticket >= old @last_ticket }
@@ -131,7 +160,7 @@ pub type Till {
 // Says that each account that was owed something is just as it was.
 spec fn keeps_debts(before: Map<Int, Account>, after: Map<Int, Account>) -> Bool {
   every sale, account in before {
-    account.payable + account.in_doubt == 0 or identical(after.get(sale), account)
+    account.taken == account.sold + account.returned or identical(after.get(sale), account)
   }
 }
 
@@ -177,18 +206,22 @@ spec fn keeps_hand_payments(
   }
 }
 
-// Says that a mechanism is moving the piece with this ticket.
-spec fn is_moving(ticket: Ticket, phase: Phase) -> Bool {
+// Says that the sale is waiting for a mechanism or the card terminal to answer this ticket.
+spec fn is_pending(ticket: Ticket, phase: Phase) -> Bool {
   match phase {
     :storing(intake) => intake.order.ticket == ticket
     :dispensing(payout) => payout.ticket == ticket
+    :charging(charging) => charging.charge.ticket == ticket
     :idle | :collecting(_) | :paying(_) => false
   }
 }
 
-// Says that all that the customer has put in is still theirs, and doesn't cover the price.
+// Says that all that the customer has paid is still theirs, and doesn't cover the price.
 spec fn is_part_paid(account: Account) -> Bool {
-  account.payable == account.taken and account.taken < account.price and account.doubts.is_empty()
+  account.payable + account.cards.owed == account.taken
+    and account.cards.in_doubt == 0
+    and account.taken < account.price
+    and account.doubts.is_empty()
 }
 
 // Makes a till whose tubes are all empty. Fill them with `count_tube`.
@@ -212,7 +245,7 @@ export fn Till.new(setup: Setup) -> Till {
   Till { stock: Stock.new(setup) }
 }
 
-// Starts to take cash for a sale. Give each attempt to pay a number of its own.
+// Starts to take money for a sale. Give each attempt to pay a number of its own.
 export fn Till.begin_sale(edit self, sale: Int, price: Int) fails Problem {
   claim keeps_debts(old @accounts, @accounts)
   claim every other, account in @accounts {
@@ -245,13 +278,13 @@ export fn Till.begin_sale(edit self, sale: Int, price: Int) fails Problem {
 // Why a piece is given back.
 pub type Refusal =
   | not_collecting
-  // The last piece hasn't been reported yet.
+  // The last piece or charge hasn't been reported yet.
   | busy
   | unknown_piece
   | no_room
   // It would complete the sale, and the change couldn't be paid.
   | no_change
-  // It wouldn't complete the sale, and the customer couldn't be refunded.
+  // It wouldn't complete the sale, and the customer's cash couldn't be refunded.
   | no_refund
 
 pub type Decision = accept(Order) | give_back(Refusal)
@@ -285,7 +318,7 @@ export fn Till.offer(edit self, form: Form, value: Int) -> Decision {
   claim if result is :give_back(_) { identical(self, old self) }
   claim identical(@stock, old @stock) and identical(@accounts, old @accounts)
 
-  if @phase is :storing(_) { return :give_back(:busy) }
+  if @phase is :storing(_) | :charging(_) { return :give_back(:busy) }
   :collecting(sale) = @phase else return :give_back(:not_collecting)
   piece = Piece { form, value: PieceValue.of(value) else return :give_back(:unknown_piece) }
   place = admit(@stock, @accounts[sale], piece) catch refusal { return :give_back(refusal) }
@@ -314,10 +347,10 @@ export fn Till.acceptable_pieces(self) -> List<Piece> {
 }
 
 // Says that once the piece is stored, the tubes can pay the change or, if the price hasn't been
-// reached, all that the customer has put in.
+// reached, all of the cash that the customer has put in.
 spec fn is_covered(stock: Stock, account: Account, piece: Piece, place: Place) -> Bool {
   paid = account.taken + piece.value
-  due = if paid >= account.price { paid - account.price } else { paid }
+  due = if paid >= account.price { paid - account.price } else { paid - account.cards.taken }
   has_payout_with(piece, place, stock.tubes, due)
 }
 
@@ -339,7 +372,7 @@ fn admit(stock: Stock, account: Account, piece: Piece) -> Place fails Refusal {
   place = stock.place_for(piece) else fail :no_room
   after = stock.with_piece(piece, place)
   paid: Amount = account.taken + piece.value
-  spec due = if paid >= account.price { paid - account.price } else { paid }
+  spec due = if paid >= account.price { paid - account.price } else { paid - account.cards.taken }
   prove every other: Place {
     if is_open(other, piece, stock) and is_covered(stock, account, piece, other) {
       is_covered(stock, account, piece, place)
@@ -349,7 +382,7 @@ fn admit(stock: Stock, account: Account, piece: Piece) -> Place fails Refusal {
   }
 
   if paid < account.price {
-    if not after.can_pay(paid) { fail :no_refund }
+    if not after.can_pay(paid - account.cards.taken) { fail :no_refund }
   } else if not after.can_pay(paid - account.price) {
     fail :no_change
   }
@@ -398,7 +431,7 @@ export fn Till.report_intake(edit self, ticket: Int, outcome: IntakeOutcome) fai
   }
 
   // The customer is credited with the piece unless they have it back, and is charged as soon as the
-  // pieces that are surely in the till reach the price.
+  // pieces that are surely in the till, and their approved charges, reach the price.
   claim if succeeds {
     old @phase is :storing(intake)
       and (old @accounts).get(intake.sale) is some(before)
@@ -443,14 +476,15 @@ export fn Till.report_intake(edit self, ticket: Int, outcome: IntakeOutcome) fai
     }
   }
 
-  is_paid = account.payable >= account.price
+  is_paid = account.is_paid()
   if is_paid { account.sell() }
   is_over = is_paid or intake.is_canceled or outcome is :unknown
   @phase = if is_over { :paying(intake.sale) } else { :collecting(intake.sale) }
 }
 
-// Stops taking money, and goes on to refund it. If a piece is being stored, that's reported first,
-// and if it completes the sale then the sale stands, as the piece may be beyond refunding.
+// Stops taking money, and goes on to refund it. If a piece is being stored or a card charged,
+// that's reported first, and if it completes the sale then the sale stands. A piece may be beyond
+// refunding by then.
 export fn Till.cancel(edit self) fails Problem {
   claim identical(@accounts, old @accounts) and identical(@stock, old @stock)
   claim if old @phase is :collecting(sale) { succeeds and @phase == :paying(sale) }
@@ -458,11 +492,18 @@ export fn Till.cancel(edit self) fails Problem {
     succeeds and @phase == :storing(Intake { ..intake, is_canceled: true })
   }
 
-  claim if old @phase is not :collecting(_) | :storing(_) { fails and identical(self, old self) }
+  claim if old @phase is :charging(charging) {
+    succeeds and @phase == :charging(Charging { ..charging, is_canceled: true })
+  }
+
+  claim if old @phase is not :collecting(_) | :storing(_) | :charging(_) {
+    fails and identical(self, old self)
+  }
 
   @phase = match @phase {
     :collecting(sale) => :paying(sale)
     :storing(intake) => :storing(Intake { ..intake, is_canceled: true })
+    :charging(charging) => :charging(Charging { ..charging, is_canceled: true })
     else => fail :wrong_stage
   }
 }
@@ -473,7 +514,7 @@ pub type Step =
   // The till has paid all that it can, and is idle. Tell the customer about anything that's owed.
   | finished(Receipt)
 
-// Says what to do next about the change or the refund. Each order is given only once.
+// Says what to do next about the change or the refund of cash. Each order is given only once.
 export fn Till.next_payout(edit self) -> Step fails Problem {
   claim fails == (old @phase is not :paying(_))
   claim if fails { identical(self, old self) }
@@ -624,14 +665,16 @@ export fn Till.stop_payout(edit self) -> Receipt fails Problem {
   @accounts[sale].receipt(sale)
 }
 
-pub type Stage = idle | collecting | storing | paying | dispensing
+pub type Stage = idle | collecting | storing | paying | dispensing | charging
 
 pub data Status {
   stage: Stage,
   // The sale that's under way.
   sale: Int?,
-  // What the customer has yet to put in.
+  // What the customer has yet to pay, which includes a piece or a charge that hasn't been reported.
   still_due: Amount,
+  // The charge that's waiting for an answer.
+  charge: Charge? = none,
 }
 
 // Says what the till is doing, and for which sale.
@@ -644,9 +687,16 @@ export fn Till.status(self) -> Status {
     :storing(intake) => result.stage is :storing and result.sale == intake.sale
     :paying(sale) => result.stage is :paying and result.sale == sale
     :dispensing(payout) => result.stage is :dispensing and result.sale == payout.sale
+    :charging(charging) => result.stage is :charging and result.sale == charging.sale
   }
 
-  claim if result.stage is :collecting | :storing {
+  claim if @phase is :charging(charging) {
+    result.charge == charging.charge
+  } else {
+    result.charge is none
+  }
+
+  claim if result.stage is :collecting | :storing | :charging {
     result.sale is some(sale)
       and @accounts.get(sale) is some(account)
       and account.taken + result.still_due == account.price
@@ -664,6 +714,12 @@ export fn Till.status(self) -> Status {
     }
     :paying(sale) => Status { stage: :paying, sale, still_due: 0 }
     :dispensing(Payout { sale, .. }) => Status { stage: :dispensing, sale, still_due: 0 }
+    :charging(Charging { sale, charge, .. }) => Status {
+      stage: :charging,
+      sale,
+      still_due: @accounts[sale].still_due(),
+      charge,
+    }
   }
 }
 
@@ -681,6 +737,7 @@ export fn Till.receipt(self, sale: Int) -> Receipt? {
       and receipt.sold == account.sold
       and receipt.returned == account.returned
       and receipt.in_doubt == account.in_doubt
+      and receipt.cards == account.cards
   }
 
   (try @accounts.get(sale)).receipt(sale)

@@ -63,7 +63,7 @@ export fn Till.resolve_doubt(edit self, sale: Int, ticket: Int, customer_has_it:
   account.resolve(valid_ticket, customer_has_it)
 }
 
-// Has the till pay what a sale is owed, as after a refill. Carry on with `next_payout`.
+// Has the till pay the cash that a sale is owed, as after a refill. Carry on with `next_payout`.
 export fn Till.resume_payout(edit self, sale: Int) fails Problem {
   claim identical(@accounts, old @accounts)
   claim if fails { identical(self, old self) }
@@ -79,8 +79,8 @@ export fn Till.resume_payout(edit self, sale: Int) fails Problem {
 // Tells staff to hand over an amount from outside the till. Report back with the ticket.
 pub data HandPayment { ticket: Ticket, amount: HandAmount }
 
-// Starts to pay a debt by hand, leaving out whatever is in doubt. The amount stays owed, and is
-// itself in doubt until staff answer with `report_hand_payment`.
+// Starts to pay a debt's cash by hand, leaving out whatever is in doubt. The amount stays owed, and
+// is itself in doubt until staff answer with `report_hand_payment`.
 export fn Till.pay_by_hand(edit self, sale: Int) -> HandPayment fails Problem {
   claim keeps_other_sales(old @accounts, @accounts, sale)
   claim succeeds
@@ -156,5 +156,6 @@ fn Till.current_sale(self) -> Int? {
     :collecting(sale) | :paying(sale) => sale
     :storing(intake) => intake.sale
     :dispensing(payout) => payout.sale
+    :charging(charging) => charging.sale
   }
 }

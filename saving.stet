@@ -25,9 +25,10 @@ export fn Till.snapshot(self) -> List<u8> {
   snapshot
 }
 
-// Rebuilds a till from its latest snapshot. If a piece was moving, its outcome is `unknown`.
+// Rebuilds a till from its latest snapshot. If a piece was moving or a card being charged, its
+// outcome is `unknown`.
 export fn Till.restore(snapshot: [u8]) -> Till fails Problem {
-  claim if succeeds { not result.is_moving_a_piece() }
+  claim if succeeds { not result.awaits_a_report() }
   claim if read_snapshot(snapshot) is some(saved) {
     succeeds and is_restored(saved, result)
   } else {
@@ -35,7 +36,7 @@ export fn Till.restore(snapshot: [u8]) -> Till fails Problem {
   }
 
   var till = read_snapshot(snapshot) else fail :damaged_snapshot
-  till.give_up_on_moving_piece()
+  till.give_up_waiting()
   till
 }
 
@@ -45,7 +46,8 @@ pub proof fn survives_a_power_cut(till: Till) {
 }
 
 // Says that the till is just as it was saved, except that a piece that was moving is now in doubt,
-// its place is out of service, and its sale goes on to be paid out.
+// its place is out of service, and its sale goes on to be paid out. So does the sale of a charge
+// that was unanswered, which is in doubt too.
 spec fn is_restored(saved: Till, till: Till) -> Bool {
   till.last_ticket >= saved.last_ticket and match saved.phase {
     :idle | :collecting(_) | :paying(_) => identical(till, saved)
@@ -70,6 +72,14 @@ spec fn is_restored(saved: Till, till: Till) -> Bool {
         and after.count == before.count - 1
         and after.fault == :unsure
     }
+    :charging(Charging { sale, charge, .. }) => {
+      till.phase == :paying(sale)
+        and till.stock == saved.stock
+        and keeps_other_sales(saved.accounts, till.accounts, sale)
+        and saved.accounts.get(sale) is some(before)
+        and till.accounts.get(sale) is some(after)
+        and is_charged(charge, :unknown, before, after)
+    }
   }
 }
 
@@ -84,11 +94,11 @@ fn read_snapshot(snapshot: [u8]) -> Till? {
   bytes.try_decode<Till>(body)
 }
 
-fn Till.give_up_on_moving_piece(edit self) fails Problem {
-  claim succeeds and not @is_moving_a_piece()
+fn Till.give_up_waiting(edit self) fails Problem {
+  claim succeeds and not @awaits_a_report()
   claim is_restored(old self, self)
   claim @current_sale() == (old self).current_sale()
-  claim if not (old self).is_moving_a_piece() { identical(self, old self) }
+  claim if not (old self).awaits_a_report() { identical(self, old self) }
   claim keeps_other_sales(old @accounts, @accounts, (old self).current_sale())
 
   // **Never paid twice.** A piece that was being paid out stays in doubt.
@@ -97,6 +107,9 @@ fn Till.give_up_on_moving_piece(edit self) fails Problem {
   match copy @phase {
     :storing(intake) => @report_intake(intake.order.ticket, :unknown)
     :dispensing(payout) => @report_payout(payout.ticket, :unknown)
+    :charging(charging) => @report_charge(charging.charge.ticket, :unknown)
     :idle | :collecting(_) | :paying(_) => {}
   }
 }
+
+spec fn Till.awaits_a_report(self) -> Bool { @phase is :storing(_) | :dispensing(_) | :charging(_) }

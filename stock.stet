@@ -24,7 +24,7 @@ pub data Setup {
 // paid out of a cashbox.
 pub type Place = tube(Int) | cashbox(Form)
 
-// Names one movement of one piece, in or out, or one payment by hand.
+// Names one movement of one piece, in or out, one payment by hand, or one card charge or refund.
 pub type Ticket = Size
 
 // Tells a mechanism to move one piece, into the place or out of it. Report back with the ticket.

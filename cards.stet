@@ -1,0 +1,111 @@
+// Takes part or all of a sale by card. The checkout works the terminal, and reports what it did.
+
+part of changekeeper
+
+// Starts to charge a card for some or all of what's still due. Pass the charge to the terminal, and
+// then call `report_charge`.
+export fn Till.start_charge(edit self, amount: Int) -> Charge fails Problem {
+  claim succeeds
+    == (old @phase is :collecting(sale)
+      and @accounts.get(sale) is some(account)
+      and 1 <= amount <= account.price - account.taken
+      and (amount == account.price - account.taken
+        or @stock.has_pieces_for(account.price - account.taken - amount)))
+  claim if fails { identical(self, old self) }
+  claim if succeeds {
+    result.amount == amount
+      and result.ticket > old @last_ticket
+      and old @phase is :collecting(sale)
+      and @phase == :charging(Charging { sale, charge: result, is_canceled: false })
+  }
+
+  :collecting(sale) = copy @phase else fail :wrong_stage
+  due = @accounts[sale].still_due()
+  if not 1 <= amount <= due { fail :bad_amount }
+  if amount < due and not @stock.has_pieces_for(due - amount) { fail :rest_needs_rounding }
+
+  @last_ticket += 1
+  charge = Charge { ticket: @last_ticket, amount }
+  @phase = :charging(Charging { sale, charge })
+  charge
+}
+
+// What became of a charge. Report `declined` only if it's certain that the card wasn't charged.
+pub type ChargeOutcome =
+  | approved
+  | declined
+  // The terminal didn't answer, or garbled it. It's stated as in doubt, and the sale is canceled.
+  | unknown
+
+// Reports on the charge that's under way. If that ends the sale, the till goes on to `paying`.
+export fn Till.report_charge(edit self, ticket: Int, outcome: ChargeOutcome) fails Problem {
+  claim fails == not (old @phase is :charging(charging) and charging.charge.ticket == ticket)
+  claim if fails { identical(self, old self) }
+  claim keeps_other_sales(old @accounts, @accounts, (old self).current_sale())
+  claim if succeeds {
+    old @phase is :charging(Charging { sale, charge, .. })
+      and (old @accounts).get(sale) is some(before)
+      and @accounts.get(sale) is some(after)
+      and if outcome is :declined {
+        identical(after, before)
+      } else {
+        is_charged(charge, outcome, before, after)
+      }
+  }
+
+  // **No cancel is lost,** whatever became of the charge. Nor does a sale end without a reason.
+  claim if succeeds {
+    old @phase is :charging(Charging { sale, is_canceled, .. })
+      and @accounts.get(sale) is some(after)
+      and if is_canceled or outcome is :unknown or after.sold > 0 {
+        @phase == :paying(sale)
+      } else {
+        @phase == :collecting(sale)
+      }
+  }
+
+  :charging(Charging { sale, charge, is_canceled }) = copy @phase else fail :wrong_ticket
+  if charge.ticket != ticket { fail :wrong_ticket }
+
+  edit account = @accounts[sale]
+  if outcome is not :declined { account.take_charge(charge, is_sure: outcome is :approved) }
+  is_paid = account.is_paid()
+  if is_paid { account.sell() }
+  is_over = is_paid or is_canceled or outcome is :unknown
+  @phase = if is_over { :paying(sale) } else { :collecting(sale) }
+}
+
+// Says that the charge counts as taken. The sale is sold if it was approved and reaches the price,
+// and otherwise the charge is held for its card, and the cash is as it was.
+spec fn is_charged(
+  charge: Charge,
+  outcome: ChargeOutcome,
+  before: Account,
+  after: Account,
+) -> Bool {
+  Charge { ticket, amount } = charge
+  after.price == before.price
+    and after.taken == before.taken + amount
+    and after.cards.taken == before.cards.taken + amount
+    and after.returned == 0
+    and after.in_doubt == (if outcome is :unknown { amount } else { 0 })
+    and if outcome is :approved and after.taken >= before.price {
+      after.sold == before.price and after.taken == before.price
+    } else {
+      after.sold == 0
+        and after.payable == before.payable
+        and keeps_other_charges(before, after, ticket)
+        and after.charges.get(ticket) == OwedCharge {
+          ticket,
+          amount,
+          awaits: if outcome is :unknown { :finding } else { :refund },
+        }
+    }
+}
+
+// Says that no other charge has changed, appeared or gone.
+spec fn keeps_other_charges(before: Account, after: Account, but: Int) -> Bool {
+  every ticket: Ticket {
+    ticket == but or after.charges.get(ticket) == before.charges.get(ticket)
+  }
+}

@@ -1,0 +1,180 @@
+// Splits sales between cash and cards on the sample checkout's till, using only the exports.
+
+import codec
+import ../account { CardShare, Charge }
+import ../changekeeper { ChargeOutcome, IntakeOutcome, PayoutOutcome, Status, Till }
+import ../lira { sample_setup }
+import ../stock { Ticket }
+
+// Begins sale number 1, on a till with thirty 1 TL coins and nothing else.
+fn selling(price: Int) -> Till {
+  var till = Till.new(sample_setup())
+  _ = till.count_tube(4, 30)
+  till.begin_sale(1, price)
+  till
+}
+
+fn Till.insert_note(edit self, value: Int, outcome: IntakeOutcome = :stored) {
+  :accept(order) = @offer(:note, value) else panic("the note was given back")
+  @report_intake(order.ticket, outcome)
+}
+
+fn Till.charge(edit self, amount: Int, outcome: ChargeOutcome = :approved) -> Ticket {
+  ticket = @start_charge(amount).ticket
+  @report_charge(ticket, outcome)
+  ticket
+}
+
+// Pays out to the end, and returns how many pieces were ordered.
+fn Till.pay_out(edit self, outcome: PayoutOutcome = :dispensed) -> Int {
+  var count = 0
+  while @next_payout() is :dispense(order) {
+    @report_payout(order.ticket, outcome)
+    count += 1
+  }
+
+  count
+}
+
+fn with_share(whole: Int, share: Int) -> Text {
+  if share == 0 { "{whole}" } else { "{whole} ({share})" }
+}
+
+// Returns a receipt's figures, with the cards' share of each in brackets unless it's 0.
+fn Till.figures(self, sale: Int = 1) -> Text {
+  receipt = @receipt(sale) else panic("there's no such sale")
+  [
+    "taken {with_share(receipt.taken, receipt.cards.taken)}",
+    "sold {receipt.sold}",
+    "returned {with_share(receipt.returned, receipt.cards.returned)}",
+    "owed {with_share(receipt.owed, receipt.cards.owed)}",
+    "in doubt {with_share(receipt.in_doubt, receipt.cards.in_doubt)}",
+  ].join(", ")
+}
+
+// Sale number 1 is for 25 TL, and a 10 TL note is stored.
+fn part_paid() -> Till {
+  var till = selling(2500)
+  till.insert_note(1000)
+  till
+}
+
+// The last version without cards saved this, at the end of `part_paid`. Never write it afresh.
+const cash_only_snapshot: List<Text> = [
+  "84994119906bb978e884a72cdf309c45a08f841105949191a545e4000019e80300ac021f879491c041d405c0",
+  "41d40ac041d41819c041d41832c041d41864c0a79d19f401c0a79d19d007c041d419f401c0a79d19e803c0a7",
+  "9d198813c0a79d191027c0a79d19204ea704784c4a50a86c45e4e0844006e018623c91a5821f879491c041d4",
+  "0518280a18500000e0844006e018623c91a5821f879491c041d40a18280a18500000e0844006e018623c91a5",
+  "821f879491c041d4181918280a18500000e0844006e018623c91a5821f879491c041d4183218280a18500000",
+  "e0844006e018623c91a5821f879491c041d41864183c14185000181ee0844006e018623c91a5821f879491c0",
+  "a79d19f4011405183c0000e0844006e018623c91a5821f879491c0a79d19d0071405183c0000841105949191",
+  "a545e40019e80319580201016201880e2b6e4e044fa75edc6f78a57cdd2ceb6019c40919e80319e803000000",
+  "60c184fc011aa06aa4",
+]
+
+test "a card finishes a sale that cash can't, even one from before there were cards" {
+  saved = codec.from_hex(cash_only_snapshot.join("")) else panic("it's hex")
+  var till = if each(false, true) { Till.restore(saved) } else { part_paid() }
+  expect till.offer(:note, 20_000) == :give_back(:no_change)
+  charge = till.start_charge(1500)
+  expect charge == Charge { ticket: 2, amount: 1500 }
+  expect till.status() == Status { stage: :charging, sale: 1, still_due: 1500, charge }
+  expect till.offer(:coin, 100) == :give_back(:busy) and till.acceptable_pieces().is_empty()
+  expect till.start_charge(1500) fails :wrong_stage
+
+  till.report_charge(charge.ticket, :approved)
+  expect till.figures() == "taken 2500 (1500), sold 2500, returned 0, owed 0, in doubt 0"
+  expect till.pay_out() == 0
+  expect till.report_charge(charge.ticket, each(ChargeOutcome.all)) fails :wrong_ticket
+}
+
+test "card money counts toward the price, and change is paid in cash" {
+  var till = selling(15_000)
+  expect till.offer(:note, 10_000) == :give_back(:no_refund)
+  expect till.start_charge(each(0, 15_005, -5, Int.min_value(), Int.max_value())) fails :bad_amount
+  expect till.start_charge(5002) fails :rest_needs_rounding
+  _ = till.charge(5200)
+  expect till.status() == Status { stage: :collecting, sale: 1, still_due: 9800 }
+  till.insert_note(10_000)
+  expect till.pay_out() == 2
+  expect till.figures() == "taken 15200 (5200), sold 15000, returned 200, owed 0, in doubt 0"
+}
+
+test "a piece is accepted if the tubes could refund all of the cash, whatever is on cards" {
+  var till = selling(20_000)
+  _ = till.charge(5000)
+  for _ in 0..3 { till.insert_note(1000) }
+  expect till.offer(:note, 1000) == :give_back(:no_refund)
+  till.cancel()
+  expect till.pay_out() == 30
+  expect till.figures() == "taken 8000 (5000), sold 0, returned 3000, owed 5000 (5000), in doubt 0"
+}
+
+test "cards alone can pay, up to the highest price" {
+  var till = selling(10_000_000_000)
+  if each(false, true) { _ = till.charge(5) }
+  _ = till.charge(till.status().still_due)
+  expect till.pay_out() == 0 and till.receipt(1)?.sold == 10_000_000_000
+  expect till.receipt(1)?.cards == CardShare { taken: 10_000_000_000 }
+}
+
+test "a cancel waits for the charge, and the sale stands if that completes it" {
+  var till = part_paid()
+  declined = till.charge(1500, :declined)
+  expect till.status() == Status { stage: :collecting, sale: 1, still_due: 1500 }
+  second = till.start_charge(1500).ticket
+  till.cancel()
+  expect till.report_charge(declined, :approved) fails :wrong_ticket
+
+  if each(false, true) {
+    till.report_charge(second, :approved)
+    expect till.pay_out() == 0
+    expect till.figures() == "taken 2500 (1500), sold 2500, returned 0, owed 0, in doubt 0"
+  } else {
+    till.report_charge(second, :declined)
+    expect till.pay_out() == 10
+    expect till.figures() == "taken 1000, sold 0, returned 1000, owed 0, in doubt 0"
+  }
+}
+
+test "a cancel holds if the charge doesn't complete the sale" {
+  var till = part_paid()
+  ticket = till.start_charge(1495).ticket
+  till.cancel()
+  till.report_charge(ticket, :approved)
+  expect till.start_charge(5) fails :wrong_stage
+  expect till.pay_out() == 10
+  expect till.figures() == "taken 2495 (1495), sold 0, returned 1000, owed 1495 (1495), in doubt 0"
+}
+
+test "staff can tend the stock during a charge, but not pay out its sale" {
+  var till = part_paid()
+  charge = till.start_charge(1500)
+  till.refill(4, 5)
+  expect till.count_tube(4, 35) == 0 and till.empty_cashbox(:note) == 1000
+  expect till.debts().is_empty()
+  expect till.pay_by_hand(1) fails :wrong_stage
+  expect till.report_intake(charge.ticket, :stored) fails :wrong_ticket
+  expect till.status().charge == charge
+}
+
+test "a charge whose outcome is unknown cancels the sale, and holds up nobody" {
+  var till = part_paid()
+  ticket = till.start_charge(1500).ticket
+  if each(false, true) {
+    till = Till.restore(till.snapshot())
+  } else {
+    till.report_charge(ticket, :unknown)
+  }
+
+  expect till.report_charge(ticket, :approved) fails :wrong_ticket
+  expect till.pay_out() == 10
+  in_doubt = "taken 2500 (1500), sold 0, returned 1000, owed 1500 (1500), in doubt 1500 (1500)"
+  expect till.figures() == in_doubt
+
+  till.begin_sale(2, 1000)
+  till.insert_note(1000)
+  expect till.pay_out() == 0
+  expect till.figures(2) == "taken 1000, sold 1000, returned 0, owed 0, in doubt 0"
+  expect till.figures() == in_doubt
+}
