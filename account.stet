@@ -165,3 +165,20 @@ pub fn Account.end_hand_payment(edit self, ticket: Ticket, was_handed_over: Bool
   @in_doubt -= amount
   if was_handed_over { @returned += amount } else { @payable += amount }
 }
+
+// Records whether a charge whose outcome was unknown was really made.
+pub fn Account.resolve_charge(edit self, ticket: Ticket, was_charged: Bool) {
+  require @charges.get(ticket)?.awaits == :finding
+
+  amount = @charges[ticket].amount
+  @in_doubt -= amount
+  @cards.in_doubt -= amount
+  if was_charged {
+    @charges[ticket].awaits = :refund
+  } else {
+    _ = @charges.swap_remove(ticket)
+    @cards.owed -= amount
+    @cards.returned += amount
+    @returned += amount
+  }
+}

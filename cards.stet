@@ -103,9 +103,73 @@ spec fn is_charged(
     }
 }
 
+// Returns the charges that a canceled sale owes back to their cards, in no set order.
+export fn Till.owed_charges(self, sale: Int) -> List<OwedCharge> {
+  claim every charge: OwedCharge {
+    result.has(charge)
+      == (not is_taking_money(sale, @phase)
+        and @accounts.get(sale) is some(account)
+        and account.charges.get(charge.ticket) == charge)
+  }
+
+  if @could_complete(sale) { return [] }
+  account = @accounts.get(sale) else return []
+  account.charges.values()
+}
+
+// Records whether a charge whose outcome was unknown was made, from the terminal's late answer or a
+// look by staff, at any stage. If it was, it's owed back to its card. The sale stays canceled.
+export fn Till.resolve_charge(edit self, sale: Int, ticket: Int, was_charged: Bool) fails Problem {
+  claim keeps_other_sales(old @accounts, @accounts, sale)
+  claim succeeds
+    == ((old @accounts).get(sale) is some(before)
+      and Ticket.of(ticket) is some(valid)
+      and before.charges.get(valid) is some(OwedCharge { awaits: :finding, .. }))
+  claim if fails { identical(self, old self) }
+  claim if succeeds {
+    (old @accounts).get(sale) is some(before)
+      and @accounts.get(sale) is some(after)
+      and is_settled(ticket, not was_charged, before, after)
+  }
+
+  valid_ticket = Ticket.of(ticket) else fail :wrong_ticket
+  edit account = @accounts.get(sale) else fail :wrong_ticket
+  if account.charges.get(valid_ticket)?.awaits != :finding { fail :wrong_ticket }
+  account.resolve_charge(valid_ticket, was_charged)
+}
+
+// Says that the charge is no longer in doubt. It's returned if its card has the money, and
+// otherwise awaits a refund. The cash is as it was.
+spec fn is_settled(ticket: Ticket, card_has_it: Bool, before: Account, after: Account) -> Bool {
+  before.charges.get(ticket) is some(charge)
+    and keeps_other_charges(before, after, ticket)
+    and after.payable == before.payable
+    and after.in_doubt == before.in_doubt - charge.amount
+    and after.returned == before.returned + (if card_has_it { charge.amount } else { 0 })
+    and after.cards.returned
+      == before.cards.returned + (if card_has_it { charge.amount } else { 0 })
+    and if card_has_it {
+      not after.charges.has(ticket)
+    } else {
+      after.charges.get(ticket) == OwedCharge { ..charge, awaits: :refund }
+    }
+}
+
 // Says that no other charge has changed, appeared or gone.
 spec fn keeps_other_charges(before: Account, after: Account, but: Int) -> Bool {
   every ticket: Ticket {
     ticket == but or after.charges.get(ticket) == before.charges.get(ticket)
   }
+}
+
+spec fn is_taking_money(sale: Int, phase: Phase) -> Bool {
+  phase is :collecting(open)
+      | :storing(Intake { sale: open, .. })
+      | :charging(Charging { sale: open, .. })
+    and open == sale
+}
+
+// A sale could still stand even after a cancel, while that waits for a piece or a charge.
+fn Till.could_complete(self, sale: Int) -> Bool {
+  @current_sale() == sale and @phase is :collecting(_) | :storing(_) | :charging(_)
 }

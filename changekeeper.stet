@@ -110,6 +110,7 @@ pub type Till {
     pay_by_hand,
     report_hand_payment,
     report_charge,
+    resolve_charge,
     give_up_waiting,
   ] { identical(@accounts, old @accounts) }
   // **Charged once, or not at all.** Only a piece or a charge changes what's taken or sold.
@@ -125,7 +126,7 @@ pub type Till {
     keeps_hand_payments(old @accounts, @accounts, none)
   }
   // **No debt is wiped out.** Money counts as returned only on word that the customer has it.
-  claim every method except [report_payout, resolve_doubt, report_hand_payment] {
+  claim every method except [report_payout, resolve_doubt, report_hand_payment, resolve_charge] {
     keeps_returns(old @accounts, @accounts)
   }
   // **Known stock.** It changes only on a report from a mechanism or from staff.

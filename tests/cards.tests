@@ -1,7 +1,7 @@
 // Splits sales between cash and cards on the sample checkout's till, using only the exports.
 
 import codec
-import ../account { CardShare, Charge }
+import ../account { CardShare, Charge, OwedCharge }
 import ../changekeeper { ChargeOutcome, IntakeOutcome, PayoutOutcome, Status, Till }
 import ../lira { sample_setup }
 import ../stock { Ticket }
@@ -177,4 +177,35 @@ test "a charge whose outcome is unknown cancels the sale, and holds up nobody" {
   expect till.pay_out() == 0
   expect till.figures(2) == "taken 1000, sold 1000, returned 0, owed 0, in doubt 0"
   expect till.figures() == in_doubt
+  expect till.owed_charges(1) == [OwedCharge { ticket, amount: 1500, awaits: :finding }]
+  expect till.resolve_doubt(1, ticket, customer_has_it: true) fails :wrong_ticket
+  expect till.resolve_charge(each(2, 3), ticket, was_charged: false) fails :wrong_ticket
+
+  if each(false, true) {
+    till.resolve_charge(1, ticket, was_charged: false)
+    expect till.figures() == "taken 2500 (1500), sold 0, returned 2500 (1500), owed 0, in doubt 0"
+    expect till.debts().is_empty() and till.owed_charges(1).is_empty()
+  } else {
+    till.resolve_charge(1, ticket, was_charged: true)
+    expect till.figures()
+      == "taken 2500 (1500), sold 0, returned 1000, owed 1500 (1500), in doubt 0"
+    expect till.owed_charges(1) == [OwedCharge { ticket, amount: 1500, awaits: :refund }]
+  }
+
+  expect till.resolve_charge(1, ticket, each(false, true)) fails :wrong_ticket
+}
+
+test "a charge is owed back only once its sale can't be completed" {
+  var till = selling(2500)
+  ticket = till.charge(1000)
+  expect till.owed_charges(1).is_empty()
+  second = till.start_charge(1500).ticket
+  till.cancel()
+  expect till.owed_charges(1).is_empty()
+  expect till.resolve_charge(1, each(ticket, second, -1), was_charged: false) fails :wrong_ticket
+
+  outcome = each(ChargeOutcome.approved, ChargeOutcome.declined)
+  till.report_charge(second, outcome)
+  expect till.owed_charges(1).map(charge => charge.ticket)
+    == if outcome is :approved { [] } else { [ticket] }
 }
