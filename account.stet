@@ -14,6 +14,8 @@ pub type Awaited =
   // Nobody knows whether the card was charged.
   | finding
   | refund
+  // A refund was started, under this ticket.
+  | answer(Ticket)
 
 pub data OwedCharge { ticket: Ticket, amount: Price, awaits: Awaited }
 
@@ -40,6 +42,8 @@ pub type Account {
   pub readonly cards: CardShare = CardShare {},
   // Each charge that has neither paid for the sale nor gone back to its card.
   pub readonly charges: Map<Ticket, OwedCharge> = Map(),
+  // The ticket of each refund that hasn't been answered, with the ticket of its charge.
+  pub readonly refunds: Map<Ticket, Ticket> = Map(),
 }
   // **Every kuruş is accounted for.**
   claim @taken == @sold + @returned + @payable + @in_doubt + (@cards.owed - @cards.in_doubt)
@@ -51,6 +55,11 @@ pub type Account {
   claim @cards.in_doubt
     == @charges.values().sum(charge => if charge.awaits is :refund { 0 } else { charge.amount })
   claim every ticket, charge in @charges { charge.ticket == ticket }
+  // A charge has at most one refund under way, and a refund is of just one charge.
+  claim every refund, ticket in @refunds { @charges.get(ticket)?.awaits == :answer(refund) }
+  claim every ticket, charge in @charges {
+    if charge.awaits is :answer(refund) { @refunds.get(refund) == ticket }
+  }
   // **Charged once, or not at all.**
   claim @sold == 0 or @sold == @price
   // **Card money goes back only to its card.** All of it pays for the sale, or else none does.
@@ -166,19 +175,31 @@ pub fn Account.end_hand_payment(edit self, ticket: Ticket, was_handed_over: Bool
   if was_handed_over { @returned += amount } else { @payable += amount }
 }
 
-// Records whether a charge whose outcome was unknown was really made.
-pub fn Account.resolve_charge(edit self, ticket: Ticket, was_charged: Bool) {
-  require @charges.get(ticket)?.awaits == :finding
+// Sets a charge aside, so that it can't be refunded again unless this refund fails.
+pub fn Account.start_refund(edit self, ticket: Ticket, refund: Ticket) {
+  require @charges.get(ticket)?.awaits == :refund, not @refunds.has(refund)
 
   amount = @charges[ticket].amount
+  @in_doubt += amount
+  @cards.in_doubt += amount
+  @charges[ticket].awaits = :answer(refund)
+  @refunds[refund] = ticket
+}
+
+// Takes a charge out of doubt, on a finding or its refund's answer.
+pub fn Account.settle_charge(edit self, ticket: Ticket, card_has_it: Bool) {
+  require @charges.get(ticket) is some(OwedCharge { awaits: :finding | :answer(_), .. })
+
+  OwedCharge { amount, awaits, .. } = @charges[ticket]
+  if awaits is :answer(refund) { _ = @refunds.swap_remove(refund) }
   @in_doubt -= amount
   @cards.in_doubt -= amount
-  if was_charged {
-    @charges[ticket].awaits = :refund
-  } else {
+  if card_has_it {
     _ = @charges.swap_remove(ticket)
     @cards.owed -= amount
     @cards.returned += amount
     @returned += amount
+  } else {
+    @charges[ticket].awaits = :refund
   }
 }

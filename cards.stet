@@ -1,4 +1,5 @@
-// Takes part or all of a sale by card. The checkout works the terminal, and reports what it did.
+// Takes part or all of a sale by card, and refunds it if the sale is canceled. The checkout works
+// the terminal, and reports what it did.
 
 part of changekeeper
 
@@ -135,7 +136,69 @@ export fn Till.resolve_charge(edit self, sale: Int, ticket: Int, was_charged: Bo
   valid_ticket = Ticket.of(ticket) else fail :wrong_ticket
   edit account = @accounts.get(sale) else fail :wrong_ticket
   if account.charges.get(valid_ticket)?.awaits != :finding { fail :wrong_ticket }
-  account.resolve_charge(valid_ticket, was_charged)
+  account.settle_charge(valid_ticket, card_has_it: not was_charged)
+}
+
+// Tells the card terminal to refund a whole charge to its card. Report back with the refund's own
+// ticket.
+pub data CardRefund { ticket: Ticket, charge: Charge }
+
+// Starts to refund the charge with this ticket, at any stage. Its amount stays owed, and is in
+// doubt until `report_refund`.
+export fn Till.start_refund(edit self, sale: Int, ticket: Int) -> CardRefund fails Problem {
+  claim keeps_other_sales(old @accounts, @accounts, sale)
+  claim succeeds
+    == (not is_taking_money(sale, @phase)
+      and (old @accounts).get(sale) is some(before)
+      and Ticket.of(ticket) is some(valid)
+      and before.charges.get(valid) is some(OwedCharge { awaits: :refund, .. }))
+  claim if fails { identical(self, old self) }
+
+  // **Only to that card, and at most once.** It's of that whole charge, and puts it in doubt.
+  claim if succeeds {
+    (old @accounts).get(sale) is some(before)
+      and before.charges.get(ticket) is some(charge)
+      and @accounts.get(sale) is some(after)
+      and result.charge == Charge { ticket, amount: charge.amount }
+      and result.ticket > old @last_ticket
+      and after.charges.get(ticket) == OwedCharge { ..charge, awaits: :answer(result.ticket) }
+      and keeps_other_charges(before, after, ticket)
+      and after.in_doubt == before.in_doubt + charge.amount
+      and after.payable == before.payable
+  }
+
+  if @could_complete(sale) { fail :wrong_stage }
+  valid_ticket = Ticket.of(ticket) else fail :not_refundable
+  edit account = @accounts.get(sale) else fail :not_refundable
+  OwedCharge { amount, awaits, .. } = account.charges.get(valid_ticket) else fail :not_refundable
+  if awaits is not :refund { fail :not_refundable }
+
+  @last_ticket += 1
+  account.start_refund(valid_ticket, refund: @last_ticket)
+  CardRefund { ticket: @last_ticket, charge: Charge { ticket: valid_ticket, amount } }
+}
+
+// Records a refund's answer, at any stage. If it failed, it can be started again. If you aren't
+// sure which, report nothing until someone has found out.
+export fn Till.report_refund(edit self, sale: Int, ticket: Int, was_refunded: Bool) fails Problem {
+  claim keeps_other_sales(old @accounts, @accounts, sale)
+  claim succeeds
+    == ((old @accounts).get(sale) is some(before)
+      and Ticket.of(ticket) is some(valid)
+      and before.refunds.has(valid))
+  claim if fails { identical(self, old self) }
+  claim if succeeds {
+    (old @accounts).get(sale) is some(before)
+      and before.refunds.get(ticket) is some(charge)
+      and @accounts.get(sale) is some(after)
+      and not after.refunds.has(ticket)
+      and is_settled(charge, was_refunded, before, after)
+  }
+
+  valid_ticket = Ticket.of(ticket) else fail :wrong_ticket
+  edit account = @accounts.get(sale) else fail :wrong_ticket
+  charge = account.refunds.get(valid_ticket) else fail :wrong_ticket
+  account.settle_charge(charge, card_has_it: was_refunded)
 }
 
 // Says that the charge is no longer in doubt. It's returned if its card has the money, and

@@ -37,6 +37,8 @@ pub type Problem =
   | bad_amount
   // The till's pieces couldn't add up to what this charge would leave due.
   | rest_needs_rounding
+  // The sale doesn't owe that charge back, or it's in doubt.
+  | not_refundable
 
 data Intake { sale: Int, order: Order, is_canceled: Bool = false }
 data Payout { sale: Int, ticket: Ticket, tube: Size }
@@ -100,6 +102,16 @@ pub type Till {
         and not is_pending(ticket, @phase)
     }
   }
+  // Nor can a refund be mistaken for any of those.
+  claim every _, account in @accounts {
+    every ticket, _ in account.refunds {
+      ticket <= @last_ticket
+        and not account.doubts.has(ticket)
+        and not account.hand_payments.has(ticket)
+        and not account.charges.has(ticket)
+        and not is_pending(ticket, @phase)
+    }
+  }
   // **No debt is forgotten,** and a sale's figures change only in the calls that move its money.
   claim every method except [
     begin_sale,
@@ -111,6 +123,8 @@ pub type Till {
     report_hand_payment,
     report_charge,
     resolve_charge,
+    start_refund,
+    report_refund,
     give_up_waiting,
   ] { identical(@accounts, old @accounts) }
   // **Charged once, or not at all.** Only a piece or a charge changes what's taken or sold.
@@ -126,9 +140,13 @@ pub type Till {
     keeps_hand_payments(old @accounts, @accounts, none)
   }
   // **No debt is wiped out.** Money counts as returned only on word that the customer has it.
-  claim every method except [report_payout, resolve_doubt, report_hand_payment, resolve_charge] {
-    keeps_returns(old @accounts, @accounts)
-  }
+  claim every method except [
+    report_payout,
+    resolve_doubt,
+    report_hand_payment,
+    resolve_charge,
+    report_refund,
+  ] { keeps_returns(old @accounts, @accounts) }
   // **Known stock.** It changes only on a report from a mechanism or from staff.
   claim every method except [
     report_intake,

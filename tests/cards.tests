@@ -86,6 +86,7 @@ test "a card finishes a sale that cash can't, even one from before there were ca
   expect till.figures() == "taken 2500 (1500), sold 2500, returned 0, owed 0, in doubt 0"
   expect till.pay_out() == 0
   expect till.report_charge(charge.ticket, each(ChargeOutcome.all)) fails :wrong_ticket
+  expect till.start_refund(1, charge.ticket) fails :not_refundable
 }
 
 test "card money counts toward the price, and change is paid in cash" {
@@ -171,6 +172,7 @@ test "a charge whose outcome is unknown cancels the sale, and holds up nobody" {
   expect till.pay_out() == 10
   in_doubt = "taken 2500 (1500), sold 0, returned 1000, owed 1500 (1500), in doubt 1500 (1500)"
   expect till.figures() == in_doubt
+  expect till.start_refund(1, ticket) fails :not_refundable
 
   till.begin_sale(2, 1000)
   till.insert_note(1000)
@@ -185,11 +187,13 @@ test "a charge whose outcome is unknown cancels the sale, and holds up nobody" {
     till.resolve_charge(1, ticket, was_charged: false)
     expect till.figures() == "taken 2500 (1500), sold 0, returned 2500 (1500), owed 0, in doubt 0"
     expect till.debts().is_empty() and till.owed_charges(1).is_empty()
+    expect till.start_refund(1, ticket) fails :not_refundable
   } else {
     till.resolve_charge(1, ticket, was_charged: true)
     expect till.figures()
       == "taken 2500 (1500), sold 0, returned 1000, owed 1500 (1500), in doubt 0"
     expect till.owed_charges(1) == [OwedCharge { ticket, amount: 1500, awaits: :refund }]
+    expect till.start_refund(1, ticket).charge == Charge { ticket, amount: 1500 }
   }
 
   expect till.resolve_charge(1, ticket, each(false, true)) fails :wrong_ticket
@@ -202,10 +206,89 @@ test "a charge is owed back only once its sale can't be completed" {
   second = till.start_charge(1500).ticket
   till.cancel()
   expect till.owed_charges(1).is_empty()
+  expect till.start_refund(1, ticket) fails :wrong_stage
   expect till.resolve_charge(1, each(ticket, second, -1), was_charged: false) fails :wrong_ticket
 
   outcome = each(ChargeOutcome.approved, ChargeOutcome.declined)
   till.report_charge(second, outcome)
   expect till.owed_charges(1).map(charge => charge.ticket)
     == if outcome is :approved { [] } else { [ticket] }
+}
+
+test "a refund is in doubt until it's answered, and can be started again if it fails" {
+  var till = selling(10_000)
+  ticket = till.charge(5000)
+  expect till.start_refund(1, ticket) fails :wrong_stage
+  till.insert_note(1000)
+  till.cancel()
+  expect till.pay_out() == 10
+  owed = "taken 6000 (5000), sold 0, returned 1000, owed 5000 (5000), in doubt"
+  expect till.figures() == "{owed} 0"
+  expect till.pay_by_hand(1) fails :nothing_payable
+  expect till.resume_payout(1) fails :nothing_payable
+
+  first = till.start_refund(1, ticket)
+  expect first.charge == Charge { ticket, amount: 5000 } and till.figures() == "{owed} 5000 (5000)"
+  expect till.start_refund(1, ticket) fails :not_refundable
+  till.report_refund(1, first.ticket, was_refunded: false)
+  expect till.figures() == "{owed} 0"
+
+  second = till.start_refund(1, ticket).ticket
+  till = Till.restore(till.snapshot())
+  expect till.debts().map(debt => debt.sale) == [1] and till.figures() == "{owed} 5000 (5000)"
+  expect till.owed_charges(1) == [OwedCharge { ticket, amount: 5000, awaits: :answer(second) }]
+  expect till.report_refund(1, each(first.ticket, ticket, -1), true) fails :wrong_ticket
+  till.report_refund(1, second, was_refunded: true)
+  expect till.figures() == "taken 6000 (5000), sold 0, returned 6000 (5000), owed 0, in doubt 0"
+  expect till.debts().is_empty()
+  expect till.report_refund(1, second, each(false, true)) fails :wrong_ticket
+  expect till.start_refund(1, each(ticket, second, -1)) fails :not_refundable
+}
+
+test "each charge is refunded by itself, and staff pay only the cash" {
+  var till = selling(5000)
+  first = till.charge(1000)
+  second = till.charge(2000)
+  till.insert_note(1000)
+  till.cancel()
+  expect till.pay_out(:stuck) == 1
+  owed = "taken 4000 (3000), sold 0, returned 0, owed 4000 (3000), in doubt"
+  expect till.figures() == "{owed} 0"
+
+  payment = till.pay_by_hand(1)
+  small = till.start_refund(1, first)
+  large = till.start_refund(1, second)
+  expect payment.amount == 1000 and small.charge.amount == 1000 and large.charge.amount == 2000
+  expect till.figures() == "{owed} 4000 (3000)"
+  expect till.report_hand_payment(1, small.ticket, was_handed_over: true) fails :wrong_ticket
+  expect till.report_refund(1, payment.ticket, was_refunded: true) fails :wrong_ticket
+
+  till.report_hand_payment(1, payment.ticket, was_handed_over: true)
+  till.report_refund(1, large.ticket, was_refunded: true)
+  till.report_refund(1, small.ticket, was_refunded: false)
+  expect till.figures()
+    == "taken 4000 (3000), sold 0, returned 3000 (2000), owed 1000 (1000), in doubt 0"
+  expect till.debts().map(debt => debt.sale) == [1]
+  expect till.owed_charges(1) == [OwedCharge { ticket: first, amount: 1000, awaits: :refund }]
+}
+
+test "a jam cancels the sale, and its charge is refunded without waiting for the note" {
+  var till = selling(2500)
+  ticket = till.charge(1500)
+  till.insert_note(1000, :unknown)
+  expect till.figures() == "taken 2500 (1500), sold 0, returned 0, owed 2500 (1500), in doubt 1000"
+  till.report_refund(1, till.start_refund(1, ticket).ticket, was_refunded: true)
+  expect till.figures()
+    == "taken 2500 (1500), sold 0, returned 1500 (1500), owed 1000, in doubt 1000"
+}
+
+test "a charge isn't refunded while a cancel waits for the note that completes the sale" {
+  var till = selling(2500)
+  ticket = till.charge(1500)
+  :accept(order) = till.offer(:note, 1000) else panic("it's the exact money")
+  till.cancel()
+  expect till.start_refund(1, ticket) fails :wrong_stage
+  till.report_intake(order.ticket, :stored)
+  expect till.start_refund(1, ticket) fails :not_refundable
+  expect till.figures() == "taken 2500 (1500), sold 2500, returned 0, owed 0, in doubt 0"
 }
