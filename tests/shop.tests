@@ -1,9 +1,10 @@
-// Runs a till against a model of the real money: what's in each tube, and what each customer has
-// put in and got back. The model uses only the exports, and has its own idea of what can be paid.
+// Runs a till against a model of the real money: what's in each tube, what has left each card, and
+// what each customer has put in and got back. The model uses only the exports, and has its own idea
+// of what can be paid.
 
 import random
-import ../account { Receipt }
-import ../changekeeper { HandPayment, IntakeOutcome, PayoutOutcome, Till }
+import ../account { Awaited, CardShare, Charge, OwedCharge, Receipt }
+import ../changekeeper { ChargeOutcome, HandPayment, IntakeOutcome, PayoutOutcome, Till }
 import ../lira { small_setup }
 import ../money { Form, Piece }
 import ../stock { Fault, Order, Place, Setup, TubeSetup }
@@ -47,7 +48,19 @@ data RealTube {
 // This leaves out the pieces whose outcome was unknown.
 data RealBox { capacity: Int, count: Int = 0, value: Int = 0, is_jammed: Bool = false }
 
+// `put_in` and `got_back` are cash.
 data Customer { price: Int, put_in: Int = 0, got_back: Int = 0, has_goods: Bool = false }
+
+// Each charge that isn't declined is made to a card of its own.
+data Card {
+  sale: Int,
+  charge: Charge,
+  // What the card has really been charged, less what it has really been refunded.
+  debited: Int,
+  // This goes by what the till has been told, and is none once it has heard that nothing is
+  // debited.
+  awaits: Awaited?,
+}
 
 // What really became of a piece that the till wasn't told about.
 data Secret { sale: Int, order: Order, customer_has_it: Bool }
@@ -59,6 +72,7 @@ type Shop {
   rng: random.Rng,
   // One movement in this many goes wrong, or none if it's 0.
   fault_rate: Int,
+  takes_cards: Bool,
   till: Till,
   pieces_taken: List<Piece>,
   tubes: List<RealTube>,
@@ -66,6 +80,7 @@ type Shop {
   customers: List<Customer> = [],
   secrets: List<Secret> = [],
   errands: List<Errand> = [],
+  cards: List<Card> = [],
   tickets: Set<Int> = Set(),
 }
 
@@ -86,7 +101,7 @@ fn most_payable(tubes: [RealTube], amount: Int) -> Int {
 }
 
 // Returns the places that are best for the piece, which are none if it should be given back.
-fn Shop.right_places(self, customer: Customer, piece: Piece) -> List<Place> {
+fn Shop.right_places(self, sale: Int, piece: Piece) -> List<Place> {
   var open = List<Int>()
   for at, tube in @tubes {
     if tube.setup.piece == piece
@@ -106,9 +121,21 @@ fn Shop.right_places(self, customer: Customer, piece: Piece) -> List<Place> {
     places.push(:cashbox(piece.form))
   }
 
-  paid = customer.put_in + piece.value
-  due = if paid < customer.price { paid } else { paid - customer.price }
+  due = if piece.value < @still_due(sale) {
+    @customers[sale].put_in + piece.value
+  } else {
+    piece.value - @still_due(sale)
+  }
+
   if most_payable(tubes, due) == due { places } else { [] }
+}
+
+fn Shop.debited(self, sale: Int) -> Int {
+  @cards.filter(card => card.sale == sale).sum(card => card.debited)
+}
+
+fn Shop.still_due(self, sale: Int) -> Int {
+  @customers[sale].price - @customers[sale].put_in - @debited(sale)
 }
 
 fn Shop.goes_wrong(edit self) -> Bool { @fault_rate > 0 and @rng.below(@fault_rate) == 0 }
@@ -154,7 +181,7 @@ fn Shop.risk_fault(edit self) {
 }
 
 fn Shop.insert(edit self, sale: Int, piece: Piece) {
-  right = @right_places(@customers[sale], piece)
+  right = @right_places(sale, piece)
   expect @till.acceptable_pieces().has(piece) == not right.is_empty()
   :accept(order) = @till.offer(piece.form, piece.value) else {
     expect right.is_empty()
@@ -188,11 +215,116 @@ fn Shop.take_in(edit self, sale: Int, order: Order, outcome: IntakeOutcome) {
     @secrets.push(Secret { sale, order, customer_has_it: not is_inside })
     if @rng.below(2) == 0 { return @cut_power() }
   } else {
-    @customers[sale].has_goods = @customers[sale].put_in >= @customers[sale].price
+    @customers[sale].has_goods = @still_due(sale) <= 0
   }
 
   @till.report_intake(order.ticket, outcome)
   expect @till.report_intake(order.ticket, outcome) fails :wrong_ticket
+}
+
+// The customer asks to pay all that's due by card, or some amount that may have to be refused.
+fn Shop.charge(edit self, sale: Int, unit: Int) {
+  due = @still_due(sale)
+  amount = match @rng.below(5) {
+    0 => due
+    1 => @rng.below(due + unit)
+    else => unit * @rng.below(due / unit + 2)
+  }
+
+  if amount < 1 or amount > due {
+    expect @till.start_charge(amount) fails :bad_amount
+    return
+  }
+
+  if (due - amount) % unit != 0 {
+    expect @till.start_charge(amount) fails :rest_needs_rounding
+    return
+  }
+
+  charge = @till.start_charge(amount)
+  @note_ticket(charge.ticket)
+  is_canceled = @rng.below(5) == 0
+  if is_canceled { @till.cancel() }
+  @risk_fault()
+  if @goes_wrong() { @service(@any_place()) }
+  @run_errands()
+  @check_books()
+  expect charge.amount == amount and @till.status().charge == charge
+  expect @till.acceptable_pieces().is_empty()
+
+  outcome: ChargeOutcome = if @goes_wrong() {
+    :unknown
+  } else if @rng.below(5) == 0 {
+    :declined
+  } else {
+    :approved
+  }
+
+  @end_charge(sale, charge, outcome)
+  is_over = is_canceled or outcome is :unknown or @customers[sale].has_goods
+  expect @till.status().stage == if is_over { :paying } else { :collecting }
+}
+
+fn Shop.end_charge(edit self, sale: Int, charge: Charge, outcome: ChargeOutcome) {
+  match outcome {
+    :approved => {
+      @cards.push(Card { sale, charge, debited: charge.amount, awaits: :refund })
+      @customers[sale].has_goods = @still_due(sale) == 0
+    }
+    :declined => {}
+    :unknown => {
+      @cards.push(Card { sale, charge, debited: charge.amount * @rng.below(2), awaits: :finding })
+      if @rng.below(2) == 0 { return @cut_power() }
+    }
+  }
+
+  @till.report_charge(charge.ticket, outcome)
+  expect @till.report_charge(charge.ticket, outcome) fails :wrong_ticket
+}
+
+fn Shop.is_canceled(self, sale: Int) -> Bool {
+  status = @till.status()
+  not @customers[sale].has_goods and (status.sale != sale or status.stage is :paying | :dispensing)
+}
+
+// Takes a card one step toward getting its money back. The terminal makes any refund that the till
+// orders, so one is asked for whether it's due or not.
+fn Shop.tend_card(edit self, at: Int) {
+  Card { sale, charge, debited, awaits } = @cards[at]
+  refund = @till.start_refund(sale, charge.ticket) catch _ {
+    expect awaits != :refund or not @is_canceled(sale)
+    if awaits is some(:finding) {
+      @till.resolve_charge(sale, charge.ticket, was_charged: debited > 0)
+    } else if awaits is some(:answer(ticket)) {
+      @answer_refund(sale, ticket, was_refunded: debited == 0)
+    }
+
+    expect @till.resolve_charge(sale, charge.ticket, was_charged: debited == 0) fails :wrong_ticket
+    @cards[at].awaits = if debited > 0 { :refund } else { none }
+    return
+  }
+
+  expect awaits == :refund and @is_canceled(sale) and refund.charge == charge
+  @note_ticket(refund.ticket)
+  @cards[at].awaits = :answer(refund.ticket)
+  if not @goes_wrong() { @cards[at].debited -= refund.charge.amount }
+}
+
+fn Shop.answer_refund(edit self, sale: Int, ticket: Int, was_refunded: Bool) {
+  expect @till.report_charge(ticket, :approved) fails :wrong_ticket
+  expect @till.report_payout(ticket, :dispensed) fails :wrong_ticket
+  expect @till.resolve_charge(sale, ticket, was_charged: false) fails :wrong_ticket
+  expect @till.resolve_doubt(sale, ticket, customer_has_it: true) fails :wrong_ticket
+  expect @till.report_hand_payment(sale, ticket, was_handed_over: true) fails :wrong_ticket
+  @till.report_refund(sale, ticket, was_refunded)
+  expect @till.report_refund(sale, ticket, not was_refunded) fails :wrong_ticket
+}
+
+// If nothing goes wrong, a card needs at most a finding or an answer, a refund, and its answer.
+fn Shop.tend_all_cards(edit self) {
+  for at in 0..@cards.size {
+    for _ in 0..3 { @tend_card(at) }
+  }
 }
 
 fn Shop.dispense(edit self, sale: Int, order: Order) {
@@ -222,7 +354,7 @@ fn Shop.dispense(edit self, sale: Int, order: Order) {
 
 fn Shop.payable(self, sale: Int) -> Int {
   receipt = @till.receipt(sale) else panic("the sale is being paid")
-  receipt.owed - receipt.in_doubt
+  (receipt.owed - receipt.cards.owed) - (receipt.in_doubt - receipt.cards.in_doubt)
 }
 
 fn Shop.unpayable(self, sale: Int) -> Int { @payable(sale) - most_payable(@tubes, @payable(sale)) }
@@ -275,6 +407,8 @@ fn Shop.serve_customer(edit self) {
   while @till.status().stage is :collecting {
     if @rng.below(12) == 0 {
       @till.cancel()
+    } else if @takes_cards and @rng.below(4) == 0 {
+      @charge(sale, unit)
     } else {
       @insert(sale, pieces[@rng.below(pieces.size)])
     }
@@ -284,7 +418,10 @@ fn Shop.serve_customer(edit self) {
 
   @pay_out(sale)
   @interrupt()
-  if @fault_rate == 0 { expect @till.debts().is_empty() }
+  if @fault_rate == 0 {
+    @tend_all_cards()
+    expect @till.debts().is_empty()
+  }
 }
 
 // The till owes each customer what they're really short of, plus any money in doubt that they
@@ -293,8 +430,8 @@ fn Shop.check_books(self) {
   var debts = List<Receipt>()
   for sale, customer in @customers {
     charged = if customer.has_goods { customer.price } else { 0 }
-    short = customer.put_in - charged - customer.got_back
-    expect short >= 0
+    short = customer.put_in + @debited(sale) - charged - customer.got_back
+    expect short >= 0 and customer.got_back <= customer.put_in
     receipt = @till.receipt(sale) else {
       expect short == 0
       continue
@@ -307,18 +444,41 @@ fn Shop.check_books(self) {
     errands = @errands.filter(errand => errand.sale == sale)
     expect @till.hand_payments(sale).sorted_by(payment => payment.ticket)
       == errands.map(errand => errand.payment)
+    @check_cards(sale, receipt.cards)
     expect receipt.sold == charged
     expect receipt.in_doubt
       == secrets.sum(secret => secret.order.piece.value)
         + errands.sum(errand => errand.payment.amount)
+        + receipt.cards.in_doubt
     expect receipt.owed
       == short
         + secrets.filter(secret => secret.customer_has_it).sum(secret => secret.order.piece.value)
         + errands.filter(errand => errand.was_handed_over).sum(errand => errand.payment.amount)
+        + @cards
+          .filter(card => card.sale == sale and card.awaits is not none)
+          .sum(card => card.charge.amount - card.debited)
   }
 
   expect @till.debts() == debts
   @check_stock()
+}
+
+fn Shop.check_cards(self, sale: Int, share: CardShare) {
+  cards = @cards.filter(card => card.sale == sale)
+  expect cards.all(card => card.debited >= 0)
+  owed = cards.filter_map(card => {
+    if @customers[sale].has_goods { return none }
+    OwedCharge { ticket: card.charge.ticket, amount: card.charge.amount, awaits: try card.awaits }
+  })
+
+  expect @till.owed_charges(sale).sorted_by(charge => charge.ticket)
+    == if @is_canceled(sale) { owed } else { [] }
+  expect share == CardShare {
+    taken: cards.sum(card => card.charge.amount),
+    returned: cards.filter(card => card.awaits is none).sum(card => card.charge.amount),
+    owed: owed.sum(charge => charge.amount),
+    in_doubt: owed.filter(charge => charge.awaits is not :refund).sum(charge => charge.amount),
+  }
 }
 
 fn Shop.check_stock(self) {
@@ -377,6 +537,7 @@ fn Shop.answer(edit self, errand: Errand) {
   expect @till.report_intake(ticket, :stored) fails :wrong_ticket
   expect @till.report_payout(ticket, :dispensed) fails :wrong_ticket
   expect @till.resolve_doubt(sale, ticket, not was_handed_over) fails :wrong_ticket
+  expect @till.report_refund(sale, ticket, not was_handed_over) fails :wrong_ticket
   @till.report_hand_payment(sale, ticket, was_handed_over)
   expect @till.report_hand_payment(sale, ticket, not was_handed_over) fails :wrong_ticket
 }
@@ -385,8 +546,13 @@ fn Shop.answer_all(edit self) {
   for errand in replace(edit @errands, []) { @answer(errand) }
 }
 
-// Staff pay earlier customers while the till serves this one, even as a piece is moving.
+// Staff pay earlier customers while the till serves this one, even as a piece is moving or a card
+// being charged. They see to anyone's cards too.
 fn Shop.run_errands(edit self) {
+  for at in 0..@cards.size {
+    if @goes_wrong() and @rng.below(2) == 0 { @tend_card(at) }
+  }
+
   for debt in @till.debts() {
     if @payable(debt.sale) > 0 and @goes_wrong() and @rng.below(3) == 0 { @pay_by_hand(debt.sale) }
   }
@@ -428,12 +594,13 @@ fn Shop.send_staff(edit self) {
 
 type Hardware = standard | random
 
-fn trade(seed: u32, hardware: Hardware, fault_rate: Int) -> Shop {
+fn trade(seed: u32, hardware: Hardware, takes_cards: Bool, fault_rate: Int) -> Shop {
   var rng = random.new(seed)
   setup = if hardware is :random { random_setup(edit rng) } else { small_setup(box_capacity: 12) }
   var shop = Shop {
     rng,
     fault_rate,
+    takes_cards,
     till: Till.new(setup),
     pieces_taken: pieces_of(setup),
     tubes: setup.tubes.map(tube => RealTube { setup: tube }),
@@ -458,23 +625,27 @@ fn trade(seed: u32, hardware: Hardware, fault_rate: Int) -> Shop {
 
 test "with no faults, each customer leaves with the right money" (seed: u32) {
   set_time_limit(120s)
-  expect trade(seed, each(Hardware.all), fault_rate: 0).till.debts().is_empty()
+  expect trade(seed, each(Hardware.all), takes_cards: each(false, true), fault_rate: 0).till
+    .debts()
+    .is_empty()
 }
 
 test "through jams and power cuts, nobody is overpaid or forgotten" (seed: u32) {
   set_time_limit(120s)
-  var shop = trade(seed, each(Hardware.all), fault_rate: 5)
+  var shop = trade(seed, each(Hardware.all), takes_cards: each(false, true), fault_rate: 5)
 
   // Once the faults stop, staff can settle everything.
   shop.fault_rate = 0
   shop.send_staff()
   shop.answer_all()
+  shop.tend_all_cards()
   for debt in shop.till.debts() { shop.pay_by_hand(debt.sale) }
   shop.answer_all()
   expect shop.till.debts().is_empty()
 
-  for customer in shop.customers {
-    expect customer.put_in - customer.got_back
+  for sale, customer in shop.customers {
+    expect customer.has_goods or shop.debited(sale) == 0
+    expect customer.put_in + shop.debited(sale) - customer.got_back
       == if customer.has_goods { customer.price } else { 0 }
   }
 }
