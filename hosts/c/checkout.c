@@ -1,16 +1,24 @@
-// A small checkout. Each line of input stands for an event from a mechanism, the customer or staff,
-// and each line of output for a command or a message. The till is kept in till.state, in the current
-// folder, so ending the program at any point is a power cut. Amounts are in kuruş.
+// A small checkout. Each line of input stands for an event from a mechanism, the card terminal, the
+// customer or staff, and each line of output for a command or a message. The till is kept in
+// till.state, in the current folder, so ending the program at any point is a power cut. Amounts are
+// in kuruş.
 //
-//   Customer     sale NUMBER PRICE, coin VALUE, note VALUE, cancel
+//   Customer     sale NUMBER PRICE, coin VALUE, note VALUE, card AMOUNT, cancel
 //   Validator    stored, given_back, diverted or jammed, and then ticket TICKET
 //   Dispenser    dispensed, empty, stuck or timeout, and then ticket TICKET
+//   Terminal     approved, declined or no_answer, and then ticket TICKET,
+//                refunded SALE TICKET, refund_failed SALE TICKET
 //   Staff        requests, refill TUBE ADDED, count TUBE COUNT, emptied_coins, emptied_notes,
 //                arrived SALE TICKET, missing SALE TICKET, resume SALE, by_hand SALE,
-//                handed_over SALE TICKET, not_handed_over SALE TICKET
+//                handed_over SALE TICKET, not_handed_over SALE TICKET,
+//                charged SALE TICKET, not_charged SALE TICKET, refund SALE CHARGE
 //
 // An answer names its order's ticket, so that a late or repeated one is refused, and isn't taken for
-// the next piece's. After a timeout, pass on what the mechanism says as `arrived` or `missing`.
+// the next piece's. After a timeout, pass on what the mechanism says as `arrived` or `missing`,
+// and what the terminal says as `charged` or `not_charged`.
+//
+// A canceled sale's charges are refunded unasked, once. Staff start any other refund with `refund`
+// and the charge's ticket. They also answer for the terminal if a refund's answer never comes.
 //
 // Staff are told "recorded" once their report is saved. If the power fails first they report again,
 // except that they count a refilled tube, since a second `refill` could add its pieces twice.
@@ -61,6 +69,8 @@ static const char *const problems[] = {
   [ck_Problem_nothing_payable] = "nothing to pay out", [ck_Problem_no_such_tube] = "no such tube",
   [ck_Problem_bad_count] = "bad count", [ck_Problem_needs_counting] = "count that tube",
   [ck_Problem_damaged_snapshot] = "till.state is damaged",
+  [ck_Problem_bad_amount] = "bad amount", [ck_Problem_rest_needs_rounding] = "the rest would need rounding",
+  [ck_Problem_not_refundable] = "no such charge awaits a refund",
 };
 
 static ck_Till till;
@@ -139,6 +149,19 @@ static void print_receipt(ck_Receipt receipt) {
   printf("sale %" PRId64 ": taken %" PRId64 ", sold %" PRId64 ", returned %" PRId64
          ", owed %" PRId64 ", of which in doubt %" PRId64 "\n",
          receipt.sale, receipt.taken, receipt.sold, receipt.returned, receipt.owed, receipt.in_doubt);
+
+  ck_CardShare cards = receipt.cards;
+  if (cards.taken == 0) return;
+  printf("  by card: taken %" PRId64 ", returned %" PRId64 ", owed %" PRId64
+         ", of which in doubt %" PRId64 "\n",
+         cards.taken, cards.returned, cards.owed, cards.in_doubt);
+}
+
+static void print_owed_charge(ck_OwedCharge charge) {
+  printf("  charge of %" PRId64 " (ticket %" PRId64 ") awaits ", charge.amount, charge.ticket);
+  if (charge.awaits.kind == ck_Awaited_finding) puts("a finding");
+  else if (charge.awaits.kind == ck_Awaited_refund) puts("a refund");
+  else printf("its refund's answer (ticket %" PRId64 ")\n", charge.awaits.answer);
 }
 
 static void print_hand_payment(const char *verb, ck_HandPayment payment) {
@@ -177,6 +200,10 @@ static void show_staff_screen(void) {
     }
 
     ck_drop_HandPaymentList(&payments);
+
+    ck_OwedChargeList charges = ck_Till_owed_charges(&till, debts.data[i].sale);
+    for (size_t j = 0; j < charges.size; j++) print_owed_charge(charges.data[j]);
+    ck_drop_OwedChargeList(&charges);
   }
 
   ck_drop_ReceiptList(&debts);
@@ -211,6 +238,44 @@ static void after(ck_NothingOrProblem result) {
   }
 
   save();
+  carry_on();
+}
+
+// If the power fails just after the save, staff find the refund on their screen.
+static void refund(int64_t sale, int64_t charge) {
+  ck_CardRefundOrProblem result = ck_Till_start_refund(&till, sale, charge);
+  if (result.kind == ck_CardRefundOrProblem_failed) {
+    refuse(result.failed);
+    return;
+  }
+
+  save();
+  printf("refund %" PRId64 " to the card of charge %" PRId64 " (sale %" PRId64 ", ticket %" PRId64 ")\n",
+         result.ok.charge.amount, result.ok.charge.ticket, sale, result.ok.ticket);
+  check_printed();
+}
+
+// The current sale owes no charges back unless it has been canceled.
+static void refund_cards(void) {
+  int64_t sale = ck_Till_status(&till).sale.value;
+  ck_OwedChargeList charges = ck_Till_owed_charges(&till, sale);
+  for (size_t i = 0; i < charges.size; i++) {
+    if (charges.data[i].awaits.kind == ck_Awaited_refund) refund(sale, charges.data[i].ticket);
+  }
+
+  ck_drop_OwedChargeList(&charges);
+}
+
+// Follows each call that can cancel a sale. None of them succeeds once the sale has stopped taking
+// money, so a refund that fails isn't started again from here.
+static void after_possible_cancel(ck_NothingOrProblem result) {
+  if (result.kind == ck_NothingOrProblem_failed) {
+    refuse(result.failed);
+    return;
+  }
+
+  save();
+  refund_cards();
   carry_on();
 }
 
@@ -252,6 +317,17 @@ static void offer(ck_Form form, int64_t value) {
   print_order("store", decision.accept);
 }
 
+static void charge_card(int64_t amount) {
+  ck_ChargeOrProblem result = ck_Till_start_charge(&till, amount);
+  if (result.kind == ck_ChargeOrProblem_failed) {
+    refuse(result.failed);
+    return;
+  }
+
+  save();
+  printf("charge %" PRId64 " (ticket %" PRId64 ")\n", result.ok.amount, result.ok.ticket);
+}
+
 // If the power fails just after the save, staff find the payment on their screen.
 static void pay_by_hand(int64_t sale) {
   ck_HandPaymentOrProblem result = ck_Till_pay_by_hand(&till, sale);
@@ -287,7 +363,11 @@ static bool has_form(const char *line, const char *form, int64_t *numbers) {
 }
 
 static void report_intake(int64_t ticket, ck_IntakeOutcome outcome) {
-  after(ck_Till_report_intake(&till, ticket, outcome));
+  after_possible_cancel(ck_Till_report_intake(&till, ticket, outcome));
+}
+
+static void report_charge(int64_t ticket, ck_ChargeOutcome outcome) {
+  after_possible_cancel(ck_Till_report_charge(&till, ticket, outcome));
 }
 
 static void report_payout(int64_t ticket, ck_PayoutOutcome outcome) {
@@ -306,7 +386,8 @@ static void handle(const char *line) {
   if (IS("sale # #")) after(ck_Till_begin_sale(&till, n[0], n[1]));
   else if (IS("coin #")) offer(ck_Form_coin, n[0]);
   else if (IS("note #")) offer(ck_Form_note, n[0]);
-  else if (IS("cancel")) after(ck_Till_cancel(&till));
+  else if (IS("card #")) charge_card(n[0]);
+  else if (IS("cancel")) after_possible_cancel(ck_Till_cancel(&till));
   else if (IS("stored ticket #")) report_intake(n[0], ck_IntakeOutcome_stored);
   else if (IS("given_back ticket #")) report_intake(n[0], ck_IntakeOutcome_given_back);
   else if (IS("diverted ticket #")) report_intake(n[0], ck_IntakeOutcome_diverted);
@@ -315,6 +396,11 @@ static void handle(const char *line) {
   else if (IS("empty ticket #")) report_payout(n[0], ck_PayoutOutcome_empty);
   else if (IS("stuck ticket #")) report_payout(n[0], ck_PayoutOutcome_stuck);
   else if (IS("timeout ticket #")) report_payout(n[0], ck_PayoutOutcome_unknown);
+  else if (IS("approved ticket #")) report_charge(n[0], ck_ChargeOutcome_approved);
+  else if (IS("declined ticket #")) report_charge(n[0], ck_ChargeOutcome_declined);
+  else if (IS("no_answer ticket #")) report_charge(n[0], ck_ChargeOutcome_unknown);
+  else if (IS("refunded # #")) after_work(ck_Till_report_refund(&till, n[0], n[1], true));
+  else if (IS("refund_failed # #")) after_work(ck_Till_report_refund(&till, n[0], n[1], false));
   else if (IS("requests")) show_staff_screen();
   else if (IS("refill # #")) after_work(ck_Till_refill(&till, n[0], n[1]));
   else if (IS("count # #")) after_figure("surplus", ck_Till_count_tube(&till, n[0], n[1]));
@@ -326,6 +412,9 @@ static void handle(const char *line) {
   else if (IS("by_hand #")) pay_by_hand(n[0]);
   else if (IS("handed_over # #")) report_hand_payment(n[0], n[1], true);
   else if (IS("not_handed_over # #")) report_hand_payment(n[0], n[1], false);
+  else if (IS("charged # #")) after_work(ck_Till_resolve_charge(&till, n[0], n[1], true));
+  else if (IS("not_charged # #")) after_work(ck_Till_resolve_charge(&till, n[0], n[1], false));
+  else if (IS("refund # #")) refund(n[0], n[1]);
   else puts("unknown event");
 }
 

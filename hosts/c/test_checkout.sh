@@ -232,6 +232,149 @@ expect 1000
 recorded
 END
 
+# On a new till, a card pays what cash can't.
+rm till.state
+play <<'END'
+> count 4 30
+surplus 30
+recorded
+> sale 1 2500
+2500 to pay
+> note 1000
+store note 1000 (note box, ticket 1)
+> stored ticket 1
+1500 to pay
+> note 20000
+give back: no change
+> card 1505
+refused: bad amount
+> card 1499
+refused: the rest would need rounding
+> card 1500
+charge 1500 (ticket 2)
+> declined ticket 2
+1500 to pay
+> card 1500
+charge 1500 (ticket 3)
+> coin 100
+give back: busy
+> refill 4 1
+recorded
+> cancel
+> approved ticket 3
+sale 1: taken 2500, sold 2500, returned 0, owed 0, of which in doubt 0
+  by card: taken 1500, returned 0, owed 0, of which in doubt 0
+> approved ticket 3
+refused: no such ticket is waiting
+> refund 1 3
+refused: no such charge awaits a refund
+END
+
+# A note jams, and the card is refunded unasked.
+play <<'END'
+> sale 2 2500
+2500 to pay
+> card 1500
+charge 1500 (ticket 4)
+> approved ticket 4
+1000 to pay
+> note 1000
+store note 1000 (note box, ticket 5)
+> jammed ticket 5
+refund 1500 to the card of charge 4 (sale 2, ticket 6)
+sale 2: taken 2500, sold 0, returned 0, owed 2500, of which in doubt 2500
+  by card: taken 1500, returned 0, owed 1500, of which in doubt 1500
+> refunded 2 6
+recorded
+> arrived 2 5
+recorded
+END
+
+# A refund that fails during the payout, or follows a finding, waits for staff. So it does when the
+# power fails, and when the payout is resumed.
+play <<'END'
+> sale 3 5000
+5000 to pay
+> card 1000
+charge 1000 (ticket 7)
+> approved ticket 7
+4000 to pay
+> coin 100
+store coin 100 (tube 4, ticket 8)
+> stored ticket 8
+3900 to pay
+> card 500
+charge 500 (ticket 9)
+> approved ticket 9
+3400 to pay
+> card 2000
+charge 2000 (ticket 10)
+> no_answer ticket 10
+refund 1000 to the card of charge 7 (sale 3, ticket 11)
+refund 500 to the card of charge 9 (sale 3, ticket 12)
+dispense coin 100 (tube 4, ticket 13)
+> refund_failed 3 11
+recorded
+END
+play <<'END'
+sale 3: taken 3600, sold 0, returned 0, owed 3600, of which in doubt 2600
+  by card: taken 3500, returned 0, owed 3500, of which in doubt 2500
+> requests
+add 40 of coin 5 to tube 0
+add 40 of coin 10 to tube 1
+add 40 of coin 25 to tube 2
+add 40 of coin 50 to tube 3
+clear and count tube 4 (unsure), which should hold 31
+add 20 of note 500 to tube 5
+add 20 of note 2000 to tube 6
+empty the note box
+sale 3: taken 3600, sold 0, returned 0, owed 3600, of which in doubt 2600
+  by card: taken 3500, returned 0, owed 3500, of which in doubt 2500
+  look for coin 100 (tube 4, ticket 13)
+  charge of 1000 (ticket 7) awaits a refund
+  charge of 500 (ticket 9) awaits its refund's answer (ticket 12)
+  charge of 2000 (ticket 10) awaits a finding
+> count 4 32
+surplus 1
+recorded
+> missing 3 13
+recorded
+> resume 3
+dispense coin 100 (tube 4, ticket 14)
+> charged 3 10
+recorded
+> dispensed ticket 14
+sale 3: taken 3600, sold 0, returned 100, owed 3500, of which in doubt 500
+  by card: taken 3500, returned 0, owed 3500, of which in doubt 500
+> refund 3 7
+refund 1000 to the card of charge 7 (sale 3, ticket 15)
+> refund 3 10
+refund 2000 to the card of charge 10 (sale 3, ticket 16)
+END
+
+# The customer cancels, with or without a charge under way.
+play <<'END'
+> sale 4 2500
+2500 to pay
+> card 1000
+charge 1000 (ticket 17)
+> approved ticket 17
+1500 to pay
+> cancel
+refund 1000 to the card of charge 17 (sale 4, ticket 18)
+sale 4: taken 1000, sold 0, returned 0, owed 1000, of which in doubt 1000
+  by card: taken 1000, returned 0, owed 1000, of which in doubt 1000
+> sale 5 2500
+2500 to pay
+> card 1000
+charge 1000 (ticket 19)
+> cancel
+> approved ticket 19
+refund 1000 to the card of charge 19 (sale 5, ticket 20)
+sale 5: taken 1000, sold 0, returned 0, owed 1000, of which in doubt 1000
+  by card: taken 1000, returned 0, owed 1000, of which in doubt 1000
+END
+
 # A second checkout can't use the till while the first is running.
 mkfifo keyboard
 "$checkout" < keyboard > screen &
