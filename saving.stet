@@ -40,6 +40,18 @@ export fn Till.restore(snapshot: [u8]) -> Till fails Problem {
   till
 }
 
+// Returns the stage at which a snapshot was saved, or none if it's damaged. If that's `storing` or
+// `charging`, it's `restore` that cancels the sale, so none of its card refunds has been started.
+export fn Till.saved_stage(snapshot: [u8]) -> Stage? {
+  claim if read_snapshot(snapshot) is some(saved) {
+    result == saved.status().stage
+  } else {
+    result is none
+  }
+
+  (try read_snapshot(snapshot)).status().stage
+}
+
 // **A power cut loses nothing.** Any till's snapshot can be restored, with every debt in it.
 pub proof fn survives_a_power_cut(till: Till) {
   claim is_restored(till, Till.restore(till.snapshot()))

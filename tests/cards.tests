@@ -292,3 +292,12 @@ test "a charge isn't refunded while a cancel waits for the note that completes t
   expect till.start_refund(1, ticket) fails :not_refundable
   expect till.figures() == "taken 2500 (1500), sold 2500, returned 0, owed 0, in doubt 0"
 }
+
+test "a snapshot says at which stage it was saved" {
+  var till = part_paid()
+  expect Till.saved_stage(till.snapshot()) == :collecting
+  _ = till.start_charge(1500)
+  expect Till.saved_stage(till.snapshot()) == :charging
+  expect Till.saved_stage(Till.restore(till.snapshot()).snapshot()) == :paying
+  expect Till.saved_stage(till.snapshot()[1..]) is none
+}

@@ -118,11 +118,12 @@ static void set_up(void) {
 }
 
 // Only a missing file means a new till. Starting afresh after any other error would forget debts.
-static void load(void) {
+// Returns whether this restart has canceled a sale.
+static bool load(void) {
   FILE *file = fopen("till.state", "rb");
   if (!file && errno == ENOENT) {
     set_up();
-    return;
+    return false;
   }
 
   struct stat info;
@@ -133,9 +134,17 @@ static void load(void) {
   fclose(file);
 
   ck_TillOrProblem restored = ck_Till_restore((ck_Bytes){data, size});
-  free(data);
   if (restored.kind == ck_TillOrProblem_failed) die("can't load", problems[restored.failed]);
   till = restored.ok;
+
+  bool has_canceled = false;
+  if (ck_Till_status(&till).stage == ck_Stage_paying) {
+    ck_Stage saved = ck_Till_saved_stage((ck_Bytes){data, size}).value;
+    has_canceled = saved == ck_Stage_storing || saved == ck_Stage_charging;
+  }
+
+  free(data);
+  return has_canceled;
 }
 
 static void print_order(const char *verb, ck_Order order) {
@@ -421,8 +430,9 @@ static void handle(const char *line) {
 int main(void) {
   setvbuf(stdout, NULL, _IOLBF, 0);
   lock_folder();
-  load();
+  bool has_canceled = load();
   save();
+  if (has_canceled) refund_cards();
   carry_on();
   check_printed();
 

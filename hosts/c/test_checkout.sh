@@ -375,6 +375,41 @@ sale 5: taken 1000, sold 0, returned 0, owed 1000, of which in doubt 1000
   by card: taken 1000, returned 0, owed 1000, of which in doubt 1000
 END
 
+# The power fails during a charge, and then as a coin is stored. Each restart cancels the sale, and
+# refunds the charge that was approved.
+play <<'END'
+> sale 6 2500
+2500 to pay
+> card 1000
+charge 1000 (ticket 21)
+> approved ticket 21
+1500 to pay
+> card 1500
+charge 1500 (ticket 22)
+END
+play <<'END'
+refund 1000 to the card of charge 21 (sale 6, ticket 23)
+sale 6: taken 2500, sold 0, returned 0, owed 2500, of which in doubt 2500
+  by card: taken 2500, returned 0, owed 2500, of which in doubt 2500
+> approved ticket 22
+refused: no such ticket is waiting
+> not_charged 6 22
+recorded
+> sale 7 2500
+2500 to pay
+> card 1000
+charge 1000 (ticket 24)
+> approved ticket 24
+1500 to pay
+> coin 100
+store coin 100 (tube 4, ticket 25)
+END
+play <<'END'
+refund 1000 to the card of charge 24 (sale 7, ticket 26)
+sale 7: taken 1100, sold 0, returned 0, owed 1100, of which in doubt 1100
+  by card: taken 1000, returned 0, owed 1000, of which in doubt 1000
+END
+
 # A second checkout can't use the till while the first is running.
 mkfifo keyboard
 "$checkout" < keyboard > screen &
