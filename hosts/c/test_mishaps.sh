@@ -48,9 +48,31 @@ sale 4 1000
 note 1000
 stored ticket 15
 emptied_notes
+sale 5 2500
+card 500
+approved ticket 16
+card 700
+declined ticket 17
+card 1000
+approved ticket 18
+card 300
+no_answer ticket 19
+refunded 5 20
+refund_failed 5 21
+refund 5 18
+charged 5 19
+sale 6 1500
+card 500
+approved ticket 23
+note 1000
+stored ticket 24
+sale 7 900
+card 900
+no_answer ticket 25
+not_charged 7 25
 END
 
-last_ticket=15
+last_ticket=25
 "$checkout" < events > usual
 mv till.state usual.state
 if grep -E '^(refused|give back|unknown event)' usual; then exit 1; fi
@@ -65,16 +87,21 @@ ignores_noise() {
   rm till.state
 }
 
-# An answer counts only for its own piece or payment, and only once, however early or late it comes.
+# An answer counts only for its own piece, payment or card, and only once, however early or late it comes.
 awk -v last="$last_ticket" '
-  BEGIN { split("stored given_back diverted jammed dispensed empty stuck timeout", answers) }
+  BEGIN {
+    split("stored given_back diverted jammed dispensed empty stuck timeout approved declined no_answer", answers)
+  }
   {
     for (ticket = 0; ticket <= last; ticket++) {
       if ($2 != "ticket" || $3 != ticket) for (i in answers) print answers[i], "ticket", ticket
-      for (sale = 1; sale <= 4; sale++) {
-        if ($1 ~ /handed_over/ && $2 == sale && $3 == ticket) continue
-        print "handed_over", sale, ticket
-        print "not_handed_over", sale, ticket
+      for (sale = 1; sale <= 7; sale++) {
+        key = sale " " ticket
+        if ($1 !~ /handed_over/ || $2 " " $3 != key) print "handed_over", key "\nnot_handed_over", key
+
+        # These wait through other events for their answers, and the refund of ticket 22 gets none.
+        if (key !~ /^(5 19|7 25)$/) print "charged", key "\nnot_charged", key
+        if (key !~ /^5 2[012]$/) print "refunded", key "\nrefund_failed", key
       }
     }
     print
@@ -105,15 +132,48 @@ ignores_noise "unknown event"
   printf '%s\n' emptied_notes 'sale 9 20000' 'note 20000'
 } > recovery
 
+# Staff then answer for the terminal from its records, and start each refund that's left. It made
+# every charge and refund that it was told to, except those that the events say it didn't.
+failures='^(17|21|25)$'
+tend_cards() {
+  echo requests | "$checkout" > screen
+  tr -d '():' < screen | awk -v failures="$failures" '
+    NR == FNR { sub(/\)$/, ""); if (/^(charge|refund) / && $NF !~ failures) made[$NF] = 1; next }
+    /^sale / { sale = $2 }
+    /awaits a finding/ { print ($5 in made ? "charged" : "not_charged"), sale, $5 }
+    /awaits a refund/ { print "refund", sale, $5 }
+    /awaits its refund/ { print ($NF in made ? "refunded" : "refund_failed"), sale, $NF }
+  ' orders - > work
+  "$checkout" < work >> orders
+}
+
 # Wherever the power fails, no order is forgotten, and the customer gets a receipt that stays true.
+# Each card ends up charged once if its sale was sold, and otherwise not at all.
 step=1
 until CUT_AT=$step "$power_cut" < events > printed; do
   test $? = 3
   "$checkout" < recovery >> printed
+  cp printed orders
+  for _ in finding refund failure refund answer last_look; do tend_cards; done
+  if grep awaits screen; then exit 1; fi
+  tr -d '(),' < orders | awk -v step="$step" -v failures="$failures" '
+    /^charge / { unsettled[$NF] = $2; if ($NF !~ failures) debited[$NF] += $2 }
+    /^refund / { if ($NF !~ failures) debited[$8] -= $2 }
+    /^sale / { for (card in unsettled) right[card] = $6 > 0 && card !~ failures ? unsettled[card] : 0 }
+    /^sale / { split("", unsettled) }
+    END {
+      for (card in debited) {
+        if (debited[card] == right[card] + 0) continue
+        print "power cut at step " step ": the card of charge " card " is debited " debited[card]
+        exit 1
+      }
+    }'
+
   rm till.state
   awk -v step="$step" '
     function fail(why) { print "power cut at step " step ": " why; failed = 1 }
-    /^(store|dispense) / { if (ordered[$NF]++) fail("a ticket is given twice"); needs_receipt = 1 }
+    /^(store|dispense|charge|refund) / { if (ordered[$NF]++) fail("a ticket is given twice") }
+    /^(store|dispense|charge) / { needs_receipt = 1 }
     /^sale / {
       if ($2 in charge && charge[$2] != $4 $6) fail("a receipt is contradicted")
       charge[$2] = $4 $6
@@ -137,7 +197,7 @@ fail() {
   status=1
 }
 
-for line in $(grep -nEv '^(sale|coin|note|cancel|resume|.* ticket)' events | cut -d: -f1); do
+for line in $(grep -nEv '^(sale|coin|note|card|cancel|resume|refund |.* ticket)' events | cut -d: -f1); do
   event=$(sed -n "${line}p" events)
   rm till.state
   head -n $((line - 1)) events | "$checkout" > printed

@@ -148,6 +148,17 @@ static void refund(const char *what, ck_Till till, int notes) {
   print_slowest(what);
 }
 
+static void cut_power(ck_Till *till) {
+  ck_U8List snapshot = ck_Till_snapshot(till);
+  ck_drop_Till(till);
+  double start = now_ms();
+  ck_TillOrProblem restored = ck_Till_restore((ck_Bytes){snapshot.data, snapshot.size});
+  time_since(start);
+  ck_drop_U8List(&snapshot);
+  CHECK(restored.kind == ck_TillOrProblem_ok);
+  *till = restored.ok;
+}
+
 // Each customer walks away from a refund, and staff start to pay them all before a power cut.
 static void pay_by_hand(const char *what, ck_Till till, int debts) {
   for (int sale = 0; sale < debts; sale++) {
@@ -158,15 +169,7 @@ static void pay_by_hand(const char *what, ck_Till till, int debts) {
     CHECK(ck_Till_pay_by_hand(&till, sale).kind == ck_HandPaymentOrProblem_ok);
   }
 
-  ck_U8List snapshot = ck_Till_snapshot(&till);
-  ck_drop_Till(&till);
-  double start = now_ms();
-  ck_TillOrProblem restored = ck_Till_restore((ck_Bytes){snapshot.data, snapshot.size});
-  time_since(start);
-  ck_drop_U8List(&snapshot);
-  CHECK(restored.kind == ck_TillOrProblem_ok);
-
-  till = restored.ok;
+  cut_power(&till);
   for (int sale = 0; sale < debts; sale++) {
     ck_HandPaymentList payments = ck_Till_hand_payments(&till, sale);
     CHECK(payments.size == 1 && payments.data[0].amount == 1);
@@ -181,6 +184,50 @@ static void pay_by_hand(const char *what, ck_Till till, int debts) {
   print_slowest(what);
 }
 
+// Each customer pays by many cards, of 5 kuruş each, and cancels. Every refund is started before a
+// power cut, and answered after it.
+static void refund_cards(const char *what, ck_Till till, int sales, int cards) {
+  for (int sale = 0; sale < sales; sale++) {
+    CHECK(ck_Till_begin_sale(&till, sale, 10000000000).kind == ck_NothingOrProblem_ok);
+    for (int i = 0; i < cards; i++) {
+      double start = now_ms();
+      ck_ChargeOrProblem charge = ck_Till_start_charge(&till, 5);
+      CHECK(charge.kind == ck_ChargeOrProblem_ok);
+      CHECK(ck_Till_report_charge(&till, charge.ok.ticket, ck_ChargeOutcome_approved).kind == ck_NothingOrProblem_ok);
+      time_since(start);
+    }
+
+    CHECK(ck_Till_cancel(&till).kind == ck_NothingOrProblem_ok);
+    CHECK(ck_Till_stop_payout(&till).ok.cards.owed == 5 * cards);
+    ck_OwedChargeList charges = ck_Till_owed_charges(&till, sale);
+    for (size_t i = 0; i < charges.size; i++) {
+      double start = now_ms();
+      CHECK(ck_Till_start_refund(&till, sale, charges.data[i].ticket).kind == ck_CardRefundOrProblem_ok);
+      time_since(start);
+    }
+
+    ck_drop_OwedChargeList(&charges);
+  }
+
+  cut_power(&till);
+  for (int sale = 0; sale < sales; sale++) {
+    ck_OwedChargeList charges = ck_Till_owed_charges(&till, sale);
+    CHECK(charges.size == (size_t)cards);
+    for (size_t i = 0; i < charges.size; i++) {
+      CHECK(charges.data[i].awaits.kind == ck_Awaited_answer);
+      double start = now_ms();
+      CHECK(ck_Till_report_refund(&till, sale, charges.data[i].awaits.answer, true).kind == ck_NothingOrProblem_ok);
+      time_since(start);
+    }
+
+    ck_drop_OwedChargeList(&charges);
+    CHECK(ck_Till_receipt(&till, sale).value.cards.returned == 5 * cards);
+  }
+
+  ck_drop_Till(&till);
+  print_slowest(what);
+}
+
 int main(void) {
   setvbuf(stdout, NULL, _IOLBF, 0);
   trade("10 tubes of 80", make_till(10, 10, 80, 10), 500);
@@ -190,6 +237,8 @@ int main(void) {
   trade("64 hoppers of 10,000", make_till(64, 13, 10000, 1250), 10);
   refund("20,000 TL refunded from 64 hoppers of 10,000", make_till(64, 13, 10000, 1250), 100);
   pay_by_hand("10,000 payments by hand through a power cut", make_till(10, 10, 80, 10), 10000);
+  refund_cards("10,000 sales' card refunds through a power cut", make_till(10, 10, 80, 10), 10000, 1);
+  refund_cards("100,000 card refunds of one sale", make_till(10, 10, 80, 10), 1, 100000);
 
   // The search has the most to try when every piece is scarce.
   trade("13 hoppers of 1,500, all in reserve", make_till(13, 13, 1500, 1500), 5);
