@@ -14,7 +14,7 @@ import ./stock {
   Cashbox, Fault, Order, Place, Setup, Stock, Ticket, Tube, TubeSetup, any_tube_will_do,
   changes_only, fits, has_payout, has_payout_with, is_open, is_boxed, is_taken_out, is_most_payable,
   keeps_faults, rest_is_largest, starts_best_payout, cost_between, ends_cheapest, is_least_cost,
-  is_on_course, starts_on_course, stays_on_course,
+  is_on_course, starts_on_course, stays_on_course, tubes_with,
 }
 
 // Why a call was refused. A call that's refused changes nothing.
@@ -60,28 +60,26 @@ pub type Till {
   phase: Phase = :idle,
   last_ticket: Ticket = 0,
 }
-  claim match @phase {
-    :idle => true
-    :collecting(sale) => @accounts.get(sale) is some(account) and is_part_paid(account)
-    :storing(intake) => {
-      @accounts.get(intake.sale) is some(account)
-        and is_part_paid(account)
-        and intake.order.ticket <= @last_ticket
-        and fits(intake.order.piece, intake.order.place, @stock.tubes)
-    }
-    :paying(sale) => @accounts.has(sale)
-    :dispensing(payout) => {
-      @accounts.get(payout.sale) is some(account)
-        and account.doubts.has(payout.ticket)
-        and payout.tube < @stock.tubes.size
-        and @stock.tubes[payout.tube].count > 0
-    }
-    :charging(Charging { sale, charge, .. }) => {
-      @accounts.get(sale) is some(account)
-        and is_part_paid(account)
-        and charge.ticket <= @last_ticket
-        and account.taken + charge.amount <= account.price
-    }
+  // The phase has a claim for each part, since one `match` is too slow to prove of a till that's
+  // read from a snapshot.
+  claim if @phase.sale() is some(sale) { @accounts.has(sale) }
+  claim every sale, account in @accounts {
+    if is_taking_money(sale, @phase) { is_part_paid(account) }
+  }
+  claim if @phase is :storing(intake) {
+    intake.order.ticket <= @last_ticket
+      and fits(intake.order.piece, intake.order.place, @stock.tubes)
+  }
+  claim if @phase is :dispensing(payout) {
+    @accounts.get(payout.sale) is some(account)
+      and account.doubts.has(payout.ticket)
+      and payout.tube < @stock.tubes.size
+      and @stock.tubes[payout.tube].count > 0
+  }
+  claim if @phase is :charging(Charging { sale, charge, .. }) {
+    @accounts.get(sale) is some(account)
+      and charge.ticket <= @last_ticket
+      and account.taken + charge.amount <= account.price
   }
   // A new ticket can't be mistaken for an old one.
   claim every _, account in @accounts {
@@ -139,6 +137,15 @@ pub type Till {
   claim every method except [report_hand_payment] {
     keeps_hand_payments(old @accounts, @accounts, none)
   }
+  // **Card money goes back only to its card.** Nothing that pays cash touches it.
+  claim every method except [
+    report_intake,
+    report_charge,
+    resolve_charge,
+    start_refund,
+    report_refund,
+    give_up_waiting,
+  ] { keeps_cards(old @accounts, @accounts) }
   // **No debt is wiped out.** Money counts as returned only on word that the customer has it.
   claim every method except [
     report_payout,
@@ -201,6 +208,17 @@ spec fn keeps_takings(before: Map<Int, Account>, after: Map<Int, Account>) -> Bo
 // Says that each sale has returned the same as before, which is nothing if it's new.
 spec fn keeps_returns(before: Map<Int, Account>, after: Map<Int, Account>) -> Bool {
   every sale, now in after { now.returned == (before.get(sale)?.returned else 0) }
+}
+
+// Says that each sale's card money is just as it was, and that a new sale has none.
+spec fn keeps_cards(before: Map<Int, Account>, after: Map<Int, Account>) -> Bool {
+  every sale, now in after {
+    if before.get(sale) is some(was) { has_same_cards(was, now) } else { now.cards.taken == 0 }
+  }
+}
+
+spec fn has_same_cards(before: Account, after: Account) -> Bool {
+  after.cards == before.cards and identical(after.charges, before.charges)
 }
 
 // Says that each piece that was in doubt still is, apart from the one with that ticket.
@@ -463,6 +481,15 @@ export fn Till.report_intake(edit self, ticket: Int, outcome: IntakeOutcome) fai
       and after.returned == 0
       and after.price == before.price
       and (outcome is not :unknown or after.doubts.get(intake.order.ticket) == intake.order)
+  }
+
+  // Its charges pay for the sale if the piece completes it, and are otherwise kept for their cards.
+  claim if succeeds {
+    old @phase is :storing(intake)
+      and (old @accounts).get(intake.sale) is some(before)
+      and @accounts.get(intake.sale) is some(after)
+      and after.cards.taken == before.cards.taken
+      and (after.sold > 0 or has_same_cards(before, after))
   }
 
   // **No cancel is lost,** whatever became of the piece. Nor does a sale end without a reason.
@@ -746,6 +773,18 @@ export fn Till.status(self) -> Status {
 export fn Till.receipt(self, sale: Int) -> Receipt? {
   claim if result is some(receipt) {
     receipt.taken == receipt.sold + receipt.returned + receipt.owed
+  }
+
+  // **No card money comes out as cash.** The cash that's been paid, may have been or still could be
+  // is no more than was put in. Nor do the cards get back more than they were charged.
+  claim if result is some(Receipt { taken, returned, owed, cards, .. }) {
+    (returned - cards.returned) + (owed - cards.owed) <= taken - cards.taken
+      and cards.returned + cards.owed <= cards.taken
+  }
+
+  // A canceled sale owes the cards all that they haven't got back, and one that's sold owes none.
+  claim if result is some(Receipt { sold, cards, .. }) {
+    cards.returned + cards.owed == (if sold == 0 { cards.taken } else { 0 })
   }
 
   claim (result is not none) == @accounts.has(sale)

@@ -150,8 +150,10 @@ fn Till.is_dispensing(self, ticket: Ticket) -> Bool {
   @phase is :dispensing(payout) and payout.ticket == ticket
 }
 
-fn Till.current_sale(self) -> Int? {
-  match @phase {
+fn Till.current_sale(self) -> Int? { @phase.sale() }
+
+fn Phase.sale(self) -> Int? {
+  match self {
     :idle => none
     :collecting(sale) | :paying(sale) => sale
     :storing(intake) => intake.sale

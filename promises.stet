@@ -13,6 +13,7 @@ pub fn pay_out_without_faults(edit till: Till, sale: Int) -> Amount fails Proble
   claim succeeds and till.payable_to(sale) == due - result
   claim till.accounts.get(sale)?.in_doubt == (old till).accounts.get(sale)?.in_doubt
   claim keeps_takings(old till.accounts, till.accounts)
+  claim till.accounts.get(sale)?.cards == (old till).accounts.get(sale)?.cards
   claim terminates
 
   // **Scarce coins are kept.** No other pieces would have paid that sum more cheaply.
@@ -25,6 +26,7 @@ pub fn pay_out_without_faults(edit till: Till, sale: Int) -> Amount fails Proble
     invariant till.phase == :paying(sale) and till.payable_to(sale) == due - paid
     invariant till.accounts.get(sale)?.in_doubt == (old till).accounts.get(sale)?.in_doubt
     invariant keeps_takings(old till.accounts, till.accounts)
+    invariant till.accounts.get(sale)?.cards == (old till).accounts.get(sale)?.cards
     invariant every rest in 0..due + 1 {
       if is_most_payable(rest, till.stock.tubes, due - paid) {
         is_most_payable(paid + rest, old till.stock.tubes, due)
@@ -52,7 +54,7 @@ pub fn pay_out_without_faults(edit till: Till, sale: Int) -> Amount fails Proble
 }
 
 // **I get my change, or my money back.** If a piece is accepted and nothing then fails, a customer
-// who stops there is owed nothing, and is charged only if they've reached the price. Returns their
+// who stops there is owed no cash, and is charged only if they've reached the price. Returns their
 // receipt, or none if the piece was given back.
 pub fn insert_and_leave(edit till: Till, sale: Int, piece: Piece, cancels_early: Bool) -> Receipt?
     fails Problem {
@@ -63,14 +65,53 @@ pub fn insert_and_leave(edit till: Till, sale: Int, piece: Piece, cancels_early:
     (old till).accounts.get(sale) is some(before)
       and receipt.taken == before.taken + piece.value
       and receipt.sold == (if receipt.taken >= before.price { before.price } else { 0 })
-      and receipt.returned == receipt.taken - receipt.sold
+      and receipt.cards.owed == (if receipt.sold == 0 { before.cards.taken } else { 0 })
+      and receipt.returned == receipt.taken - receipt.sold - receipt.cards.owed
   }
 
   :accept(order) = till.offer(piece.form, piece.value) else return none
+  spec start = till.accounts[sale]
+  spec paid = start.taken + piece.value
+  spec due = if paid >= start.price { paid - start.price } else { paid - start.cards.taken }
+  spec stocked = tubes_with(piece, order.place, till.stock.tubes)
+  prove is_part_paid(start) and has_payout(stocked, due)
   if cancels_early { till.cancel() }
   till.report_intake(order.ticket, :stored)
+  prove till.stock.tubes == stocked and till.payable_to(sale) == due
   if not cancels_early and till.status().stage is :collecting { till.cancel() }
   prove has_payout(till.stock.tubes, till.payable_to(sale))
+  spec closed = till.accounts[sale]
+  prove start.cards.owed == start.cards.taken
+  prove closed.in_doubt == 0 and closed.cards.in_doubt == 0
+  prove closed.cards.owed == (if closed.sold == 0 { start.cards.taken } else { 0 })
   _ = pay_out_without_faults(edit till, sale)
+  spec ended = till.accounts[sale]
+  prove ended.payable == 0 and ended.in_doubt == 0
+  prove ended.cards == closed.cards and ended.sold == closed.sold
+  proof owes_only_cards(ended)
   till.receipt(sale)
+}
+
+proof fn owes_only_cards(account: Account) {
+  require account.payable == 0, account.in_doubt == 0
+  claim account.returned == account.taken - account.sold - account.cards.owed
+}
+
+// **A card holds up no cash.** If the tubes could refund a customer's cash, then a charge changes
+// nothing about that, whatever becomes of it. Returns the cash that's paid if they then leave.
+pub fn charge_and_leave(edit till: Till, sale: Int, amount: Int, outcome: ChargeOutcome) -> Amount?
+    fails Problem {
+  require till.phase == :collecting(sale)
+  spec cash = (old till).payable_to(sale)
+
+  claim succeeds
+  claim if succeeds and result is some(paid) and has_payout(old till.stock.tubes, cash) {
+    till.payable_to(sale) == 0
+      and paid == (if till.accounts.get(sale)?.sold == 0 { cash } else { 0 })
+  }
+
+  charge = till.start_charge(amount) catch _ { return none }
+  till.cancel()
+  till.report_charge(charge.ticket, outcome)
+  pay_out_without_faults(edit till, sale)
 }

@@ -70,6 +70,7 @@ spec fn is_restored(saved: Till, till: Till) -> Bool {
         and till.accounts.get(sale) is some(after)
         and after.taken == before.taken + order.piece.value
         and after.payable == before.payable
+        and has_same_cards(before, after)
         and after.in_doubt == order.piece.value
         and after.doubts.get(order.ticket) == order
         and is_taken_out(order.place, :unsure, saved.stock, till.stock)
