@@ -33,6 +33,7 @@ pub fn pay_out_without_faults(edit till: Till, sale: Int) -> Amount fails Proble
       }
     }
 
+    // What has been paid so far is part of a cheapest payout.
     invariant is_on_course(start, till.stock.tubes, paid, due)
     decreases due - paid
 

@@ -371,8 +371,9 @@ proof fn none_is_better(
       }
     }
   } by {
-    // The plan's pieces come to the same in any order, and cost the same.
     all = range_list(0, supplies.size)
+
+    // The plan's pieces come to the same in any order, and cost the same.
     permutation_sum(order, all, i => counts[i] * supplies[i].value)
     permutation_sum(order, all, i => cost_of_taking(counts[i], supplies[i]))
     goal = Goal { gap: amount - paid, cost: cost_of(counts, supplies) }
