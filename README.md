@@ -1,5 +1,5 @@
 # Change keeper
-A library for a self-service till that takes cash. It says whether to accept each note or coin, where to store it and what to pay out. It spares scarce coins, replans around an empty or stuck tube, and asks staff for particular refills. Your C program works the mechanisms and reports what they did. Amounts are in kuruş.
+A library for a self-service till that takes cash. It says whether to accept each note or coin, where to store it and what to pay out. It spares scarce coins, replans around an empty or stuck tube, and asks staff for particular refills. Customers can split a sale between cash and cards. Your C program works the mechanisms and the card terminal, and reports what they did. Amounts are in kuruş.
 
 ## Build and try it
     stet build --lib c changekeeper.stet --name ck -o dist/c
@@ -27,27 +27,57 @@ It prints:
     dispense coin 50 (tube 3, ticket 5)
     sale 1: taken 1000, sold 850, returned 150, owed 0, of which in doubt 0
 
+Here a card pays the rest of a 25 TL sale. The next customer pays 10 TL by card and cancels, and staff have to start that refund again:
+
+    rm -f till.state
+    printf '%s\n' 'refill 4 30' 'sale 1 2500' 'note 1000' 'stored ticket 1' 'card 1500' \
+      'approved ticket 2' 'sale 2 4000' 'card 1000' 'approved ticket 3' 'cancel' \
+      'refund_failed 2 4' 'refund 2 3' 'refunded 2 5' | ./checkout
+
+It prints:
+
+    recorded
+    2500 to pay
+    store note 1000 (note box, ticket 1)
+    1500 to pay
+    charge 1500 (ticket 2)
+    sale 1: taken 2500, sold 2500, returned 0, owed 0, of which in doubt 0
+      by card: taken 1500, returned 0, owed 0, of which in doubt 0
+    4000 to pay
+    charge 1000 (ticket 3)
+    3000 to pay
+    refund 1000 to the card of charge 3 (sale 2, ticket 4)
+    sale 2: taken 1000, sold 0, returned 0, owed 1000, of which in doubt 1000
+      by card: taken 1000, returned 0, owed 1000, of which in doubt 1000
+    recorded
+    refund 1000 to the card of charge 3 (sale 2, ticket 5)
+    recorded
+
 ## Calling it
-Each name begins with `ck_Till_`. Pieces move one at a time, each under its own ticket, so a fault puts at most one in doubt.
+Each name begins with `ck_Till_`. Pieces move one at a time, each under its own ticket, so a fault puts at most one in doubt. Each card charge and refund has its own ticket too. A receipt's figures cover cash and cards together, and its `cards` gives the cards' share.
 
 | When | Call |
 |-|-|
 | The program starts | `restore` with the latest snapshot, or `new` the first time. Then `status` |
-| A customer chooses cash | `begin_sale`. `acceptable_pieces` says what to show and enable |
+| A customer starts to pay | `begin_sale`. `acceptable_pieces` says what to show and enable |
 | A validator holds a piece | `offer`. Give it back, or store it where you're told and call `report_intake` |
+| The customer pays some or all by card | `start_charge`. Pass it to the terminal, and call `report_charge` |
 | The customer gives up | `cancel`, and `stop_payout` too if they've walked away |
 | The stage is `paying` | `next_payout` and `report_payout` in turn, until it gives the receipt |
+| A sale has been canceled, by any call | `owed_charges`. For each that awaits a refund, `start_refund`, and `report_refund` once the terminal answers |
 | A mechanism notices a fault | `report_fault` |
 | Staff look after the stock | `requests` and `tube_count`, and then `refill`, `count_tube` or `empty_cashbox` |
-| Someone is owed money | `debts`, with each one's `doubts` and `hand_payments`, and then `resolve_doubt` or `resume_payout` |
-| Staff pay a debt themselves | `pay_by_hand` for the amount and a ticket, and `report_hand_payment` once they say whether they handed it over |
+| Someone is owed money | `debts`, with each one's `doubts`, `hand_payments` and `owed_charges`, and then `resolve_doubt`, `resume_payout`, `resolve_charge` or `start_refund` |
+| Staff pay a debt's cash themselves | `pay_by_hand` for the amount and a ticket, and `report_hand_payment` once they say whether they handed it over |
 
 The rules depend on your program doing its part:
-- **Save a `snapshot` durably after each call that changes the till, and before you act on its answer.** `restore` then treats a piece that was moving as unknown. Never fall back to an older snapshot. One from an earlier version restores, but a version without `report_hand_payment` can't read today's.
+- **Save a `snapshot` durably after each call that changes the till, and before you act on its answer.** `restore` then treats a piece that was moving, or a charge that was unanswered, as unknown. Never fall back to an older snapshot. One from an earlier version restores, but a version without `start_charge` can't read today's.
 - **But show staff the figure from `count_tube` or `empty_cashbox` before you save,** since the till doesn't keep it. Make sure that it got out, then save, and only then tell them that their work is recorded. If you can't show it, stop without saving.
 - **After a restart, have staff repeat what they weren't told was recorded,** emptying or counting afresh if the till has been used since. If it wasn't saved they get the figure again. If it was, they've seen the figure already, and now get 0. The exception is a refill, which would be added twice, so have them count that tube.
 - **Report each answer under the ticket of the order that it's about,** which needn't be the latest. That's how a late or repeated answer is refused.
-- **Report `unknown` unless you're sure,** and never retry an order yourself. If the mechanism answers later, pass that to `resolve_doubt`.
+- **Report `unknown` unless you're sure,** and never retry an order yourself. If the mechanism answers later, pass that to `resolve_doubt`, or for a charge to `resolve_charge`. A refund has no `unknown`, so leave it unanswered until you're sure.
+- **Keep what the terminal needs to refund a charge, under the charge's ticket.** The till knows nothing else about a card, and a refund names only that ticket.
+- **Start a canceled sale's card refunds,** and don't wait for them before you pay its cash. `restore` cancels a sale too, if the snapshot's `saved_stage` is `storing` or `charging`. Show staff each debt's `owed_charges`, so that they can start any refund that failed, that a power cut prevented or that follows a finding.
 - **Show each debt's `hand_payments` to staff,** and report only what they say. Until then the amount is owed and in doubt, through any restarts and other sales.
 - After a restart, ask for the `receipt` of your last sale before you begin another. It says whether that sale was paid. Or do as the checkout does: when `next_payout` gives a receipt, which moves no money, pass that on before you save. A restart may then give it again, so release a sale's goods only once.
 - Use a till from one thread at a time, let only one program load its snapshot, and free each list that it returns.
@@ -67,25 +97,33 @@ With lira and up to 13 tubes of 1,500, the slowest call that we've measured took
 | 64 tubes with random values up to 200 TL, in place of lira | An offer of a 10,000 TL piece | 30 s |
 
 ## What's proved
-The proofs are about the till's records. They take each report from a mechanism or from staff as true, and suppose that your program does its part, as above.
+The proofs are about the till's records. They take each report from a mechanism, the terminal or staff as true, and suppose that your program does its part, as above.
 
 **Taking money**
-- A piece is accepted exactly when the till is collecting, takes that kind, has a working place with room for it, and could then pay the exact change from its working tubes, or the exact refund if the price hasn't been reached. `acceptable_pieces` lists just those pieces.
-- If an accepted piece is stored, and the sale is complete or then canceled, the customer gets all of their change or refund. That stops at a fault, a diverted piece or a recount, which can leave them owed.
+- A piece is accepted exactly when the till is collecting, takes that kind, has a working place with room for it, and could then pay the exact change from its working tubes, or refund all of the sale's cash if the price hasn't been reached. `acceptable_pieces` lists just those pieces.
+- If an accepted piece is stored, and the sale is complete or then canceled, the customer gets all of their change, or all of their cash back. That stops at a fault, a diverted piece or a recount, which can leave them owed.
 - A piece goes to the emptiest tube that can take it, and to the cashbox only if none can.
-- A cancel is never lost, whatever becomes of a piece that was being stored. The till takes no more, and the sale stands only if that piece completes it.
+- A cancel is never lost, whatever becomes of a piece that was being stored or a card that was being charged. The till takes no more, and the sale stands only if that piece or charge completes it.
 - A price is sent back for rounding only if the till's pieces are all multiples of some unit, and the price isn't.
 
 **Paying out**
 - Whatever has jammed so far, if nothing more does, the payout ends, and has paid the most that the working tubes could without overpaying. No other pieces would have paid that more cheaply, by the costs above, on a till of any size.
-- A payout is ordered only from a working tube that's known to hold the piece, and only out of money that the customer is owed and that isn't in doubt.
+- A payout is ordered only from a working tube that's known to hold the piece, and only out of cash that the customer is owed and that isn't in doubt.
 - A piece stays in doubt until it's reported or resolved, and can be paid again only if that says that the customer doesn't have it. No ticket is given twice.
-- A payment by hand is of just what's owed and not in doubt, and puts that in doubt. `hand_payments` lists it until staff answer under its ticket, which they can do once. It's then returned if they handed it over, and otherwise payable again. No other call changes it.
+- A payment by hand is of just the cash that's owed and not in doubt, and puts that in doubt. `hand_payments` lists it until staff answer under its ticket, which they can do once. It's then returned if they handed it over, and otherwise payable again. No other call changes it.
+
+**Cards**
+- A charge is started exactly when the till is collecting, the amount is from 1 kuruş to what's still due, and the rest needs no rounding. It can be answered once, under its ticket.
+- An approved charge counts as taken, and the sale is sold if that reaches the price. A declined one changes no figure. An unknown one cancels the sale, and is taken, owed and in doubt until a finding.
+- A sale that's sold owes its cards nothing. A canceled one owes them all that they haven't got back, and `owed_charges` lists those charges with what each awaits.
+- A refund is started exactly when a canceled sale owes that charge and it isn't in doubt. It names that charge, is of its whole amount, and puts it in doubt. It can be answered once, under its own ticket, and the charge can be refunded again only if the answer is that it failed.
+- A sale never pays out more cash than was put in, by the till and by hand together. Paying cash doesn't touch its card money, and findings about charges and refunds don't touch its cash.
+- If the tubes could refund a customer's cash, and they cancel during a charge that then doesn't complete the sale, they get all of that cash back, without waiting for any card. That too stops at a fault or a recount.
 
 **The books**
 - On every receipt, the money taken equals the sale plus the money returned plus the amount owed. A sale is charged its price or nothing, and canceling moves no money.
-- A sale that's owed something is never forgotten, and work on another sale never changes its figures. Once it has ended, `debts` lists it, and staff can pay the part that isn't in doubt.
-- Money counts as returned only on a report or a finding that the customer has a piece, or on staff's word that they handed it over.
+- A sale that's owed something is never forgotten, and work on another sale never changes its figures. Once it has ended, `debts` lists it, and staff can pay the cash that isn't in doubt.
+- Money counts as returned only on a report or a finding that the customer has a piece, on staff's word that they handed it over, on a finding that a card wasn't charged, or on an answer that it was refunded.
 
 **The stock**
 - The stock changes only on a report from a mechanism or from staff, or a power cut while a piece is moving, and only in the places concerned. A tube gains one for a piece that's stored, and loses one for a piece that has left or may have.
@@ -94,7 +132,7 @@ The proofs are about the till's records. They take each report from a mechanism 
 - Staff are asked for just the refills, counts and emptyings that are due, with the right figures. They're told of every empty tube whose `refill_to` isn't 0.
 
 **Power cuts**
-- Any till's snapshot can be restored, and gives the same till, with all of its debts. The one difference is that a piece that was moving is treated as if it had been reported `unknown`.
+- Any till's snapshot can be restored, and gives the same till, with all of its debts. The one difference is that a piece that was moving, or a charge that was unanswered, is treated as if it had been reported `unknown`.
 
 **Stopping**
 - Indexes and sums stay in range, and the planner always answers. It still checks its answer on every call, but that check can't fail. Running out of memory or time isn't covered.
@@ -108,8 +146,8 @@ Each call's claims are at its top, and promises.stet has those about several cal
 
 ## What's only tested
 - That a plan's largest piece is paid first.
-- That the records follow the real money through a run of sales. A model shop in tests/ runs customers through jams, faults, cancels, stopped payouts, power cuts, staff visits and payments by hand, on tills with random tubes and cashboxes.
+- That the records follow the real money through a run of sales. A model shop in tests/ runs customers through jams, faults, cancels, stopped payouts, power cuts, staff visits, payments by hand, and card charges and refunds, on tills with random tubes and cashboxes.
 - That a damaged snapshot is refused, and that those from earlier versions are restored.
 - Which reason is given for a refusal, that `debts` and `requests` are in order, that lists have no repeats, and that `doubts` lists nothing extra.
-- The C checkout, with stray answers and garbled lines before every event, and a power cut at every save. That includes that staff get their figures, and are told that their work is recorded only once it is.
+- The C checkout, with stray answers and garbled lines before every event, and a power cut at every save. That includes that staff get their figures, and are told that their work is recorded only once it is. It also includes which refunds it starts unasked, and that each card ends up charged once or not at all.
 - The speed. test/hosts.sh prints some times without judging them.
