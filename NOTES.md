@@ -1,7 +1,9 @@
 # Notes
 
 ## Open questions
-- **How should a debt end if its card can never be refunded,** as when the card has been closed? Card money goes back only to its card, so the debt stays listed, and staff can only start the refund again.
+The ticket on new prices sells a sale whenever what's been paid reaches the new price. In two cases that would break a rule below, so the price is refused, and the sale goes on at its old one. The checkout can give another price, or cancel.
+- **Should a price below what's been charged to cards be possible?** With 20 TL on a card, a price of 15 TL would pay 5 TL of card money as cash, against rule 9. Allowing it would take a refund of part of a charge.
+- **Should a price be possible if the till can't pay its exact change?** With 20 TL paid and only 1 TL coins, a price of 17.50 TL would keep the customer's cash and leave them 50 kuruş short, against rule 1. Allowing it would mean stating that as owed.
 
 ## Rules that must always hold
 1. **The till takes my cash only if it can give me my change, or all of my cash back,** from stock that it's sure of.
@@ -14,6 +16,8 @@
 8. **Staff get their figures, wherever the power fails,** at the latest by asking again. They're told when their work is recorded, and never before it is.
 9. **Money charged to my card goes back only to that card, at most once.** A sale never pays out more cash than I put in.
 10. **A card holds up no cash, and no other customer.** Payouts and payments by hand cover only the cash that's owed, and never wait for a finding or a refund.
+11. **If I'm charged, it's the last price that the till accepted for my sale.**
+12. **A new price never changes another sale,** or one that's already sold or canceled.
 
 ## Other rules
 The owner has settled these:
@@ -29,6 +33,9 @@ The owner has settled these:
 - **A charge whose outcome is unknown cancels the sale,** as a restart makes it. It's taken, owed and in doubt until a finding. "Not charged" makes it returned, "charged" leaves it owed to the card, and neither revives the sale.
 - **A canceled sale's charges are refunded one by one, whole, and at any stage.** A refund is in doubt until it's answered, and can be started again if it failed.
 - **The checkout starts a sale's card refunds when it's canceled.** Staff start any that fail, that a power cut prevents, or that follow a finding.
+- **A debt to a closed card stays listed until a refund is answered as made.** Staff may do that once the bank has repaid the cardholder.
+- **A sale that's collecting can be given a new price, any number of times,** with the limits and rounding of a first one. It's refused while a piece is being stored or a charge is unanswered.
+- **What's been paid counts toward a new price.** If it reaches the price, the sale is sold at once and the difference is change, apart from the two cases above.
 
 These are the program's own:
 - A cancel that comes while a piece is being stored waits for it. If that piece completes the sale, the sale stands, since a note in the cashbox may be beyond refunding.
@@ -48,4 +55,5 @@ These are the program's own:
 - If a restart is what cancels a sale, the checkout starts that sale's refunds unasked too. If the sale was canceled before the power failed, staff start the rest.
 - The checkout orders a sale's card refunds before it pays the cash. It prints the cards' share under a receipt only if they've taken something.
 - The checkout answers "recorded" to each report from staff: a refill, a count, an emptied cashbox, a finding about a piece or a charge, or an answer about a payment by hand. It does the same for a refund's answer, which may come from staff.
+- A new price gets the same refusal whether its sale is sold, canceled or unknown. It gets another, "not now", if it only has to wait for a piece or a charge.
 - The setup is part of the snapshot. To change it, settle the debts and make a new till.
