@@ -82,6 +82,8 @@ The rules depend on your program doing its part:
 - After a restart, ask for the `receipt` of your last sale before you begin another. It says whether that sale was paid. Or do as the checkout does: when `next_payout` gives a receipt, which moves no money, pass that on before you save. A restart may then give it again, so release a sale's goods only once.
 - Use a till from one thread at a time, let only one program load its snapshot, and free each list that it returns.
 
+A debt to a closed card stays listed until a refund is answered as made, which staff may do with `report_refund` once the bank has repaid the cardholder. If its last refund was answered as failed, they call `start_refund` for a new ticket to answer, and the terminal needn't be asked again.
+
 A setup has up to 64 tubes of up to 10,000 pieces, each worth up to 10,000 TL. Call `new` inside `ck_TRY`, as the checkout does, since a setup that breaks the header's rules stops the call. A price is at most 100 million TL.
 
 ## How change is chosen
