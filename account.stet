@@ -109,6 +109,12 @@ pub fn Account.receipt(self, sale: Int) -> Receipt {
   }
 }
 
+pub fn Account.change_price(edit self, price: Price) {
+  require @sold == 0
+
+  @price = price
+}
+
 pub fn Account.take_in(edit self, value: PieceValue) {
   require @taken <= max_price
 

@@ -39,6 +39,12 @@ pub type Problem =
   | rest_needs_rounding
   // The sale doesn't owe that charge back, or it's in doubt.
   | not_refundable
+  // That sale isn't taking money. It's been sold or canceled, or was never begun.
+  | sale_not_open
+  // The cards have paid more than this price, and card money can't be paid back as change.
+  | price_below_charges
+  // This price would complete the sale, and the change couldn't be paid.
+  | no_change
 
 data Intake { sale: Int, order: Order, is_canceled: Bool = false }
 data Payout { sale: Int, ticket: Ticket, tube: Size }
@@ -113,6 +119,7 @@ pub type Till {
   // **No debt is forgotten,** and a sale's figures change only in the calls that move its money.
   claim every method except [
     begin_sale,
+    change_price,
     report_intake,
     next_payout,
     report_payout,
@@ -125,10 +132,17 @@ pub type Till {
     report_refund,
     give_up_waiting,
   ] { identical(@accounts, old @accounts) }
-  // **Charged once, or not at all.** Only a piece or a charge changes what's taken or sold.
-  claim every method except [begin_sale, report_intake, report_charge, give_up_waiting] {
-    keeps_takings(old @accounts, @accounts)
-  }
+  // **Charged once, or not at all.** Only a piece, a charge or a new price changes what's taken or
+  // sold.
+  claim every method except [
+    begin_sale,
+    change_price,
+    report_intake,
+    report_charge,
+    give_up_waiting,
+  ] { keeps_takings(old @accounts, @accounts) }
+  // **Charged the last price that was accepted.** Nothing else changes a sale's price.
+  claim every method except [change_price] { keeps_prices(old @accounts, @accounts) }
   // **Never paid twice.** Only a report or a finding takes a piece out of doubt.
   claim every method except [report_payout, resolve_doubt] {
     keeps_doubts(old @accounts, @accounts, none)
@@ -139,6 +153,7 @@ pub type Till {
   }
   // **Card money goes back only to its card.** Nothing that pays cash touches it.
   claim every method except [
+    change_price,
     report_intake,
     report_charge,
     resolve_charge,
@@ -169,6 +184,7 @@ pub type Till {
   // **No cancel is lost.** Faults and staff's work leave the sale where it was.
   claim every method except [
     begin_sale,
+    change_price,
     offer,
     report_intake,
     cancel,
@@ -202,6 +218,13 @@ spec fn keeps_takings(before: Map<Int, Account>, after: Map<Int, Account>) -> Bo
       and now.price == was.price
       and now.taken == was.taken
       and now.sold == was.sold
+  }
+}
+
+// Says that each sale has the same price as before, unless it's new.
+spec fn keeps_prices(before: Map<Int, Account>, after: Map<Int, Account>) -> Bool {
+  every sale, now in after {
+    if before.get(sale) is some(was) { now.price == was.price }
   }
 }
 
@@ -304,12 +327,66 @@ export fn Till.begin_sale(edit self, sale: Int, price: Int) fails Problem {
 
   if @phase is not :idle { fail :wrong_stage }
   if @accounts.has(sale) { fail :sale_number_in_use }
-  valid_price = Price.of(price) else fail :bad_price
-  if not @stock.has_pieces_for(valid_price) { fail :price_needs_rounding }
+  valid_price = check_price(@stock, price)
 
   @accounts.retain((_, account) => account.owed() > 0)
   @accounts[sale] = Account.new(valid_price)
   @phase = :collecting(sale)
+}
+
+fn check_price(stock: Stock, price: Int) -> Price fails Problem {
+  valid_price = Price.of(price) else fail :bad_price
+  if not stock.has_pieces_for(valid_price) { fail :price_needs_rounding }
+  valid_price
+}
+
+// Gives a sale that's collecting a new price. If what's been paid reaches it, the sale is sold, and
+// the till goes on to pay the change. It's refused if that change couldn't be paid exactly, out of
+// the customer's own cash.
+export fn Till.change_price(edit self, sale: Int, price: Int) fails Problem {
+  claim succeeds
+    == (old @phase == :collecting(sale)
+      and (old @accounts).get(sale) is some(before)
+      and Price.of(price) is some(valid)
+      and @stock.has_pieces_for(valid)
+      and price >= before.cards.taken
+      and (price > before.taken or has_payout(@stock.tubes, before.taken - price)))
+
+  // **No other sale changes,** nor one that's sold or canceled. Nor does the same price again.
+  claim keeps_other_sales(old @accounts, @accounts, sale)
+  claim if fails or (old @accounts).get(sale)?.price == price { identical(self, old self) }
+
+  // All that's been paid counts toward the new price.
+  claim if succeeds {
+    (old @accounts).get(sale) is some(before)
+      and @accounts.get(sale) is some(after)
+      and after.price == price
+      and after.taken == before.taken
+      and after.cards.taken == before.cards.taken
+      and after.in_doubt == 0
+      and if before.taken >= price {
+        after.sold == price and after.payable == before.taken - price and @phase == :paying(sale)
+      } else {
+        after.sold == 0
+          and after.payable == before.payable
+          and has_same_cards(before, after)
+          and @phase == :collecting(sale)
+      }
+  }
+
+  if not @could_complete(sale) { fail :sale_not_open }
+  if @phase is not :collecting(_) { fail :wrong_stage }
+  valid_price = check_price(@stock, price)
+  edit account = @accounts[sale]
+  if valid_price < account.cards.taken { fail :price_below_charges }
+  is_paid = account.taken >= valid_price
+  if is_paid and not @stock.can_pay(account.taken - valid_price) { fail :no_change }
+
+  account.change_price(valid_price)
+  if is_paid {
+    account.sell()
+    @phase = :paying(sale)
+  }
 }
 
 // Why a piece is given back.

@@ -68,6 +68,7 @@ spec fn is_restored(saved: Till, till: Till) -> Bool {
         and keeps_other_sales(saved.accounts, till.accounts, sale)
         and saved.accounts.get(sale) is some(before)
         and till.accounts.get(sale) is some(after)
+        and after.price == before.price
         and after.taken == before.taken + order.piece.value
         and after.payable == before.payable
         and has_same_cards(before, after)
