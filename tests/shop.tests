@@ -73,6 +73,7 @@ type Shop {
   // One movement in this many goes wrong, or none if it's 0.
   fault_rate: Int,
   takes_cards: Bool,
+  changes_prices: Bool,
   till: Till,
   pieces_taken: List<Piece>,
   tubes: List<RealTube>,
@@ -282,6 +283,48 @@ fn Shop.end_charge(edit self, sale: Int, charge: Charge, outcome: ChargeOutcome)
   expect @till.report_charge(charge.ticket, outcome) fails :wrong_ticket
 }
 
+// The price goes up or down, often to around what's been paid, and may have to be refused.
+fn Shop.change_price(edit self, sale: Int, unit: Int) {
+  paid = @customers[sale].put_in + @debited(sale)
+  price = match @rng.below(5) {
+    0 => @customers[sale].price
+    1 => @rng.below(2500)
+    2 => unit * @rng.below(2500 / unit)
+    3 => paid + unit * (@rng.below(12) - 9)
+    else => @debited(sale) + unit * (@rng.below(5) - 2)
+  }
+
+  change = paid - price
+  if price < 1 {
+    expect @till.change_price(sale, price) fails :bad_price
+  } else if price % unit != 0 {
+    expect @till.change_price(sale, price) fails :price_needs_rounding
+  } else if change > @customers[sale].put_in {
+    expect @till.change_price(sale, price) fails :price_below_charges
+  } else if change > 0 and most_payable(@tubes, change) < change {
+    expect @till.change_price(sale, price) fails :no_change
+  } else {
+    @till.change_price(sale, price)
+    @customers[sale].price = price
+    @customers[sale].has_goods = change >= 0
+  }
+
+  expect @till.status().stage == if @customers[sale].has_goods { :paying } else { :collecting }
+  expect @till.status().still_due == max(@still_due(sale), 0)
+}
+
+// A price comes for each sale that can't take one, and for the next, which hasn't begun.
+fn Shop.send_stray_prices(edit self) {
+  status = @till.status()
+  for sale in 0..=@customers.size {
+    if status.sale != sale or status.stage is :paying | :dispensing {
+      expect @till.change_price(sale, 1000) fails :sale_not_open
+    } else if status.stage is not :collecting {
+      expect @till.change_price(sale, 1000) fails :wrong_stage
+    }
+  }
+}
+
 fn Shop.is_canceled(self, sale: Int) -> Bool {
   status = @till.status()
   not @customers[sale].has_goods and (status.sale != sale or status.stage is :paying | :dispensing)
@@ -409,6 +452,8 @@ fn Shop.serve_customer(edit self) {
       @till.cancel()
     } else if @takes_cards and @rng.below(4) == 0 {
       @charge(sale, unit)
+    } else if @changes_prices and @rng.below(4) == 0 {
+      @change_price(sale, unit)
     } else {
       @insert(sale, pieces[@rng.below(pieces.size)])
     }
@@ -547,8 +592,9 @@ fn Shop.answer_all(edit self) {
 }
 
 // Staff pay earlier customers while the till serves this one, even as a piece is moving or a card
-// being charged. They see to anyone's cards too.
+// being charged. They see to anyone's cards too, and stray prices come in.
 fn Shop.run_errands(edit self) {
+  if @changes_prices { @send_stray_prices() }
   for at in 0..@cards.size {
     if @goes_wrong() and @rng.below(2) == 0 { @tend_card(at) }
   }
@@ -594,13 +640,20 @@ fn Shop.send_staff(edit self) {
 
 type Hardware = standard | random
 
-fn trade(seed: u32, hardware: Hardware, takes_cards: Bool, fault_rate: Int) -> Shop {
+fn trade(
+  seed: u32,
+  hardware: Hardware,
+  takes_cards: Bool,
+  changes_prices: Bool,
+  fault_rate: Int,
+) -> Shop {
   var rng = random.new(seed)
   setup = if hardware is :random { random_setup(edit rng) } else { small_setup(box_capacity: 12) }
   var shop = Shop {
     rng,
     fault_rate,
     takes_cards,
+    changes_prices,
     till: Till.new(setup),
     pieces_taken: pieces_of(setup),
     tubes: setup.tubes.map(tube => RealTube { setup: tube }),
@@ -625,14 +678,25 @@ fn trade(seed: u32, hardware: Hardware, takes_cards: Bool, fault_rate: Int) -> S
 
 test "with no faults, each customer leaves with the right money" (seed: u32) {
   set_time_limit(120s)
-  expect trade(seed, each(Hardware.all), takes_cards: each(false, true), fault_rate: 0).till
-    .debts()
-    .is_empty()
+  shop = trade(
+    seed,
+    each(Hardware.all),
+    takes_cards: each(false, true),
+    changes_prices: each(false, true),
+    fault_rate: 0,
+  )
+  expect shop.till.debts().is_empty()
 }
 
 test "through jams and power cuts, nobody is overpaid or forgotten" (seed: u32) {
   set_time_limit(120s)
-  var shop = trade(seed, each(Hardware.all), takes_cards: each(false, true), fault_rate: 5)
+  var shop = trade(
+    seed,
+    each(Hardware.all),
+    takes_cards: each(false, true),
+    changes_prices: each(false, true),
+    fault_rate: 5,
+  )
 
   // Once the faults stop, staff can settle everything.
   shop.fault_rate = 0
