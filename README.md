@@ -53,6 +53,22 @@ It prints:
     refund 1000 to the card of charge 3 (sale 2, ticket 5)
     recorded
 
+The line `price SALE PRICE` gives a sale a new price. Here it falls twice after a 10 TL note is paid:
+
+    rm -f till.state
+    printf '%s\n' 'refill 4 30' 'sale 1 2500' 'note 1000' 'stored ticket 1' 'price 1 2000' \
+      'price 1 900' 'dispensed ticket 2' | ./checkout
+
+It prints:
+
+    recorded
+    2500 to pay
+    store note 1000 (note box, ticket 1)
+    1500 to pay
+    1000 to pay
+    dispense coin 100 (tube 4, ticket 2)
+    sale 1: taken 1000, sold 900, returned 100, owed 0, of which in doubt 0
+
 ## Calling it
 Each name begins with `ck_Till_`. Pieces move one at a time, each under its own ticket, so a fault puts at most one in doubt. Each card charge and refund has its own ticket too. A receipt's figures cover cash and cards together, and its `cards` gives the cards' share.
 
@@ -62,6 +78,7 @@ Each name begins with `ck_Till_`. Pieces move one at a time, each under its own 
 | A customer starts to pay | `begin_sale`. `acceptable_pieces` says what to show and enable |
 | A validator holds a piece | `offer`. Give it back, or store it where you're told and call `report_intake` |
 | The customer pays some or all by card | `start_charge`. Pass it to the terminal, and call `report_charge` |
+| The price changes while the stage is `collecting` | `change_price`. If what's been paid reaches it, the stage becomes `paying`. Otherwise ask for `acceptable_pieces` again |
 | The customer gives up | `cancel`, and `stop_payout` too if they've walked away |
 | The stage is `paying` | `next_payout` and `report_payout` in turn, until it gives the receipt |
 | A sale has been canceled, by any call | `owed_charges`. For each that awaits a refund, `start_refund`, and `report_refund` once the terminal answers |
@@ -81,6 +98,8 @@ The rules depend on your program doing its part:
 - **Show each debt's `hand_payments` to staff,** and report only what they say. Until then the amount is owed and in doubt, through any restarts and other sales.
 - After a restart, ask for the `receipt` of your last sale before you begin another. It says whether that sale was paid. Or do as the checkout does: when `next_payout` gives a receipt, which moves no money, pass that on before you save. A restart may then give it again, so release a sale's goods only once.
 - Use a till from one thread at a time, let only one program load its snapshot, and free each list that it returns.
+
+A new price has the limits and rounding of a first one, so `cancel` if nothing is left to buy. It's also refused if the sale's cards have paid more than it, or if the till couldn't pay the exact change. The sale then goes on at its old price, so give another, or cancel and begin again.
 
 A debt to a closed card stays listed until a refund is answered as made, which staff may do with `report_refund` once the bank has repaid the cardholder. If its last refund was answered as failed, they call `start_refund` for a new ticket to answer, and the terminal needn't be asked again.
 

@@ -3,7 +3,7 @@
 // till.state, in the current folder, so ending the program at any point is a power cut. Amounts are
 // in kuruş.
 //
-//   Customer     sale NUMBER PRICE, coin VALUE, note VALUE, card AMOUNT, cancel
+//   Customer     sale NUMBER PRICE, price SALE PRICE, coin VALUE, note VALUE, card AMOUNT, cancel
 //   Validator    stored, given_back, diverted or jammed, and then ticket TICKET
 //   Dispenser    dispensed, empty, stuck or timeout, and then ticket TICKET
 //   Terminal     approved, declined or no_answer, and then ticket TICKET,
@@ -71,6 +71,8 @@ static const char *const problems[] = {
   [ck_Problem_damaged_snapshot] = "till.state is damaged",
   [ck_Problem_bad_amount] = "bad amount", [ck_Problem_rest_needs_rounding] = "the rest would need rounding",
   [ck_Problem_not_refundable] = "no such charge awaits a refund",
+  [ck_Problem_sale_not_open] = "that sale isn't open",
+  [ck_Problem_price_below_charges] = "cards have paid more than that", [ck_Problem_no_change] = "no change",
 };
 
 static ck_Till till;
@@ -393,6 +395,7 @@ static void handle(const char *line) {
 #define IS(form) has_form(line, form, n)
   if (IS("")) return;
   if (IS("sale # #")) after(ck_Till_begin_sale(&till, n[0], n[1]));
+  else if (IS("price # #")) after(ck_Till_change_price(&till, n[0], n[1]));
   else if (IS("coin #")) offer(ck_Form_coin, n[0]);
   else if (IS("note #")) offer(ck_Form_note, n[0]);
   else if (IS("card #")) charge_card(n[0]);

@@ -410,6 +410,62 @@ sale 7: taken 1100, sold 0, returned 0, owed 1100, of which in doubt 1100
   by card: taken 1000, returned 0, owed 1000, of which in doubt 1000
 END
 
+# On a new till, the price falls until the note that's been paid covers it.
+rm till.state
+play <<'END'
+> count 4 30
+surplus 30
+recorded
+> sale 1 2500
+2500 to pay
+> note 1000
+store note 1000 (note box, ticket 1)
+> stored ticket 1
+1500 to pay
+> price 1 2000
+1000 to pay
+> price 1 900
+dispense coin 100 (tube 4, ticket 2)
+> dispensed ticket 2
+sale 1: taken 1000, sold 900, returned 100, owed 0, of which in doubt 0
+END
+
+# A new price lasts through a power cut, and one that's refused changes nothing.
+play <<'END'
+> sale 2 2500
+2500 to pay
+> price 1 2000
+refused: that sale isn't open
+> card 2000
+charge 2000 (ticket 3)
+> price 2 2000
+refused: not now
+> approved ticket 3
+500 to pay
+> price 2 5000
+3000 to pay
+END
+play <<'END'
+3000 to pay
+> note 1000
+store note 1000 (note box, ticket 4)
+> stored ticket 4
+2000 to pay
+> price 2 0
+refused: bad price
+> price 2 1299
+refused: round the price
+> price 2 1500
+refused: cards have paid more than that
+> price 2 2950
+refused: no change
+> price 2 5000
+2000 to pay
+> price 2 3000
+sale 2: taken 3000, sold 3000, returned 0, owed 0, of which in doubt 0
+  by card: taken 2000, returned 0, owed 0, of which in doubt 0
+END
+
 # A second checkout can't use the till while the first is running.
 mkfifo keyboard
 "$checkout" < keyboard > screen &

@@ -70,9 +70,18 @@ sale 7 900
 card 900
 no_answer ticket 25
 not_charged 7 25
+sale 8 1000
+price 8 3000
+card 1000
+approved ticket 26
+price 8 2500
+coin 10
+stored ticket 27
+price 8 1000
+dispensed ticket 28
 END
 
-last_ticket=25
+last_ticket=28
 "$checkout" < events > usual
 mv till.state usual.state
 if grep -E '^(refused|give back|unknown event)' usual; then exit 1; fi
@@ -95,7 +104,7 @@ awk -v last="$last_ticket" '
   {
     for (ticket = 0; ticket <= last; ticket++) {
       if ($2 != "ticket" || $3 != ticket) for (i in answers) print answers[i], "ticket", ticket
-      for (sale = 1; sale <= 7; sale++) {
+      for (sale = 1; sale <= 8; sale++) {
         key = sale " " ticket
         if ($1 !~ /handed_over/ || $2 " " $3 != key) print "handed_over", key "\nnot_handed_over", key
 
@@ -197,7 +206,7 @@ fail() {
   status=1
 }
 
-for line in $(grep -nEv '^(sale|coin|note|card|cancel|resume|refund |.* ticket)' events | cut -d: -f1); do
+for line in $(grep -nEv '^(sale|price|coin|note|card|cancel|resume|refund |.* ticket)' events | cut -d: -f1); do
   event=$(sed -n "${line}p" events)
   rm till.state
   head -n $((line - 1)) events | "$checkout" > printed
