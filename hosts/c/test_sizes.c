@@ -148,6 +148,33 @@ static void refund(const char *what, ck_Till till, int notes) {
   print_slowest(what);
 }
 
+static void change_price(ck_Till *till, int64_t price) {
+  double start = now_ms();
+  CHECK(ck_Till_change_price(till, 1, price).kind == ck_NothingOrProblem_ok);
+  time_since(start);
+}
+
+// A customer pays by many cards, of 1 kuruş each, and with 200 TL notes. The price changes after each,
+// and then falls so far that nearly all of the cash is change.
+static void lower_price(const char *what, ck_Till till, int cards, int notes) {
+  CHECK(ck_Till_begin_sale(&till, 1, 10000000000).kind == ck_NothingOrProblem_ok);
+  for (int i = 0; i < cards + notes; i++) {
+    if (i < cards) {
+      int64_t ticket = ck_Till_start_charge(&till, 1).ok.ticket;
+      CHECK(ck_Till_report_charge(&till, ticket, ck_ChargeOutcome_approved).kind == ck_NothingOrProblem_ok);
+    } else {
+      CHECK(insert(&till, piece_of(KINDS - 1)) == 20000);
+    }
+
+    change_price(&till, 10000000000 - i);
+  }
+
+  change_price(&till, cards + 1);
+  CHECK(pay_out(&till) == notes * 20000 - 1);
+  ck_drop_Till(&till);
+  print_slowest(what);
+}
+
 static void cut_power(ck_Till *till) {
   ck_U8List snapshot = ck_Till_snapshot(till);
   ck_drop_Till(till);
@@ -236,6 +263,7 @@ int main(void) {
   refund("1,000 TL refunded from 6 coin hoppers of 1,500", make_till(6, 6, 1500, 187), 5);
   trade("64 hoppers of 10,000", make_till(64, 13, 10000, 1250), 10);
   refund("20,000 TL refunded from 64 hoppers of 10,000", make_till(64, 13, 10000, 1250), 100);
+  lower_price("100,000 new prices, and 20,000 TL of change", make_till(64, 13, 10000, 1250), 100000, 100);
   pay_by_hand("10,000 payments by hand through a power cut", make_till(10, 10, 80, 10), 10000);
   refund_cards("10,000 sales' card refunds through a power cut", make_till(10, 10, 80, 10), 10000, 1);
   refund_cards("100,000 card refunds of one sale", make_till(10, 10, 80, 10), 1, 100000);
