@@ -98,6 +98,34 @@ proof fn owes_only_cards(account: Account) {
   claim account.returned == account.taken - account.sold - account.cards.owed
 }
 
+// **I'm charged the last price, and get my change.** If a new price that I've reached is accepted
+// and nothing then fails, I'm owed nothing, and no card money has come out as cash. Returns the
+// receipt, or none if the price was refused.
+pub fn lower_price_and_leave(edit till: Till, sale: Int, price: Int) -> Receipt? fails Problem {
+  require till.accounts.get(sale) is some(account) and price <= account.taken
+
+  claim succeeds
+  claim if succeeds and result is some(receipt) {
+    (old till).accounts.get(sale) is some(before)
+      and receipt.taken == before.taken
+      and receipt.sold == price
+      and receipt.returned == before.taken - price
+      and receipt.returned <= before.taken - before.cards.taken
+      and receipt.owed == 0
+  }
+
+  till.change_price(sale, price) catch _ { return none }
+  prove has_payout(till.stock.tubes, till.payable_to(sale))
+  spec closed = till.accounts[sale]
+  prove closed.in_doubt == 0 and closed.sold == price and closed.cards.owed == 0
+  _ = pay_out_without_faults(edit till, sale)
+  spec ended = till.accounts[sale]
+  prove ended.payable == 0 and ended.in_doubt == 0
+  prove ended.cards == closed.cards and ended.sold == closed.sold
+  proof owes_only_cards(ended)
+  till.receipt(sale)
+}
+
 // **A card holds up no cash.** If the tubes could refund a customer's cash, then a charge changes
 // nothing about that, whatever becomes of it. Returns the cash that's paid if they then leave.
 pub fn charge_and_leave(edit till: Till, sale: Int, amount: Int, outcome: ChargeOutcome) -> Amount?
