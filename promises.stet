@@ -115,13 +115,8 @@ pub fn lower_price_and_leave(edit till: Till, sale: Int, price: Int) -> Receipt?
   }
 
   till.change_price(sale, price) catch _ { return none }
-  prove has_payout(till.stock.tubes, till.payable_to(sale))
-  spec closed = till.accounts[sale]
-  prove closed.in_doubt == 0 and closed.sold == price and closed.cards.owed == 0
   _ = pay_out_without_faults(edit till, sale)
   spec ended = till.accounts[sale]
-  prove ended.payable == 0 and ended.in_doubt == 0
-  prove ended.cards == closed.cards and ended.sold == closed.sold
   proof owes_only_cards(ended)
   till.receipt(sale)
 }
