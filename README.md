@@ -1,5 +1,5 @@
 # Change keeper
-A library for a self-service till that takes cash. It says whether to accept each note or coin, where to store it and what to pay out. It spares scarce coins, replans around an empty or stuck tube, and asks staff for particular refills. Customers can split a sale between cash and cards. Your C program works the mechanisms and the card terminal, and reports what they did. Amounts are in kuruş.
+A library for a self-service till that takes cash. It says whether to accept each note or coin, where to store it and what to pay out. It spares scarce coins, replans around an empty or stuck tube, and asks staff for particular refills. Customers can split a sale between cash and cards, and its price can change while they pay. Your C program works the mechanisms and the card terminal, and reports what they did. Amounts are in kuruş.
 
 ## Build and try it
     stet build --lib c changekeeper.stet --name ck -o dist/c
@@ -141,6 +141,12 @@ The proofs are about the till's records. They take each report from a mechanism,
 - A sale never pays out more cash than was put in, by the till and by hand together. Paying cash doesn't touch its card money, and findings about charges and refunds don't touch its cash.
 - If the tubes could refund a customer's cash, and they cancel during a charge that then doesn't complete the sale, they get all of that cash back, without waiting for any card. That too stops at a fault or a recount.
 
+**New prices**
+- A new price is accepted exactly when that sale is collecting, the price is within the limits and needs no rounding, the cards have paid no more than it, and the working tubes could pay any change exactly.
+- What's been paid counts toward it. If that reaches it, the sale is sold at that price, and the customer gets all of the difference out of their own cash. That stops at a fault or a recount.
+- A sale that's charged is charged the last price that was accepted for it. No other call changes a price, and nor does a restart.
+- A new price changes no other sale. One that's refused, as for a sale that's sold or canceled, changes nothing, and nor does the same price again.
+
 **The books**
 - On every receipt, the money taken equals the sale plus the money returned plus the amount owed. A sale is charged its price or nothing, and canceling moves no money.
 - A sale that's owed something is never forgotten, and work on another sale never changes its figures. Once it has ended, `debts` lists it, and staff can pay the cash that isn't in doubt.
@@ -167,7 +173,7 @@ Each call's claims are at its top, and promises.stet has those about several cal
 
 ## What's only tested
 - That a plan's largest piece is paid first.
-- That the records follow the real money through a run of sales. A model shop in tests/ runs customers through jams, faults, cancels, stopped payouts, power cuts, staff visits, payments by hand, and card charges and refunds, on tills with random tubes and cashboxes.
+- That the records follow the real money through a run of sales. A model shop in tests/ runs customers through jams, faults, cancels, stopped payouts, power cuts, staff visits, new prices, payments by hand, and card charges and refunds, on tills with random tubes and cashboxes.
 - That a damaged snapshot is refused, and that those from earlier versions are restored.
 - Which reason is given for a refusal, that `debts` and `requests` are in order, that lists have no repeats, and that `doubts` lists nothing extra.
 - The C checkout, with stray answers and garbled lines before every event, and a power cut at every save. That includes that staff get their figures, and are told that their work is recorded only once it is. It also includes which refunds it starts unasked, and that each card ends up charged once or not at all.
