@@ -137,5 +137,9 @@ pub fn charge_and_leave(edit till: Till, sale: Int, amount: Int, outcome: Charge
   charge = till.start_charge(amount) catch _ { return none }
   till.cancel()
   till.report_charge(charge.ticket, outcome)
+
+  // The tubes are as they were, and so is the cash, unless it has gone toward the sale.
+  prove till.stock.tubes == old till.stock.tubes
+    and till.payable_to(sale) == (if till.accounts.get(sale)?.sold == 0 { cash } else { 0 })
   pay_out_without_faults(edit till, sale)
 }
