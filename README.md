@@ -120,37 +120,39 @@ With lira and up to 13 tubes of 1,500, the slowest call that we've measured took
 ## What's proved
 The proofs are about the till's records. They take each report from a mechanism, the terminal or staff as true, and suppose that your program does its part, as above.
 
+Where a rule says that a customer gets all of their change or cash, that's if nothing goes wrong first. They can be left owed by a fault, a diverted piece, a recount, a power cut while a piece is moving, or `stop_payout`.
+
 **Taking money**
-- A piece is accepted exactly when the till is collecting, takes that kind, has a working place with room for it, and could then pay the exact change from its working tubes, or refund all of the sale's cash if the price hasn't been reached. `acceptable_pieces` lists just those pieces.
-- If an accepted piece is stored, and the sale is complete or then canceled, the customer gets all of their change, or all of their cash back. That stops at a fault, a diverted piece or a recount, which can leave them owed.
+- A piece is accepted exactly when the till is collecting, takes that kind, has a working place with room for it, and could then pay the customer from its working tubes. That means the exact change if the piece reaches the price, and otherwise all of their cash back. `acceptable_pieces` lists just those pieces.
+- Once a piece is stored, the customer gets all of their change if it completes the sale, or all of their cash back if they cancel next.
 - A piece goes to the emptiest tube that can take it, and to the cashbox only if none can.
 - A cancel is never lost, whatever becomes of a piece that was being stored or a card that was being charged. The till takes no more, and the sale stands only if that piece or charge completes it.
-- A price is sent back for rounding only if the till's pieces are all multiples of some unit, and the price isn't.
+- A price needs rounding exactly when the till's pieces are all multiples of some unit, such as 5 kuruş, and the price isn't. No sale begins at such a price.
 
 **Paying out**
 - Whatever has jammed so far, if nothing more does, the payout ends, and has paid the most that the working tubes could without overpaying. No other pieces would have paid that more cheaply, by the costs above, on a till of any size.
 - A payout is ordered only from a working tube that's known to hold the piece, and only out of cash that the customer is owed and that isn't in doubt.
 - A piece stays in doubt until it's reported or resolved, and can be paid again only if that says that the customer doesn't have it. No ticket is given twice.
-- A payment by hand is of just the cash that's owed and not in doubt, and puts that in doubt. `hand_payments` lists it until staff answer under its ticket, which they can do once. It's then returned if they handed it over, and otherwise payable again. No other call changes it.
+- A payment by hand is of all the cash that a sale is owed, apart from what's in doubt. It's then in doubt itself, and `hand_payments` lists it, until staff answer once under its ticket. It counts as returned if they handed it over, and otherwise can be paid again.
 
 **Cards**
-- A charge is started exactly when the till is collecting, the amount is from 1 kuruş to what's still due, and the rest needs no rounding. It can be answered once, under its ticket.
-- An approved charge counts as taken, and the sale is sold if that reaches the price. A declined one changes no figure. An unknown one cancels the sale, and is taken, owed and in doubt until a finding.
-- A sale that's sold owes its cards nothing. A canceled one owes them all that they haven't got back, and `owed_charges` lists those charges with what each awaits.
-- A refund is started exactly when a canceled sale owes that charge and it isn't in doubt. It names that charge, is of its whole amount, and puts it in doubt. It can be answered once, under its own ticket, and the charge can be refunded again only if the answer is that it failed.
+- A charge can be started exactly when the till is collecting, the amount is from 1 kuruş to what's still due, and the rest needs no rounding. It can be answered once, under its ticket.
+- An approved charge counts as taken, and the sale is sold if that reaches the price. A declined one changes no figure. An unknown one cancels the sale, and is taken, owed and in doubt until a finding, given to `resolve_charge`, says whether the card was charged.
+- A sale that's sold owes its cards nothing. A canceled one owes back each charge that hasn't been returned, and `owed_charges` lists those with what each awaits.
+- A charge can be refunded exactly when a canceled sale owes it back and it isn't in doubt. The refund is of that whole charge, which is then in doubt until the refund is answered, once, under its own ticket. Another can be started only if that one failed.
 - A sale never pays out more cash than was put in, by the till and by hand together. Paying cash doesn't touch its card money, and findings about charges and refunds don't touch its cash.
-- If the tubes could refund a customer's cash, and they cancel during a charge that then doesn't complete the sale, they get all of that cash back, without waiting for any card. That too stops at a fault or a recount.
+- If the tubes could refund a customer's cash, and they cancel during a charge that then doesn't complete the sale, they get all of that cash back, without waiting for any card.
 
 **New prices**
 - A new price is accepted exactly when that sale is collecting, the price is within the limits and needs no rounding, the cards have paid no more than it, and the working tubes could pay any change exactly.
-- What's been paid counts toward it. If that reaches it, the sale is sold at that price, and the customer gets all of the difference out of their own cash. That stops at a fault or a recount.
-- A sale that's charged is charged the last price that was accepted for it. No other call changes a price, and nor does a restart.
-- A new price changes no other sale. One that's refused, as for a sale that's sold or canceled, changes nothing, and nor does the same price again.
+- What's been paid counts toward the new price. If that's enough, the sale is sold at that price, and the customer gets all of the difference as change. None of that change is card money.
+- A sale is sold only at the last price that was accepted for it. No other call changes a price, and nor does a restart.
+- A new price changes no other sale, nor one that's sold or canceled. A refused price changes nothing, and nor does the same price again.
 
 **The books**
 - On every receipt, the money taken equals the sale plus the money returned plus the amount owed. A sale is charged its price or nothing, and canceling moves no money.
 - A sale that's owed something is never forgotten, and work on another sale never changes its figures. Once it has ended, `debts` lists it, and staff can pay the cash that isn't in doubt.
-- Money counts as returned only on a report or a finding that the customer has a piece, on staff's word that they handed it over, on a finding that a card wasn't charged, or on an answer that it was refunded.
+- Money counts as returned only once the till is told that the customer has the piece, that staff handed the money over, that the card wasn't charged, or that it was refunded.
 
 **The stock**
 - The stock changes only on a report from a mechanism or from staff, or a power cut while a piece is moving, and only in the places concerned. A tube gains one for a piece that's stored, and loses one for a piece that has left or may have.
@@ -161,8 +163,8 @@ The proofs are about the till's records. They take each report from a mechanism,
 **Power cuts**
 - Any till's snapshot can be restored, and gives the same till, with all of its debts. The one difference is that a piece that was moving, or a charge that was unanswered, is treated as if it had been reported `unknown`.
 
-**Stopping**
-- Indexes and sums stay in range, and the planner always answers. It still checks its answer on every call, but that check can't fail. Running out of memory or time isn't covered.
+**Crashes**
+- Indexes and sums stay in range, apart from the totals below, and the search for change always gives an answer. Running out of memory or time isn't covered.
 
 Each call's claims are at its top, and promises.stet has those about several calls in a row. The claims below `Till` cover all of its methods, so make any new call that changes a till a method.
 
@@ -173,7 +175,7 @@ Each call's claims are at its top, and promises.stet has those about several cal
 
 ## What's only tested
 - That a plan's largest piece is paid first.
-- That the records follow the real money through a run of sales. A model shop in tests/ runs customers through jams, faults, cancels, stopped payouts, power cuts, staff visits, new prices, payments by hand, and card charges and refunds, on tills with random tubes and cashboxes.
+- That the records follow the real money through a run of sales, and that a customer gets all of their cash back when other calls come between their last piece and their cancel. A model shop in tests/ runs customers through jams, faults, cancels, stopped payouts, power cuts, staff visits, new prices, payments by hand, and card charges and refunds, on tills with random tubes and cashboxes.
 - That a damaged snapshot is refused, and that those from earlier versions are restored.
 - Which reason is given for a refusal, that `debts` and `requests` are in order, that lists have no repeats, and that `doubts` lists nothing extra.
 - The C checkout, with stray answers and garbled lines before every event, and a power cut at every save. That includes that staff get their figures, and are told that their work is recorded only once it is. It also includes which refunds it starts unasked, and that each card ends up charged once or not at all.
