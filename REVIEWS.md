@@ -29,3 +29,24 @@ These gaps are already settled or documented, and behave as described:
 - A refill that's repeated after a power cut counts twice. The till then took a 10 TL note and left its customer owed 4 TL.
 - A power cut just after a cancel is saved leaves its card refunds for staff to start.
 - With 64 tubes of 7,500, wholly in reserve, one piece of a 20,000 TL refund took 43 s.
+
+## 2027-01-09, of 7afb738
+I found no new bug. No code has changed since the review above, so its bug and its questions stand. That one worked mostly through the checkout, so this one called the library from C. Each example starts with no till.state.
+
+### What I tried
+- 12 million random steps on 20,000 random setups, against a model and an exhaustive search for change that I wrote apart from the project's. They included `report_fault`, `stop_payout`, restarts, repeated tubes, tubes and cashboxes that hold nothing, and sale numbers that are reused, negative or extreme. Every decision, receipt, request and order of debts agreed, as did the reasons for refusing a piece, a price, a charge or a count. Each piece paid was part of a cheapest plan.
+- That run with both `stet release` and `stet build`, with four tills at once on four threads. The two builds gave the same snapshots. Valgrind found no leak or bad access in 120,000 steps of it.
+- Every change of one byte in a snapshot with debts of each kind, and every cut of it. All 107,000 were refused. With the checksum mended, 5,000 restored, and none of those stopped a later call.
+- Setups just past their limits, which all stop `new` as README.md says. A sale at the highest price, with a power cut while a 10,000 TL piece was being stored.
+- The checkout with a full disk, and with its input or output closed or unreadable.
+- A search for the slowest payout from 13 tubes of lira.
+
+### For the owner to decide
+1. **At the checkout, the natural answer to "look for" is the wrong one, and can't be undone.** `arrived` means that the customer has the piece, and `missing` that they don't, but neither the checkout nor README.md says so. The staff screen names a place in the till, where the words mean the opposite.
+   - After `sale 1 1000`, `note 1000` and `jammed ticket 1`, `requests` says `look for note 1000 (note box, ticket 1)`. Staff find that it did reach the box, and type `arrived 1 1`. That's "recorded", and the customer's 10 TL debt is gone. `by_hand 1` and `missing 1 1` are then refused.
+   - After `refill 4 30`, `sale 1 900`, `note 1000`, `stored ticket 1` and `timeout ticket 2`, it says `look for coin 100 (tube 4, ticket 2)`. The coin isn't there, as the customer has it, so staff type `missing 1 2`. `resume 1` then pays it a second time.
+2. **A changed setup is ignored without a word.** NOTES.md says to make a new till, but nothing notices if that's forgotten, and no call returns the saved setup to compare. I rebuilt the checkout with 5 TL coins in tube 4, kept till.state, and counted that tube. It still ordered `dispense coin 100 (tube 4, ticket 3)`, which would pay 5 TL for 1.
+3. **Settling the debts isn't all that a new till needs,** though NOTES.md names nothing else. The cashboxes' totals are lost, so `emptied_notes` said `expect 0` of a box with 10 TL in it. Tickets also start again from 1, and README.md has the caller keep each card's refund details under its ticket.
+4. **Two hoppers of each coin are much slower than README.md's 30 ms,** if they're wholly in reserve. With two hoppers of 1,500 for each of 5, 10, 25, 50 and 100 kuruş, a 1,000 TL refund took up to 175 ms a coin, and 91 s in all. With one of each it took 10 s, and with two of each and reserves of 187, under 0.1 s. The slowest call that I found for 13 tubes took 750 ms.
+5. **Paying the largest piece first can leave a customer short after one jam.** With thirty each of 5, 10 and 25 kuruş, `sale 1 70` and `coin 100` pay a 25 first. If the 5 kuruş tube then sticks, 5 kuruş is owed, where three 10s would have paid it all. It's stated as owed, as rule 4 allows.
+6. **The checkout takes a read error for the end of its input.** `./checkout < .` prints nothing and exits with 0, so whatever runs it can't tell a failed line from a clean stop. No money is at risk.
