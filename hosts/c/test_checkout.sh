@@ -466,6 +466,56 @@ sale 2: taken 3000, sold 3000, returned 0, owed 0, of which in doubt 0
   by card: taken 2000, returned 0, owed 0, of which in doubt 0
 END
 
+# On a new till, a note jams after it has reached the box, so the customer is owed it.
+rm till.state
+play <<'END'
+> sale 1 1000
+1000 to pay
+> note 1000
+store note 1000 (note box, ticket 1)
+> jammed ticket 1
+sale 1: taken 1000, sold 0, returned 0, owed 1000, of which in doubt 1000
+END
+echo requests | "$checkout" > requests
+tail -n 1 requests | grep -qx '  say whether the customer has note 1000 (note box, ticket 1)'
+play <<END
+> arrived 1 1
+unknown event
+> missing 1 1
+unknown event
+> requests
+$(cat requests)
+> customer_lacks 1 1
+recorded
+> by_hand 1
+hand over 1000 (ticket 2)
+END
+
+# On a new till, a coin times out after it has left its tube, so it isn't paid again.
+rm till.state
+play <<'END'
+> refill 4 30
+recorded
+> sale 1 900
+900 to pay
+> note 1000
+store note 1000 (note box, ticket 1)
+> stored ticket 1
+dispense coin 100 (tube 4, ticket 2)
+> timeout ticket 2
+sale 1: taken 1000, sold 900, returned 0, owed 100, of which in doubt 100
+END
+echo requests | "$checkout" > requests
+tail -n 1 requests | grep -qx '  say whether the customer has coin 100 (tube 4, ticket 2)'
+play <<'END'
+> customer_has 1 2
+recorded
+> customer_lacks 1 2
+refused: no such ticket is waiting
+> resume 1
+refused: nothing to pay out
+END
+
 # A second checkout can't use the till while the first is running.
 mkfifo keyboard
 "$checkout" < keyboard > screen &
