@@ -54,6 +54,7 @@ These are the program's own:
 - A finding about a charge, and a refund's answer, name the sale as well as the ticket. A refund has no "unknown" answer, as it's in doubt already.
 - If a restart is what cancels a sale, the checkout starts that sale's refunds unasked too. If the sale was canceled before the power failed, staff start the rest.
 - The checkout orders a sale's card refunds before it pays the cash. It prints the cards' share under a receipt only if they've taken something.
+- The checkout's question about a piece in doubt, and both of its answers, name the customer. It takes no word that could be about the till instead, such as "arrived" or "missing".
 - The checkout answers "recorded" to each report from staff: a refill, a count, an emptied cashbox, a finding about a piece or a charge, or an answer about a payment by hand. It does the same for a refund's answer, which may come from staff.
 - A new price gets the same refusal whether its sale is sold, canceled or unknown. It gets another, "not now", if it only has to wait for a piece or a charge.
 - The setup is part of the snapshot. To change it, settle the debts and make a new till.

@@ -69,6 +69,14 @@ It prints:
     dispense coin 100 (tube 4, ticket 2)
     sale 1: taken 1000, sold 900, returned 100, owed 0, of which in doubt 0
 
+### A piece in doubt
+After a jam, a timeout or a power cut, the till may not know where a piece went. `requests` then lists it under its sale, as in `say whether the customer has note 1000 (note box, ticket 1)`. The place is where the piece was going, or where it was being paid from. Both answers are about the customer, and neither can be undone, so staff should be sure first:
+
+| Answer | When | What follows |
+|-|-|-|
+| `customer_has SALE TICKET` | A piece that was going in came back to them, or one that was being paid out reached them | It counts as returned, and is no longer owed |
+| `customer_lacks SALE TICKET` | The piece is anywhere in the till: in a cashbox, in a tube or jammed on the way | It's still owed, and `resume SALE` or `by_hand SALE` can now pay it |
+
 ## Calling it
 Each name begins with `ck_Till_`. Pieces move one at a time, each under its own ticket, so a fault puts at most one in doubt. Each card charge and refund has its own ticket too. A receipt's figures cover cash and cards together, and its `cards` gives the cards' share.
 

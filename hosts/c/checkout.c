@@ -9,13 +9,13 @@
 //   Terminal     approved, declined or no_answer, and then ticket TICKET,
 //                refunded SALE TICKET, refund_failed SALE TICKET
 //   Staff        requests, refill TUBE ADDED, count TUBE COUNT, emptied_coins, emptied_notes,
-//                arrived SALE TICKET, missing SALE TICKET, resume SALE, by_hand SALE,
+//                customer_has SALE TICKET, customer_lacks SALE TICKET, resume SALE, by_hand SALE,
 //                handed_over SALE TICKET, not_handed_over SALE TICKET,
 //                charged SALE TICKET, not_charged SALE TICKET, refund SALE CHARGE
 //
 // An answer names its order's ticket, so that a late or repeated one is refused, and isn't taken for
-// the next piece's. After a timeout, pass on what the mechanism says as `arrived` or `missing`,
-// and what the terminal says as `charged` or `not_charged`.
+// the next piece's. After a timeout, pass on what the mechanism says as `customer_has` or
+// `customer_lacks`, and what the terminal says as `charged` or `not_charged`.
 //
 // A canceled sale's charges are refunded unasked, once. Staff start any other refund with `refund`
 // and the charge's ticket. They also answer for the terminal if a refund's answer never comes.
@@ -202,7 +202,10 @@ static void show_staff_screen(void) {
   for (size_t i = 0; i < debts.size; i++) {
     print_receipt(debts.data[i]);
     ck_OrderList doubts = ck_Till_doubts(&till, debts.data[i].sale);
-    for (size_t j = 0; j < doubts.size; j++) print_order("  look for", doubts.data[j]);
+    for (size_t j = 0; j < doubts.size; j++) {
+      print_order("  say whether the customer has", doubts.data[j]);
+    }
+
     ck_drop_OrderList(&doubts);
 
     ck_HandPaymentList payments = ck_Till_hand_payments(&till, debts.data[i].sale);
@@ -418,8 +421,8 @@ static void handle(const char *line) {
   else if (IS("count # #")) after_figure("surplus", ck_Till_count_tube(&till, n[0], n[1]));
   else if (IS("emptied_coins")) after_figure("expect", ck_Till_empty_cashbox(&till, ck_Form_coin));
   else if (IS("emptied_notes")) after_figure("expect", ck_Till_empty_cashbox(&till, ck_Form_note));
-  else if (IS("arrived # #")) after_work(ck_Till_resolve_doubt(&till, n[0], n[1], true));
-  else if (IS("missing # #")) after_work(ck_Till_resolve_doubt(&till, n[0], n[1], false));
+  else if (IS("customer_has # #")) after_work(ck_Till_resolve_doubt(&till, n[0], n[1], true));
+  else if (IS("customer_lacks # #")) after_work(ck_Till_resolve_doubt(&till, n[0], n[1], false));
   else if (IS("resume #")) after(ck_Till_resume_payout(&till, n[0]));
   else if (IS("by_hand #")) pay_by_hand(n[0]);
   else if (IS("handed_over # #")) report_hand_payment(n[0], n[1], true);

@@ -86,11 +86,11 @@ clear and count tube 3 (stuck), which should hold 12
 clear and count tube 5 (unsure), which should hold 0
 add 20 of note 2000 to tube 6
 sale 2: taken 600, sold 0, returned 100, owed 500, of which in doubt 500
-  look for note 500 (tube 5, ticket 9)
+  say whether the customer has note 500 (tube 5, ticket 9)
 > count 5 1
 surplus 1
 recorded
-> missing 2 9
+> customer_lacks 2 9
 recorded
 > resume 2
 dispense note 500 (tube 5, ticket 11)
@@ -109,7 +109,7 @@ sale 3: taken 1000, sold 0, returned 0, owed 1000, of which in doubt 1000
 > emptied_notes
 expect 1000
 recorded
-> missing 3 12
+> customer_lacks 3 12
 recorded
 > by_hand 3
 hand over 1000 (ticket 13)
@@ -286,7 +286,7 @@ sale 2: taken 2500, sold 0, returned 0, owed 2500, of which in doubt 2500
   by card: taken 1500, returned 0, owed 1500, of which in doubt 1500
 > refunded 2 6
 recorded
-> arrived 2 5
+> customer_has 2 5
 recorded
 END
 
@@ -330,14 +330,14 @@ add 20 of note 2000 to tube 6
 empty the note box
 sale 3: taken 3600, sold 0, returned 0, owed 3600, of which in doubt 2600
   by card: taken 3500, returned 0, owed 3500, of which in doubt 2500
-  look for coin 100 (tube 4, ticket 13)
+  say whether the customer has coin 100 (tube 4, ticket 13)
   charge of 1000 (ticket 7) awaits a refund
   charge of 500 (ticket 9) awaits its refund's answer (ticket 12)
   charge of 2000 (ticket 10) awaits a finding
 > count 4 32
 surplus 1
 recorded
-> missing 3 13
+> customer_lacks 3 13
 recorded
 > resume 3
 dispense coin 100 (tube 4, ticket 14)

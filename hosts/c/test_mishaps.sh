@@ -29,8 +29,8 @@ diverted ticket 7
 note 500
 jammed ticket 8
 empty ticket 9
-arrived 1 5
-missing 2 8
+customer_has 1 5
+customer_lacks 2 8
 emptied_coins
 count 3 12
 resume 2
