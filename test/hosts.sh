@@ -10,6 +10,7 @@ compile() {
 
 compile checkout
 sh hosts/c/test_checkout.sh "$PWD/dist/checkout"
+sh hosts/c/test_loading.sh "$PWD/dist/checkout" "$PWD"
 
 compile power_cut
 sh hosts/c/test_mishaps.sh "$PWD/dist/checkout" "$PWD/dist/power_cut"

@@ -1,0 +1,54 @@
+#!/bin/sh
+# Starts checkouts on saved tills that they mustn't use. The arguments are the full path of the
+# checkout program, and of the package's folder, where the library has been built.
+set -eu
+checkout=$1
+package=$2
+folder=$(mktemp -d)
+trap 'rm -rf "$folder"' EXIT
+cd "$folder"
+
+# Builds a checkout of this name, from checkout.c as changed by a script for sed.
+rebuild() {
+  sed "$2" "$package/hosts/c/checkout.c" > "$1.c"
+  if cmp -s "$package/hosts/c/checkout.c" "$1.c"; then echo "$2 changes nothing"; exit 1; fi
+  cc -I"$package/dist/c" "$1.c" "$package/dist/c/ck_rt.c" "$package/dist/c/libck.a" -pthread -o "$1"
+}
+
+# Makes a new till in the folder shop. 15 TL of a sale is left to pay, and then come these events.
+start() {
+  rm -rf shop safe
+  mkdir shop safe
+  printf '%s\n' 'refill 4 30' 'sale 1 2500' 'note 1000' 'stored ticket 1' "$@" |
+    (cd shop && "$checkout") > printed
+}
+
+# The checkout must print just this line when it's started in that folder.
+resumes() {
+  (cd "$1" && "$checkout") < /dev/null > printed
+  echo "$2" | diff -u - printed
+}
+
+# A save gives a file a new number, so this shows even one that changes no byte.
+list_files() {
+  ls -liR shop safe
+  find shop safe -type f -exec cksum {} +
+}
+
+# The program must stop with this message, and neither print nor save anything else.
+stops() {
+  list_files > before
+  status=0
+  printf '%s\n' 'count 4 30' 'note 500' | (cd shop && "$1") > printed 2> errors || status=$?
+  diff -u /dev/null printed
+  echo "$2" | diff -u - errors
+  test "$status" = 1
+  list_files | diff -u before -
+}
+
+# The power fails during a charge, and tube 4 is then given 5 TL coins.
+rebuild five_lira 's/COIN(100)/COIN(500)/'
+start 'card 1000'
+tail -n 1 printed | grep -qx 'charge 1000 (ticket 2)'
+stops "$folder/five_lira" "can't load: the setup has changed"
+resumes shop 'dispense coin 100 (tube 4, ticket 3)'
