@@ -52,3 +52,42 @@ start 'card 1000'
 tail -n 1 printed | grep -qx 'charge 1000 (ticket 2)'
 stops "$folder/five_lira" "can't load: the setup has changed"
 resumes shop 'dispense coin 100 (tube 4, ticket 3)'
+
+# Wherever the power failed, a checkout that differs in any part of its setup leaves the till alone.
+while read -r change; do
+  rebuild changed "$change"
+  for events in '' 'coin 100' 'card 1000' cancel 'card 1500|approved ticket 2'; do
+    start "$(echo "$events" | tr '|' '\n')"
+    stops "$folder/changed" "can't load: the setup has changed"
+  done
+done <<'END'
+s/COIN(5)/COIN(10)/; t; s/COIN(10)/COIN(5)/
+/NOTE(20),/d
+/NOTE(20),/p
+s/NOTE(5)/COIN(500)/; t; s/COIN(500)/NOTE(5)/
+/COIN(100)/s/capacity = 80/capacity = 81/
+/COIN(100)/s/reserve = 20/reserve = 21/
+/COIN(100)/s/refill_to = 60/refill_to = 61/
+s/, NOTE(200)//
+s/NOTE(200)/NOTE(200), COIN(1)/
+s/coin_box_capacity = 1000/coin_box_capacity = 999/
+s/note_box_capacity = 600/note_box_capacity = 601/
+END
+
+# A checkout that only lists the same pieces in another way carries on.
+while read -r change; do
+  rebuild same "$change"
+  start
+  (cd shop && ../same) < /dev/null > printed
+  echo '1500 to pay' | diff -u - printed
+done <<'END'
+s/{COIN(500), .*}/{NOTE(200), NOTE(100), NOTE(50), NOTE(10), COIN(500)}/
+s/NOTE(200)/NOTE(200), NOTE(200), COIN(100)/
+END
+
+# A setup that breaks the library's rules is reported, just as it is for a new till.
+rebuild bad '/COIN(100)/s/reserve = 20/reserve = 61/'
+if (cd safe && ../bad) < /dev/null 2> errors; then exit 1; fi
+grep -q '^bad setup: ' errors
+start
+stops "$folder/bad" "$(cat errors)"
