@@ -82,7 +82,7 @@ Each name begins with `ck_Till_`. Pieces move one at a time, each under its own 
 
 | When | Call |
 |-|-|
-| The program starts | `restore` with the latest snapshot, or `new` the first time. Then `status` |
+| The program starts | `restore` with the latest snapshot and then `has_setup`, or `new` the first time. Then `status` |
 | A customer starts to pay | `begin_sale`. `acceptable_pieces` says what to show and enable |
 | A validator holds a piece | `offer`. Give it back, or store it where you're told and call `report_intake` |
 | The customer pays some or all by card | `start_charge`. Pass it to the terminal, and call `report_charge` |
@@ -98,6 +98,7 @@ Each name begins with `ck_Till_`. Pieces move one at a time, each under its own 
 The rules depend on your program doing its part:
 - **Save a `snapshot` durably after each call that changes the till, and before you act on its answer.** `restore` then treats a piece that was moving, or a charge that was unanswered, as unknown. Never fall back to an older snapshot. One from an earlier version restores, but a version without `start_charge` can't read today's.
 - **But show staff the figure from `count_tube` or `empty_cashbox` before you save,** since the till doesn't keep it. Make sure that it got out, then save, and only then tell them that their work is recorded. If you can't show it, stop without saving.
+- **Ask `has_setup` of a restored till, and stop without saving if it says no.** The till goes by the setup that it was saved with, so its orders would move the wrong pieces. Two setups are the same if they have the same tubes in the same order, with the same piece, capacity, reserve and refill level, take the same kinds of pieces, and have the same cashbox capacities.
 - **After a restart, have staff repeat what they weren't told was recorded,** emptying or counting afresh if the till has been used since. If it wasn't saved they get the figure again. If it was, they've seen the figure already, and now get 0. The exception is a refill, which would be added twice, so have them count that tube.
 - **Report each answer under the ticket of the order that it's about,** which needn't be the latest. That's how a late or repeated answer is refused.
 - **Report `unknown` unless you're sure,** and never retry an order yourself. If the mechanism answers later, pass that to `resolve_doubt`, or for a charge to `resolve_charge`. A refund has no `unknown`, so leave it unanswered until you're sure.
@@ -111,7 +112,9 @@ A new price has the limits and rounding of a first one, so `cancel` if nothing i
 
 A debt to a closed card stays listed until a refund is answered as made, which staff may do with `report_refund` once the bank has repaid the cardholder. If its last refund was answered as failed, they call `start_refund` for a new ticket to answer, and the terminal needn't be asked again.
 
-A setup has up to 64 tubes of up to 10,000 pieces, each worth up to 10,000 TL. Call `new` inside `ck_TRY`, as the checkout does, since a setup that breaks the header's rules stops the call. A price is at most 100 million TL.
+A setup has up to 64 tubes of up to 10,000 pieces, each worth up to 10,000 TL. Call `new` and `has_setup` inside `ck_TRY`, as the checkout does, since a setup that breaks the header's rules stops the call. A price is at most 100 million TL.
+
+To change the setup, first finish the sale, settle the debts and empty the cashboxes, all under the old one. Then put the snapshot away, make a new till and count its tubes. Its tickets start again from 1.
 
 ## How change is chosen
 The till pays as much of the amount as it can, and never more, by the cheapest plan. A piece costs 1 while its tube stays at or above its `reserve`. Below that it costs `1 + 9 × (reserve − pieces left) / reserve`, rounded up, so the last one costs 10. A scarce coin is therefore spared if a few others will do, but not if it would take a heap.
@@ -170,6 +173,7 @@ Where a rule says that a customer gets all of their change or cash, that's if no
 
 **Power cuts**
 - Any till's snapshot can be restored, and gives the same till, with all of its debts. The one difference is that a piece that was moving, or a charge that was unanswered, is treated as if it had been reported `unknown`.
+- `has_setup` says yes exactly when the setup is the same as the one that the till was made with. No call changes that, and nor does a restart.
 
 **Crashes**
 - Indexes and sums stay in range, apart from the totals below, and the search for change always gives an answer. Running out of memory or time isn't covered.
@@ -184,7 +188,7 @@ Each call's claims are at its top, and promises.stet has those about several cal
 ## What's only tested
 - That a plan's largest piece is paid first.
 - That the records follow the real money through a run of sales, and that a customer gets all of their cash back when other calls come between their last piece and their cancel. A model shop in tests/ runs customers through jams, faults, cancels, stopped payouts, power cuts, staff visits, new prices, payments by hand, and card charges and refunds, on tills with random tubes and cashboxes.
-- That a damaged snapshot is refused, and that those from earlier versions are restored.
+- That a damaged snapshot is refused, and that those from earlier versions are restored, with their own setup.
 - Which reason is given for a refusal, that `debts` and `requests` are in order, that lists have no repeats, and that `doubts` lists nothing extra.
 - The C checkout, with stray answers and garbled lines before every event, and a power cut at every save. That includes that staff get their figures, and are told that their work is recorded only once it is. It also includes which refunds it starts unasked, and that each card ends up charged once or not at all.
 - The speed. test/hosts.sh prints some times without judging them.

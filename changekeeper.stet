@@ -14,7 +14,7 @@ import ./stock {
   Cashbox, Fault, Order, Place, Setup, Stock, Ticket, Tube, TubeSetup, any_tube_will_do,
   changes_only, fits, has_payout, has_payout_with, is_open, is_boxed, is_taken_out, is_most_payable,
   keeps_faults, rest_is_largest, starts_best_payout, cost_between, ends_cheapest, is_least_cost,
-  is_on_course, starts_on_course, stays_on_course, tubes_with,
+  is_on_course, is_set_up_as, starts_on_course, stays_on_course, tubes_with,
 }
 
 // Why a call was refused. A call that's refused changes nothing.
@@ -179,6 +179,12 @@ pub type Till {
     empty_cashbox,
     give_up_waiting,
   ] { @stock == old @stock }
+  // A till keeps the setup that it was made with.
+  claim every method {
+    every setup: Setup {
+      is_set_up_as(setup, @stock) == is_set_up_as(setup, old @stock)
+    }
+  }
   // A tube that has failed stays out of service until staff count it.
   claim every method except [count_tube] { keeps_faults(old @stock.tubes, @stock.tubes) }
   // **No cancel is lost.** Faults and staff's work leave the sale where it was.
@@ -287,6 +293,7 @@ spec fn is_part_paid(account: Account) -> Bool {
 // Makes a till whose tubes are all empty. Fill them with `count_tube`.
 export fn Till.new(setup: Setup) -> Till {
   claim result.phase is :idle and result.accounts.is_empty()
+  claim is_set_up_as(setup, result.stock)
   claim result.stock.tubes.size == setup.tubes.size
   claim every at, tube in result.stock.tubes {
     tube == Tube { setup: setup.tubes[at], count: 0, fault: none, is_diverting: false }

@@ -518,6 +518,7 @@ const first_version_snapshot: List<Text> = [
 test "a snapshot from the first version is restored" {
   snapshot = codec.from_hex(first_version_snapshot.join("")) else panic("it's hex")
   var till = Till.restore(snapshot)
+  expect till.has_setup(small_setup())
   expect till.status() == Status { stage: :paying, sale: 2, still_due: 0 }
   expect till.figures(1) == (1000, 850, 0, 150) and till.figures(2) == (2010, 0, 0, 2010)
   expect till.doubts(1) == [Order { ticket: 2, piece: coin(100), place: :tube(3) }]
@@ -526,6 +527,56 @@ test "a snapshot from the first version is restored" {
   expect till.stock.tubes.map(tube => tube.fault) == [none, none, :stuck, :unsure, none, :unsure]
   expect till.stock.tubes[0].is_diverting and till.empty_cashbox(:coin) == 10
   expect till.ordered() == Order { ticket: 7, piece: coin(10), place: :tube(0) }
+}
+
+// The last version without `has_setup` saved this at the sample checkout, as `charging_ten_lira`
+// leaves its till. Never write it afresh.
+const unchecked_setup_snapshot: List<Text> = [
+  "84994119906bb978e884a72cdf309c45a08f841105949191a545e4000019e80300ac021f879491c041d405c0",
+  "41d40ac041d41819c041d41832c041d41864c0a79d19f401c0a79d19d007c041d419f401c0a79d19e803c0a7",
+  "9d198813c0a79d191027c0a79d19204ea704784c4a50a86c45e4e0844006e018623c91a5821f879491c041d4",
+  "0518280a18500000e0844006e018623c91a5821f879491c041d40a18280a18500000e0844006e018623c91a5",
+  "821f879491c041d4181918280a18500000e0844006e018623c91a5821f879491c041d4183218280a18500000",
+  "e0844006e018623c91a5821f879491c041d41864183c14185000181ee0844006e018623c91a5821f879491c0",
+  "a79d19f4011405183c0000e0844006e018623c91a5821f879491c0a79d19d0071405183c0000841105949191",
+  "a545e40019e803195802010262018b0e2b6e4e044fa75edc6f139c78a5b3c27cddb5e12ceb6019c40919e803",
+  "19e803006000600084044fdc6f78a5b3fc0000000060c1b0e2832a8cbbe3b0ed0082cc39f2d619e8030201b6",
+  "6b7292",
+]
+
+fn charging_ten_lira() -> Till {
+  var till = Till.new(sample_setup())
+  till.refill(4, 30)
+  till.begin_sale(1, 2500)
+  till.insert(note(1000))
+  _ = till.start_charge(1000)
+  till
+}
+
+test "a saved till has its own setup and no other, even one from before that could be asked" {
+  saved = codec.from_hex(unchecked_setup_snapshot.join("")) else panic("it's hex")
+  till = Till.restore(if each(false, true) { saved } else { charging_ten_lira().snapshot() })
+  sample = sample_setup()
+  pieces = sample.cashbox_pieces
+  expect till.has_setup(sample)
+  expect till.has_setup(Setup { ..sample, cashbox_pieces: pieces.reversed() })
+  expect till.has_setup(Setup { ..sample, cashbox_pieces: pieces + [note(1000), coin(100)] })
+
+  var other = copy sample
+  match each(0..10) {
+    0 => other.tubes.swap(0, 1)
+    1 => other.tubes.truncate(6)
+    2 => other.tubes[4].piece = coin(500)
+    3 => other.tubes[4].capacity = 81
+    4 => other.tubes[4].reserve = 21
+    5 => other.tubes[4].refill_to = 61
+    6 => other.cashbox_pieces.retain(piece => piece != note(20_000))
+    7 => other.cashbox_pieces.push(coin(1))
+    8 => other.coin_box_capacity = 999
+    else => other.note_box_capacity = 601
+  }
+
+  expect not till.has_setup(other)
 }
 
 test "a sale that the till doesn't know has nothing in doubt" {
@@ -574,6 +625,7 @@ const one_step_snapshot: List<Text> = [
 test "a debt is paid by hand once staff say so, even one from before they had to" {
   saved = codec.from_hex(one_step_snapshot.join("")) else panic("it's hex")
   var till = if each(false, true) { Till.restore(saved) } else { owing_three_lira() }
+  expect till.has_setup(sample_setup())
   expect till.figures() == (1000, 700, 0, 300) and till.listed() == [(1, 300, 0)]
   payment = till.pay_by_hand(1)
   expect payment.amount == 300 and till.listed() == [(1, 300, 300)]

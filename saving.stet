@@ -26,7 +26,7 @@ export fn Till.snapshot(self) -> List<u8> {
 }
 
 // Rebuilds a till from its latest snapshot. If a piece was moving or a card being charged, its
-// outcome is `unknown`.
+// outcome is `unknown`. The till has the setup that it was saved with, so ask `has_setup` next.
 export fn Till.restore(snapshot: [u8]) -> Till fails Problem {
   claim if succeeds { not result.awaits_a_report() }
   claim if read_snapshot(snapshot) is some(saved) {
@@ -38,6 +38,15 @@ export fn Till.restore(snapshot: [u8]) -> Till fails Problem {
   var till = read_snapshot(snapshot) else fail :damaged_snapshot
   till.give_up_waiting()
   till
+}
+
+// Returns whether the till has this setup. The tubes have to be in the same order, but it doesn't
+// matter how the kinds of pieces are listed. If a restored till doesn't have yours, neither use it
+// nor save over it, since its orders would move the wrong pieces, and it may hold debts.
+export fn Till.has_setup(self, setup: Setup) -> Bool {
+  claim result == is_set_up_as(setup, @stock)
+
+  @stock.has_setup(setup)
 }
 
 // Returns the stage at which a snapshot was saved, or none if it's damaged. If that's `storing` or
@@ -55,6 +64,11 @@ export fn Till.saved_stage(snapshot: [u8]) -> Stage? {
 // **A power cut loses nothing.** Any till's snapshot can be restored, with every debt in it.
 pub proof fn survives_a_power_cut(till: Till) {
   claim is_restored(till, Till.restore(till.snapshot()))
+}
+
+// **A changed setup is noticed.** A restored till has just the setups that the saved one had.
+pub proof fn keeps_its_setup(till: Till, setup: Setup) {
+  claim Till.restore(till.snapshot()).has_setup(setup) == till.has_setup(setup)
 }
 
 // Says that the till is just as it was saved, except that a piece that was moving is now in doubt,

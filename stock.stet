@@ -70,6 +70,26 @@ pub fn Stock.new(setup: Setup) -> Stock {
   }
 }
 
+// Says that the stock has the setup's tubes, in order, takes just its kinds of pieces, and has
+// cashboxes of its capacities.
+pub spec fn is_set_up_as(setup: Setup, stock: Stock) -> Bool {
+  stock.tubes.size == setup.tubes.size
+    and (every at, tube in stock.tubes { tube.setup == setup.tubes[at] })
+    and (every piece: Piece {
+      stock.pieces.has(piece)
+        == (setup.tubes.any(tube => tube.piece == piece) or setup.cashbox_pieces.has(piece))
+    })
+    and stock.coin_box.capacity == setup.coin_box_capacity
+    and stock.note_box.capacity == setup.note_box_capacity
+}
+
+pub fn Stock.has_setup(self, setup: Setup) -> Bool {
+  @tubes.map(tube => tube.setup) == setup.tubes
+    and Set.of(@pieces) == Set.of(setup.tubes.map(tube => tube.piece) + setup.cashbox_pieces)
+    and @coin_box.capacity == setup.coin_box_capacity
+    and @note_box.capacity == setup.note_box_capacity
+}
+
 pub fn Stock.cashbox(self, form: Form) -> edit Cashbox {
   if form is :coin { @coin_box } else { @note_box }
 }

@@ -76,6 +76,7 @@ const cash_only_snapshot: List<Text> = [
 test "a card finishes a sale that cash can't, even one from before there were cards" {
   saved = codec.from_hex(cash_only_snapshot.join("")) else panic("it's hex")
   var till = if each(false, true) { Till.restore(saved) } else { part_paid() }
+  expect till.has_setup(sample_setup())
   expect till.offer(:note, 20_000) == :give_back(:no_change)
   charge = till.start_charge(1500)
   expect charge == Charge { ticket: 2, amount: 1500 }
@@ -449,6 +450,7 @@ const fixed_price_snapshot: List<Text> = [
 test "a new price lasts through a restart, even for a sale from before prices could change" {
   saved = codec.from_hex(fixed_price_snapshot.join("")) else panic("it's hex")
   var till = if each(false, true) { Till.restore(saved) } else { part_paid() }
+  expect till.has_setup(sample_setup())
   till.change_price(1, 3000)
   till = Till.restore(till.snapshot())
   expect till.status() == Status { stage: :collecting, sale: 1, still_due: 2000 }
