@@ -18,6 +18,7 @@ The ticket on new prices sells a sale whenever what's been paid reaches the new 
 10. **A card holds up no cash, and no other customer.** Payouts and payments by hand cover only the cash that's owed, and never wait for a finding or a refund.
 11. **If I'm charged, it's the last price that the till accepted for my sale.**
 12. **A new price never changes another sale,** or one that's already sold or canceled.
+13. **The checkout moves no money on a saved till that has another setup, and never forgets a till that it can't load.**
 
 ## Other rules
 The owner has settled these:
@@ -57,4 +58,4 @@ These are the program's own:
 - The checkout's question about a piece in doubt, and both of its answers, name the customer. It takes no word that could be about the till instead, such as "arrived" or "missing".
 - The checkout answers "recorded" to each report from staff: a refill, a count, an emptied cashbox, a finding about a piece or a charge, or an answer about a payment by hand. It does the same for a refund's answer, which may come from staff.
 - A new price gets the same refusal whether its sale is sold, canceled or unknown. It gets another, "not now", if it only has to wait for a piece or a charge.
-- The setup is part of the snapshot. To change it, settle the debts and make a new till.
+- A setup that breaks the library's rules stops the checkout with "bad setup", whether or not it has a saved till.

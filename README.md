@@ -69,6 +69,9 @@ It prints:
     dispense coin 100 (tube 4, ticket 2)
     sale 1: taken 1000, sold 900, returned 100, owed 0, of which in doubt 0
 
+### The saved till
+If till.state has another setup, the checkout stops with `can't load: the setup has changed`. The message goes to standard error and the exit code is 1. Nothing is ordered or saved, so the checkout that saved the till can still carry on with it.
+
 ### A piece in doubt
 After a jam, a timeout or a power cut, the till may not know where a piece went. `requests` then lists it under its sale, as in `say whether the customer has note 1000 (note box, ticket 1)`. The place is where the piece was going, or where it was being paid from. Both answers are about the customer, and neither can be undone, so staff should be sure first:
 
@@ -112,7 +115,7 @@ A new price has the limits and rounding of a first one, so `cancel` if nothing i
 
 A debt to a closed card stays listed until a refund is answered as made, which staff may do with `report_refund` once the bank has repaid the cardholder. If its last refund was answered as failed, they call `start_refund` for a new ticket to answer, and the terminal needn't be asked again.
 
-A setup has up to 64 tubes of up to 10,000 pieces, each worth up to 10,000 TL. Call `new` and `has_setup` inside `ck_TRY`, as the checkout does, since a setup that breaks the header's rules stops the call. A price is at most 100 million TL.
+A setup has up to 64 tubes of up to 10,000 pieces, each worth up to 10,000 TL. One that breaks the header's rules stops `new` or `has_setup`, so first give it to `new` inside `ck_TRY`, as the checkout does. A price is at most 100 million TL.
 
 To change the setup, first finish the sale, settle the debts and empty the cashboxes, all under the old one. Then put the snapshot away, make a new till and count its tubes. Its tickets start again from 1.
 
@@ -191,4 +194,5 @@ Each call's claims are at its top, and promises.stet has those about several cal
 - That a damaged snapshot is refused, and that those from earlier versions are restored, with their own setup.
 - Which reason is given for a refusal, that `debts` and `requests` are in order, that lists have no repeats, and that `doubts` lists nothing extra.
 - The C checkout, with stray answers and garbled lines before every event, and a power cut at every save. That includes that staff get their figures, and are told that their work is recorded only once it is. It also includes which refunds it starts unasked, and that each card ends up charged once or not at all.
+- That the checkout stops on a saved till that has another setup, and leaves it as it was.
 - The speed. test/hosts.sh prints some times without judging them.

@@ -50,6 +50,13 @@ static ck_TubeSetup tubes[] = {
 
 static ck_Piece cashbox_pieces[] = {COIN(500), NOTE(10), NOTE(50), NOTE(100), NOTE(200)};
 
+static const ck_Setup setup = {
+  .tubes = {tubes, LENGTH(tubes), 0},
+  .cashbox_pieces = {cashbox_pieces, LENGTH(cashbox_pieces), 0},
+  .coin_box_capacity = 1000,
+  .note_box_capacity = 600,
+};
+
 static const char *const forms[] = {[ck_Form_coin] = "coin", [ck_Form_note] = "note"};
 
 static const char *const faults[] = {
@@ -108,25 +115,14 @@ static void check_printed(void) {
   if (fflush(stdout) || ferror(stdout)) die("can't print", strerror(errno));
 }
 
-static void set_up(void) {
-  ck_Setup setup = {
-    .tubes = {tubes, LENGTH(tubes), 0},
-    .cashbox_pieces = {cashbox_pieces, LENGTH(cashbox_pieces), 0},
-    .coin_box_capacity = 1000,
-    .note_box_capacity = 600,
-  };
-
-  if (ck_TRY(NULL, ck_Till_new(&setup, &till)) != ck_RETURNED) die("bad setup", ck_stopped());
-}
-
 // Only a missing file means a new till. Starting afresh after any other error would forget debts.
 // Returns whether this restart has canceled a sale.
 static bool load(void) {
+  // This checks the setup too, so it's done even if a saved till then takes the new one's place.
+  if (ck_TRY(NULL, ck_Till_new(&setup, &till)) != ck_RETURNED) die("bad setup", ck_stopped());
+
   FILE *file = fopen("till.state", "rb");
-  if (!file && errno == ENOENT) {
-    set_up();
-    return false;
-  }
+  if (!file && errno == ENOENT) return false;
 
   struct stat info;
   if (!file || fstat(fileno(file), &info)) die("can't load", strerror(errno));
@@ -137,6 +133,10 @@ static bool load(void) {
 
   ck_TillOrProblem restored = ck_Till_restore((ck_Bytes){data, size});
   if (restored.kind == ck_TillOrProblem_failed) die("can't load", problems[restored.failed]);
+
+  // A till goes by the setup that it was saved with, so under another it would move the wrong pieces.
+  if (!ck_Till_has_setup(&restored.ok, &setup)) die("can't load", "the setup has changed");
+  ck_drop_Till(&till);
   till = restored.ok;
 
   bool has_canceled = false;
