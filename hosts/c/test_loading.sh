@@ -91,3 +91,17 @@ if (cd safe && ../bad) < /dev/null 2> errors; then exit 1; fi
 grep -q '^bad setup: ' errors
 start
 stops "$folder/bad" "$(cat errors)"
+
+# The till is moved to another folder, and a link takes its place. Its target may be missing.
+start
+mv shop/till.state safe
+ln -s ../safe/till.state shop/till.state
+stops "$checkout" "can't load: till.state is a link"
+mv safe unmounted
+mkdir safe
+stops "$checkout" "can't load: till.state is a link"
+
+# The checkout runs in the folder that keeps the till, even if that's reached through a link.
+resumes unmounted '1500 to pay'
+ln -s unmounted shortcut
+resumes shortcut '1500 to pay'
