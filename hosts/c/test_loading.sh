@@ -105,3 +105,37 @@ stops "$checkout" "can't load: till.state is a link"
 resumes unmounted '1500 to pay'
 ln -s unmounted shortcut
 resumes shortcut '1500 to pay'
+
+# Whatever else stands in the till's place, the checkout neither starts afresh nor saves over it.
+while IFS='|' read -r mishap why; do
+  start
+  mv shop/till.state safe
+  (cd shop && eval "$mishap")
+  stops "$checkout" "can't load: $why"
+done <<'END'
+ln -s "$folder/safe/till.state" till.state|till.state is a link
+cp ../safe/till.state kept && ln -s kept till.state|till.state is a link
+ln -s ../safe/till.state hop && ln -s hop till.state|till.state is a link
+ln -s ../nowhere/till.state till.state|till.state is a link
+ln -s till.state till.state|till.state is a link
+ln -s ../safe till.state|till.state is a link
+ln -s /dev/null till.state|till.state is a link
+touch till.state|till.state is damaged
+head -c 100 ../safe/till.state > till.state|till.state is damaged
+END
+
+# Whatever has been left in till.new, a save changes no other file, and the till is found again.
+while read -r leftover; do
+  start
+  echo 'another till' > safe/till.state
+  cksum safe/* > before
+  (cd shop && eval "$leftover" && printf '%s\n' 'price 1 2000' | "$checkout") > printed
+  cksum safe/* | diff -u before -
+  resumes shop '1000 to pay'
+done <<'END'
+cat till.state till.state > till.new
+ln -s ../safe/till.state till.new
+ln -s ../safe/absent till.new
+ln -s till.state till.new
+ln ../safe/till.state till.new
+END
