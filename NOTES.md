@@ -58,4 +58,5 @@ These are the program's own:
 - The checkout's question about a piece in doubt, and both of its answers, name the customer. It takes no word that could be about the till instead, such as "arrived" or "missing".
 - The checkout answers "recorded" to each report from staff: a refill, a count, an emptied cashbox, a finding about a piece or a charge, or an answer about a payment by hand. It does the same for a refund's answer, which may come from staff.
 - A new price gets the same refusal whether its sale is sold, canceled or unknown. It gets another, "not now", if it only has to wait for a piece or a charge.
+- The checkout removes a till.new that it finds, even a link, and leaves that link's target alone.
 - A setup that breaks the library's rules stops the checkout with "bad setup", whether or not it has a saved till.

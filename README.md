@@ -70,7 +70,11 @@ It prints:
     sale 1: taken 1000, sold 900, returned 100, owed 0, of which in doubt 0
 
 ### The saved till
-If till.state has another setup, the checkout stops with `can't load: the setup has changed`. The message goes to standard error and the exit code is 1. Nothing is ordered or saved, so the checkout that saved the till can still carry on with it.
+The checkout has to run in the folder that keeps its till, though that folder may be reached through a link. In any other it starts a new till, with no debts. It stops with:
+- `can't load: till.state is a link` if that's a symbolic link, whether or not its target exists.
+- `can't load: the setup has changed` if the till was saved under another setup. A checkout with the old setup can still carry on with it.
+
+The message goes to standard error and the exit code is 1. Nothing else is printed, and nothing is saved. A copy of till.state or a hard link to it isn't noticed, and goes stale at the next save, so never start a checkout on one.
 
 ### A piece in doubt
 After a jam, a timeout or a power cut, the till may not know where a piece went. `requests` then lists it under its sale, as in `say whether the customer has note 1000 (note box, ticket 1)`. The place is where the piece was going, or where it was being paid from. Both answers are about the customer, and neither can be undone, so staff should be sure first:
@@ -194,5 +198,5 @@ Each call's claims are at its top, and promises.stet has those about several cal
 - That a damaged snapshot is refused, and that those from earlier versions are restored, with their own setup.
 - Which reason is given for a refusal, that `debts` and `requests` are in order, that lists have no repeats, and that `doubts` lists nothing extra.
 - The C checkout, with stray answers and garbled lines before every event, and a power cut at every save. That includes that staff get their figures, and are told that their work is recorded only once it is. It also includes which refunds it starts unasked, and that each card ends up charged once or not at all.
-- That the checkout stops on a saved till that has another setup, and leaves it as it was.
+- That the checkout stops on a saved till that has another setup, is a symbolic link or is damaged, and leaves it as it was.
 - The speed. test/hosts.sh prints some times without judging them.

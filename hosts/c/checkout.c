@@ -100,8 +100,11 @@ static void lock_folder(void) {
 
 // Nothing may move until this has returned, so if it fails the checkout stops.
 static void save(void) {
+  // The file is made afresh, since a link that was left here would be written through.
+  if (unlink("till.new") && errno != ENOENT) die("can't save", strerror(errno));
+
   ck_U8List snapshot = ck_Till_snapshot(&till);
-  FILE *file = fopen("till.new", "wb");
+  FILE *file = fopen("till.new", "wbx");
   if (!file || fwrite(snapshot.data, 1, snapshot.size, file) != snapshot.size || fflush(file) ||
       fsync(fileno(file)) || fclose(file) || rename("till.new", "till.state") || fsync(folder)) {
     die("can't save", strerror(errno));
@@ -121,11 +124,14 @@ static bool load(void) {
   // This checks the setup too, so it's done even if a saved till then takes the new one's place.
   if (ck_TRY(NULL, ck_Till_new(&setup, &till)) != ck_RETURNED) die("bad setup", ck_stopped());
 
-  FILE *file = fopen("till.state", "rb");
-  if (!file && errno == ENOENT) return false;
+  // A save would replace a link, and leave its target with debts that have since been paid.
+  int descriptor = open("till.state", O_RDONLY | O_NOFOLLOW);
+  if (descriptor < 0 && errno == ENOENT) return false;
+  if (descriptor < 0) die("can't load", errno == ELOOP ? "till.state is a link" : strerror(errno));
 
+  FILE *file = fdopen(descriptor, "rb");
   struct stat info;
-  if (!file || fstat(fileno(file), &info)) die("can't load", strerror(errno));
+  if (!file || fstat(descriptor, &info)) die("can't load", strerror(errno));
   size_t size = (size_t)info.st_size;
   uint8_t *data = malloc(size + 1);
   if (!data || fread(data, 1, size, file) != size) die("can't load", strerror(errno));
