@@ -516,6 +516,24 @@ refused: no such ticket is waiting
 refused: nothing to pay out
 END
 
+# Makes a new till, with 15 TL of a sale left to pay.
+start() {
+  rm till.state
+  printf '%s\n' 'refill 4 30' 'sale 1 2500' 'note 1000' 'stored ticket 1' | "$checkout" > printed
+}
+
+# Runs the checkout on the input that printf makes of the first argument. It must print the others.
+replies() {
+  printf "$1" | "$checkout" > printed
+  shift
+  printf '%s\n' "$@" | diff -u - printed
+}
+
+# No part of a line with a NUL in it counts.
+start
+replies 'price 1 200\0000\n\000cancel\ncancel\000\n\000\nprice 1 2000\n' \
+  '1500 to pay' 'unknown event' 'unknown event' 'unknown event' 'unknown event' '1000 to pay'
+
 # A second checkout can't use the till while the first is running.
 mkfifo keyboard
 "$checkout" < keyboard > screen &
