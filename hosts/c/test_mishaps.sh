@@ -133,6 +133,19 @@ awk '
   }' events > noisy
 ignores_noise "unknown event"
 
+# Nor does it count with a stray byte anywhere in it. Each byte that isn't printable ASCII, a tab or
+# a line's ending is tried at each place. An @ stands for a NUL, which not every awk can print.
+LC_ALL=C awk '
+  {
+    for (byte = 0; byte < 256; byte++) {
+      stray = byte ? sprintf("%c", byte) : "@"
+      if (byte && stray ~ /[ -~\t\r\n]/) continue
+      for (at = 0; at <= length($0); at++) print substr($0, 1, at) stray substr($0, at + 1)
+    }
+    print
+  }' events | tr @ '\000' > noisy
+ignores_noise "unknown event"
+
 # After a power cut the customer gives up, the tubes pay what they're told to, and another customer
 # begins.
 {
