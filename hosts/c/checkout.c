@@ -22,6 +22,7 @@
 //
 // Staff are told "recorded" once their report is saved. If the power fails first they report again,
 // except that they count a refilled tube, since a second `refill` could add its pieces twice.
+#include <ctype.h>
 #include <errno.h>
 #include <fcntl.h>
 #include <inttypes.h>
@@ -370,7 +371,8 @@ static bool has_form(const char *line, const char *form, int64_t *numbers) {
       char *end;
       errno = 0;
       *numbers++ = strtoll(line, &end, 10);
-      size = errno ? 0 : (size_t)(end - line);
+      // strtoll skips white space of its own, which is more than our blanks.
+      size = errno || isspace((unsigned char)*line) ? 0 : (size_t)(end - line);
     } else {
       size = *form == ' ' ? strspn(line, blanks) : *line == *form;
     }
@@ -381,6 +383,10 @@ static bool has_form(const char *line, const char *form, int64_t *numbers) {
 
   return line[strspn(line, blanks)] == '\0';
 }
+
+// The start of an event can be another event, as `price 1 200` is of `price 1 2000`. A NUL would
+// hide the rest of the line.
+static bool is_whole(const char *line, size_t size) { return strlen(line) == size; }
 
 static void report_intake(int64_t ticket, ck_IntakeOutcome outcome) {
   after_possible_cancel(ck_Till_report_intake(&till, ticket, outcome));
@@ -449,9 +455,11 @@ int main(void) {
   check_printed();
 
   char *line = NULL;
-  size_t size = 0;
-  while (getline(&line, &size, stdin) >= 0) {
-    handle(line);
+  size_t capacity = 0;
+  ssize_t size;
+  while ((size = getline(&line, &capacity, stdin)) > 0) {
+    if (is_whole(line, (size_t)size)) handle(line);
+    else puts("unknown event");
     check_printed();
   }
 
