@@ -534,6 +534,11 @@ start
 replies 'price 1 200\0000\n\000cancel\ncancel\000\n\000\nprice 1 2000\n' \
   '1500 to pay' 'unknown event' 'unknown event' 'unknown event' 'unknown event' '1000 to pay'
 
+# Nor does a last line with no newline. A line can still be empty, or have a carriage return.
+start
+replies 'price 1 200' '1500 to pay' 'unknown event'
+replies '\nprice 1 2000\r\n' '1500 to pay' '1000 to pay'
+
 # A second checkout can't use the till while the first is running.
 mkfifo keyboard
 "$checkout" < keyboard > screen &
