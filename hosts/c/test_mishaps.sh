@@ -146,6 +146,28 @@ LC_ALL=C awk '
   }' events | tr @ '\000' > noisy
 ignores_noise "unknown event"
 
+# Nor does it count until all of it has arrived. The input ends after each byte of each event, and
+# after a carriage return, and the checkout does just what it would have done without that line.
+line=0
+while read -r event; do
+  head -n "$line" events | "$checkout" > printed
+  cp till.state before.state
+  "$checkout" < /dev/null > reply
+  echo "unknown event" >> reply
+  mv till.state after.state
+
+  part=$(printf '%s\r' "$event")
+  while [ -n "$part" ]; do
+    cp before.state till.state
+    printf %s "$part" | "$checkout" > printed
+    diff -u reply printed && cmp after.state till.state || { echo "cut off at \"$part\""; exit 1; }
+    part=${part%?}
+  done
+
+  rm till.state
+  line=$((line + 1))
+done < events
+
 # After a power cut the customer gives up, the tubes pay what they're told to, and another customer
 # begins.
 {
