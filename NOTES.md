@@ -19,6 +19,7 @@ The ticket on new prices sells a sale whenever what's been paid reaches the new 
 11. **If I'm charged, it's the last price that the till accepted for my sale.**
 12. **A new price never changes another sale,** or one that's already sold or canceled.
 13. **The checkout moves no money on a saved till that has another setup, and never forgets a till that it can't load.**
+14. **A line counts only if all of it arrived, and all of it is understood.**
 
 ## Other rules
 The owner has settled these:

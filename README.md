@@ -7,7 +7,7 @@ A library for a self-service till that takes cash. It says whether to accept eac
 
 To ship, write `release` in place of `build`. dist/c/ck.h documents every call.
 
-[hosts/c/checkout.c](hosts/c/checkout.c) is a small checkout to start from. It reads events as lines, and keeps its till in till.state in the current folder. Here 8.50 TL is paid with a 10 TL note, and the 1 TL tube sticks:
+[hosts/c/checkout.c](hosts/c/checkout.c) is a small checkout to start from. It reads events as lines, and keeps its till in till.state in the current folder. A line that it doesn't wholly understand, such as one with a NUL in it or a last one with no newline, gets `unknown event` and changes nothing. Here 8.50 TL is paid with a 10 TL note, and the 1 TL tube sticks:
 
     cd dist && rm -f till.state
     printf '%s\n' 'refill 3 20' 'refill 4 30' 'sale 1 850' 'note 20000' 'note 1000' \
@@ -197,6 +197,6 @@ Each call's claims are at its top, and promises.stet has those about several cal
 - That the records follow the real money through a run of sales, and that a customer gets all of their cash back when other calls come between their last piece and their cancel. A model shop in tests/ runs customers through jams, faults, cancels, stopped payouts, power cuts, staff visits, new prices, payments by hand, and card charges and refunds, on tills with random tubes and cashboxes.
 - That a damaged snapshot is refused, and that those from earlier versions are restored, with their own setup.
 - Which reason is given for a refusal, that `debts` and `requests` are in order, that lists have no repeats, and that `doubts` lists nothing extra.
-- The C checkout, with stray answers and garbled lines before every event, and a power cut at every save. That includes that staff get their figures, and are told that their work is recorded only once it is. It also includes which refunds it starts unasked, and that each card ends up charged once or not at all.
+- The C checkout, with stray answers and garbled lines before every event, its input cut off at every byte, and a power cut at every save. That includes what each answer about a piece in doubt does, and that staff get their figures, and are told that their work is recorded only once it is. It also includes which refunds it starts unasked, and that each card ends up charged once or not at all.
 - That the checkout stops on a saved till that has another setup, is a symbolic link or is damaged, and leaves it as it was.
 - The speed. test/hosts.sh prints some times without judging them.

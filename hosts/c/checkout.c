@@ -384,9 +384,11 @@ static bool has_form(const char *line, const char *form, int64_t *numbers) {
   return line[strspn(line, blanks)] == '\0';
 }
 
-// The start of an event can be another event, as `price 1 200` is of `price 1 2000`. A NUL would
-// hide the rest of the line.
-static bool is_whole(const char *line, size_t size) { return strlen(line) == size; }
+// The start of an event can be another event, as `price 1 200` is of `price 1 2000`. So a line has
+// to have reached its newline, with no NUL to hide the rest.
+static bool is_whole(const char *line, size_t size) {
+  return line[size - 1] == '\n' && strlen(line) == size;
+}
 
 static void report_intake(int64_t ticket, ck_IntakeOutcome outcome) {
   after_possible_cancel(ck_Till_report_intake(&till, ticket, outcome));
