@@ -1,9 +1,7 @@
 # Notes
 
 ## Open questions
-The ticket on new prices sells a sale whenever what's been paid reaches the new price. In two cases that would break a rule below, so the price is refused, and the sale goes on at its old one. The checkout can give another price, or cancel.
-- **Should a price below what's been charged to cards be possible?** With 20 TL on a card, a price of 15 TL would pay 5 TL of card money as cash, against rule 9. Allowing it would take a refund of part of a charge.
-- **Should a price be possible if the till can't pay its exact change?** With 20 TL paid and only 1 TL coins, a price of 17.50 TL would keep the customer's cash and leave them 50 kuruş short, against rule 1. Allowing it would mean stating that as owed.
+- **Should the checkout also refuse a till.state that has another hard link?** The other name goes stale at the first save, just as a symbolic link's target would. It's loaded for now, since the owner named only symbolic links, and a backup made with hard links would otherwise stop the checkout.
 
 ## Rules that must always hold
 1. **The till takes my cash only if it can give me my change, or all of my cash back,** from stock that it's sure of.
@@ -37,7 +35,9 @@ The owner has settled these:
 - **The checkout starts a sale's card refunds when it's canceled.** Staff start any that fail, that a power cut prevents, or that follow a finding.
 - **A debt to a closed card stays listed until a refund is answered as made.** Staff may do that once the bank has repaid the cardholder.
 - **A sale that's collecting can be given a new price, any number of times,** with the limits and rounding of a first one. It's refused while a piece is being stored or a charge is unanswered.
-- **What's been paid counts toward a new price.** If it reaches the price, the sale is sold at once and the difference is change, apart from the two cases above.
+- **What's been paid counts toward a new price.** If it reaches the price, the sale is sold at once and the difference is change, apart from the next two cases. In those the price is refused, and the checkout gives another, or cancels.
+- **A new price is never below what's been charged to cards,** since there's no refund of part of a charge.
+- **A new price never leaves change owed that the till knew it couldn't pay.**
 
 These are the program's own:
 - A cancel that comes while a piece is being stored waits for it. If that piece completes the sale, the sale stands, since a note in the cashbox may be beyond refunding.
