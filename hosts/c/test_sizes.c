@@ -61,6 +61,12 @@ static ck_Till make_till(int tube_count, int kinds, int64_t capacity, int64_t re
 
   ck_Till till;
   ck_Till_new(&setup, &till);
+  double start = now_ms();
+  CHECK(ck_Till_has_setup(&till, &setup));
+  tubes[tube_count - 1].reserve--;
+  CHECK(!ck_Till_has_setup(&till, &setup));
+  time_since(start);
+
   for (int i = 0; i < tube_count; i++) {
     CHECK(ck_Till_refill(&till, i, capacity * 3 / 4).kind == ck_NothingOrProblem_ok);
   }
