@@ -1,8 +1,5 @@
 # Notes
 
-## Open questions
-- **Should the checkout also refuse a till.state that has another hard link?** The other name goes stale at the first save, just as a symbolic link's target would. It's loaded for now, since the owner named only symbolic links, and a backup made with hard links would otherwise stop the checkout.
-
 ## Rules that must always hold
 1. **The till takes my cash only if it can give me my change, or all of my cash back,** from stock that it's sure of.
 2. **Every kuruş is accounted for.** What I paid, in cash and by card, equals the sale, plus what I got back, plus what I'm told that I'm owed.
@@ -38,6 +35,7 @@ The owner has settled these:
 - **What's been paid counts toward a new price.** If it reaches the price, the sale is sold at once and the difference is change, apart from the next two cases. In those the price is refused, and the checkout gives another, or cancels.
 - **A new price is never below what's been charged to cards,** since there's no refund of part of a charge.
 - **A new price never leaves change owed that the till knew it couldn't pay.**
+- **A till.state that has another hard link still loads.**
 
 These are the program's own:
 - A cancel that comes while a piece is being stored waits for it. If that piece completes the sale, the sale stands, since a note in the cashbox may be beyond refunding.
@@ -58,6 +56,6 @@ These are the program's own:
 - The checkout orders a sale's card refunds before it pays the cash. It prints the cards' share under a receipt only if they've taken something.
 - The checkout's question about a piece in doubt, and both of its answers, name the customer. It takes no word that could be about the till instead, such as "arrived" or "missing".
 - The checkout answers "recorded" to each report from staff: a refill, a count, an emptied cashbox, a finding about a piece or a charge, or an answer about a payment by hand. It does the same for a refund's answer, which may come from staff.
-- A new price gets the same refusal whether its sale is sold, canceled or unknown. It gets another, "not now", if it only has to wait for a piece or a charge.
+- A new price gets the same refusal whether its sale is sold, canceled or unknown. It gets another, "not now", while a piece or a charge is unanswered, even if a cancel is waiting for that answer and the sale will never take a new price.
 - The checkout removes a till.new that it finds, even a link, and leaves that link's target alone.
 - A setup that breaks the library's rules stops the checkout with "bad setup", whether or not it has a saved till.
