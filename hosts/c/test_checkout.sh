@@ -546,7 +546,9 @@ exec 3> keyboard 4< screen
 echo cancel >&3
 read -r _ <&4
 stops "in use"
-exec 3>&- 4<&-
+exec 3>&-
+cat <&4 > printed  # Closing the screen any sooner would kill a checkout that's still printing.
+exec 4<&-
 wait $!
 
 mkdir till.new
