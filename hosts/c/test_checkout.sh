@@ -516,6 +516,148 @@ refused: no such ticket is waiting
 refused: nothing to pay out
 END
 
+# On a new till, a piece is given back with the reason why.
+rm till.state
+play <<'END'
+> coin 100
+give back: nothing to pay
+> sale 1 2500
+2500 to pay
+> coin 1
+give back: not taken here
+> note 1000
+give back: couldn't be refunded
+END
+
+# On a new till, a tube diverts a coin. It then takes neither coins nor a refill until it's counted.
+rm till.state
+play <<'END'
+> refill 4 30
+recorded
+> sale 1 300
+300 to pay
+> coin 100
+store coin 100 (tube 4, ticket 1)
+> diverted ticket 1
+200 to pay
+> coin 100
+store coin 100 (coin box, ticket 2)
+> stored ticket 2
+100 to pay
+> refill 4 1
+refused: count that tube
+> count 7 1
+refused: no such tube
+> count 4 81
+refused: bad count
+> emptied_coins
+expect 200
+recorded
+> requests
+add 40 of coin 5 to tube 0
+add 40 of coin 10 to tube 1
+add 40 of coin 25 to tube 2
+add 40 of coin 50 to tube 3
+clear and count tube 4 (diverting), which should hold 30
+add 20 of note 500 to tube 5
+add 20 of note 2000 to tube 6
+END
+
+# On a new till, a note jams. Its sale's number stays in use, and its box is shut until it's emptied.
+rm till.state
+play <<'END'
+> sale 1 1000
+1000 to pay
+> note 1000
+store note 1000 (note box, ticket 1)
+> jammed ticket 1
+sale 1: taken 1000, sold 0, returned 0, owed 1000, of which in doubt 1000
+> sale 1 1000
+refused: that sale number is in use
+> sale 2 1000
+1000 to pay
+> note 1000
+give back: no room
+> emptied_notes
+expect 0
+recorded
+> note 1000
+store note 1000 (note box, ticket 2)
+END
+
+# On a new till, a new price gets "not now" while a cancel waits, though its time never comes.
+rm till.state
+play <<'END'
+> refill 4 30
+recorded
+> sale 1 2500
+2500 to pay
+> note 1000
+store note 1000 (note box, ticket 1)
+> stored ticket 1
+1500 to pay
+> card 500
+charge 500 (ticket 2)
+> cancel
+> price 1 2000
+refused: not now
+> declined ticket 2
+dispense coin 100 (tube 4, ticket 3)
+> price 1 2000
+refused: that sale isn't open
+END
+
+# On a new till, an empty tube leaves 5 kuruş owed, though three 10s would have paid all the change.
+rm till.state
+play <<'END'
+> refill 0 30
+recorded
+> refill 1 30
+recorded
+> refill 2 30
+recorded
+> sale 1 70
+70 to pay
+> coin 100
+store coin 100 (tube 4, ticket 1)
+> stored ticket 1
+dispense coin 25 (tube 2, ticket 2)
+> dispensed ticket 2
+dispense coin 5 (tube 0, ticket 3)
+> empty ticket 3
+sale 1: taken 100, sold 70, returned 25, owed 5, of which in doubt 0
+> requests
+clear and count tube 0 (empty), which should hold 30
+add 40 of coin 50 to tube 3
+add 59 of coin 100 to tube 4
+add 20 of note 500 to tube 5
+add 20 of note 2000 to tube 6
+sale 1: taken 100, sold 70, returned 25, owed 5, of which in doubt 0
+END
+
+# On a new till, staff end a closed card's debt. Their new ticket comes as an order to refund it.
+rm till.state
+play <<'END'
+> sale 1 2500
+2500 to pay
+> card 1000
+charge 1000 (ticket 1)
+> approved ticket 1
+1500 to pay
+> cancel
+refund 1000 to the card of charge 1 (sale 1, ticket 2)
+sale 1: taken 1000, sold 0, returned 0, owed 1000, of which in doubt 1000
+  by card: taken 1000, returned 0, owed 1000, of which in doubt 1000
+> refund_failed 1 2
+recorded
+> refund 1 1
+refund 1000 to the card of charge 1 (sale 1, ticket 3)
+> refunded 1 3
+recorded
+> refund 1 1
+refused: no such charge awaits a refund
+END
+
 # Makes a new till, with 15 TL of a sale left to pay.
 start() {
   rm till.state

@@ -106,6 +106,14 @@ resumes unmounted '1500 to pay'
 ln -s unmounted shortcut
 resumes shortcut '1500 to pay'
 
+# A till with a second hard link loads, and the second name keeps the bytes that it had.
+start
+ln shop/till.state safe/till.state
+cp shop/till.state before.state
+echo 'price 1 2000' | (cd shop && "$checkout") > printed
+printf '%s\n' '1500 to pay' '1000 to pay' | diff -u - printed
+cmp before.state safe/till.state
+
 # Whatever else stands in the till's place, the checkout neither starts afresh nor saves over it.
 while IFS='|' read -r mishap why; do
   start
