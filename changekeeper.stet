@@ -1,7 +1,7 @@
 // Decides which notes and coins a self-service till accepts, and how it pays change. The checkout
 // program works the mechanisms, a piece at a time, and the card terminal. It reports what they did.
 
-part cards, debts, intake, payouts, promises, saving, staff
+part cards, debts, intake, payouts, prices, promises, sales, saving, staff
 
 // A panic would end the checkout program in the middle of a sale.
 must only panic explicitly
@@ -310,116 +310,6 @@ export fn Till.new(setup: Setup) -> Till {
     == Cashbox { capacity: setup.note_box_capacity, count: 0, value: 0, is_jammed: false }
 
   Till { stock: Stock.new(setup) }
-}
-
-// Starts to take money for a sale. Give each attempt to pay a number of its own.
-export fn Till.begin_sale(edit self, sale: Int, price: Int) fails Problem {
-  claim keeps_debts(old @accounts, @accounts)
-  claim every other, account in @accounts {
-    (succeeds and other == sale) or identical((old @accounts).get(other), account)
-  }
-
-  claim succeeds
-    == (old @phase is :idle
-      and not (old @accounts).has(sale)
-      and Price.of(price) is some(valid)
-      and @stock.has_pieces_for(valid))
-  claim if fails { identical(self, old self) }
-  claim if succeeds {
-    @accounts.get(sale) is some(account)
-      and account.price == price
-      and account.taken == 0
-      and @phase == :collecting(sale)
-  }
-
-  if @phase is not :idle { fail :wrong_stage }
-  if @accounts.has(sale) { fail :sale_number_in_use }
-  valid_price = check_price(@stock, price)
-
-  @accounts.retain((_, account) => account.owed() > 0)
-  @accounts[sale] = Account.new(valid_price)
-  @phase = :collecting(sale)
-}
-
-fn check_price(stock: Stock, price: Int) -> Price fails Problem {
-  valid_price = Price.of(price) else fail :bad_price
-  if not stock.has_pieces_for(valid_price) { fail :price_needs_rounding }
-  valid_price
-}
-
-// Gives a sale that's collecting a new price. If what's been paid reaches it, the sale is sold, and
-// the till goes on to pay the change. It's refused if that change couldn't be paid exactly, out of
-// the customer's own cash.
-export fn Till.change_price(edit self, sale: Int, price: Int) fails Problem {
-  claim succeeds
-    == (old @phase == :collecting(sale)
-      and (old @accounts).get(sale) is some(before)
-      and Price.of(price) is some(valid)
-      and @stock.has_pieces_for(valid)
-      and price >= before.cards.taken
-      and (price > before.taken or has_payout(@stock.tubes, before.taken - price)))
-
-  // **No other sale changes,** nor one that's sold or canceled. Nor does the same price again.
-  claim keeps_other_sales(old @accounts, @accounts, sale)
-  claim if fails or (old @accounts).get(sale)?.price == price { identical(self, old self) }
-
-  // All that's been paid counts toward the new price.
-  claim if succeeds {
-    (old @accounts).get(sale) is some(before)
-      and @accounts.get(sale) is some(after)
-      and after.price == price
-      and after.taken == before.taken
-      and after.cards.taken == before.cards.taken
-      and after.in_doubt == 0
-      and if before.taken >= price {
-        after.sold == price and after.payable == before.taken - price and @phase == :paying(sale)
-      } else {
-        after.sold == 0
-          and after.payable == before.payable
-          and has_same_cards(before, after)
-          and @phase == :collecting(sale)
-      }
-  }
-
-  if not @could_complete(sale) { fail :sale_not_open }
-  if @phase is not :collecting(_) { fail :wrong_stage }
-  valid_price = check_price(@stock, price)
-  edit account = @accounts[sale]
-  if valid_price < account.cards.taken { fail :price_below_charges }
-  is_paid = account.taken >= valid_price
-  if is_paid and not @stock.can_pay(account.taken - valid_price) { fail :no_change }
-
-  account.change_price(valid_price)
-  if is_paid {
-    account.sell()
-    @phase = :paying(sale)
-  }
-}
-
-// Stops taking money, and goes on to refund it. If a piece is being stored or a card charged,
-// that's reported first, and if it completes the sale then the sale stands. A piece may be beyond
-// refunding by then.
-export fn Till.cancel(edit self) fails Problem {
-  claim identical(@accounts, old @accounts) and identical(@stock, old @stock)
-  claim if old @phase is :collecting(sale) { succeeds and @phase == :paying(sale) }
-  claim if old @phase is :storing(intake) {
-    succeeds and @phase == :storing(Intake { ..intake, is_canceled: true })
-  }
-
-  claim if old @phase is :charging(charging) {
-    succeeds and @phase == :charging(Charging { ..charging, is_canceled: true })
-  }
-
-  claim if old @phase is not :collecting(_) | :storing(_) | :charging(_) {
-    fails and identical(self, old self)
-  }
-
-  @phase = match @phase {
-    :collecting(sale) => :paying(sale)
-    :storing(intake) => :storing(Intake { ..intake, is_canceled: true })
-    :charging(charging) => :charging(Charging { ..charging, is_canceled: true })
-    else => fail :wrong_stage
-  }
 }
 
 // Reports a fault that a mechanism noticed by itself, at any time. The place goes out of service.
