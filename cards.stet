@@ -224,15 +224,3 @@ spec fn keeps_other_charges(before: Account, after: Account, but: Int) -> Bool {
     ticket == but or after.charges.get(ticket) == before.charges.get(ticket)
   }
 }
-
-spec fn is_taking_money(sale: Int, phase: Phase) -> Bool {
-  phase is :collecting(open)
-      | :storing(Intake { sale: open, .. })
-      | :charging(Charging { sale: open, .. })
-    and open == sale
-}
-
-// A sale could still stand even after a cancel, while that waits for a piece or a charge.
-fn Till.could_complete(self, sale: Int) -> Bool {
-  @current_sale() == sale and @phase is :collecting(_) | :storing(_) | :charging(_)
-}

@@ -1,7 +1,9 @@
 // Decides which notes and coins a self-service till accepts, and how it pays change. The checkout
 // program works the mechanisms, a piece at a time, and the card terminal. It reports what they did.
+//
+// This file has the till, and the rules that all of its calls keep. Each job's calls are in a part.
 
-part cards, debts, intake, payouts, prices, promises, sales, saving, staff, status
+part cards, debts, intake, payouts, phase, prices, promises, sales, saving, staff, status
 
 // A panic would end the checkout program in the middle of a sale.
 must only panic explicitly
@@ -45,19 +47,6 @@ pub type Problem =
   | price_below_charges
   // This price would complete the sale, and the change couldn't be paid.
   | no_change
-
-data Intake { sale: Int, order: Order, is_canceled: Bool = false }
-data Payout { sale: Int, ticket: Ticket, tube: Size }
-data Charging { sale: Int, charge: Charge, is_canceled: Bool = false }
-
-// `collecting` and `paying` hold the sale's number.
-type Phase =
-  | idle
-  | collecting(Int)
-  | storing(Intake)
-  | paying(Int)
-  | dispensing(Payout)
-  | charging(Charging)
 
 pub type Till {
   stock: Stock,
@@ -269,16 +258,6 @@ spec fn keeps_hand_payments(
     every ticket, amount in account.hand_payments {
       ticket == but or (after.get(sale) is some(now) and now.hand_payments.get(ticket) == amount)
     }
-  }
-}
-
-// Says that the sale is waiting for a mechanism or the card terminal to answer this ticket.
-spec fn is_pending(ticket: Ticket, phase: Phase) -> Bool {
-  match phase {
-    :storing(intake) => intake.order.ticket == ticket
-    :dispensing(payout) => payout.ticket == ticket
-    :charging(charging) => charging.charge.ticket == ticket
-    :idle | :collecting(_) | :paying(_) => false
   }
 }
 

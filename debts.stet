@@ -145,19 +145,3 @@ export fn Till.report_hand_payment(edit self, sale: Int, ticket: Int, was_handed
 }
 
 fn Till.payable_to(self, sale: Int) -> Amount { @accounts.get(sale)?.payable else 0 }
-
-fn Till.is_dispensing(self, ticket: Ticket) -> Bool {
-  @phase is :dispensing(payout) and payout.ticket == ticket
-}
-
-fn Till.current_sale(self) -> Int? { @phase.sale() }
-
-fn Phase.sale(self) -> Int? {
-  match self {
-    :idle => none
-    :collecting(sale) | :paying(sale) => sale
-    :storing(intake) => intake.sale
-    :dispensing(payout) => payout.sale
-    :charging(charging) => charging.sale
-  }
-}

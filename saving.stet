@@ -139,5 +139,3 @@ fn Till.give_up_waiting(edit self) fails Problem {
     :idle | :collecting(_) | :paying(_) => {}
   }
 }
-
-spec fn Till.awaits_a_report(self) -> Bool { @phase is :storing(_) | :dispensing(_) | :charging(_) }

@@ -182,5 +182,3 @@ export fn Till.empty_cashbox(edit self, form: Form) -> Int fails Problem {
   edit box = @stock.cashbox(form)
   replace(edit box, Cashbox { capacity: box.capacity }).value
 }
-
-fn Till.is_moving_a_piece(self) -> Bool { @phase is :storing(_) | :dispensing(_) }
