@@ -290,3 +290,14 @@ export fn Till.new(setup: Setup) -> Till {
 
   Till { stock: Stock.new(setup) }
 }
+
+// Reports a fault that a mechanism noticed by itself, at any time. The place goes out of service.
+export fn Till.report_fault(edit self, place: Place, fault: Fault) fails Problem {
+  claim fails == (place is :tube(at) and not 0 <= at < @stock.tubes.size)
+  claim if fails { identical(self, old self) }
+  claim if succeeds and place is :tube(at) { @stock.tubes[at].fault == fault }
+  claim if succeeds { is_taken_out(place, fault, old @stock, @stock) }
+
+  if place is :tube(at) and not 0 <= at < @stock.tubes.size { fail :no_such_tube }
+  @stock.take_out_of_service(place, fault)
+}

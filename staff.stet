@@ -1,18 +1,7 @@
-// The faults that call for staff, what the till asks of them, and what they report back. They can
-// work on it at any stage, so long as no piece is moving.
+// What the till asks of staff, and what they report back. They can work on it at any stage, so long
+// as no piece is moving.
 
 part of changekeeper
-
-// Reports a fault that a mechanism noticed by itself, at any time. The place goes out of service.
-export fn Till.report_fault(edit self, place: Place, fault: Fault) fails Problem {
-  claim fails == (place is :tube(at) and not 0 <= at < @stock.tubes.size)
-  claim if fails { identical(self, old self) }
-  claim if succeeds and place is :tube(at) { @stock.tubes[at].fault == fault }
-  claim if succeeds { is_taken_out(place, fault, old @stock, @stock) }
-
-  if place is :tube(at) and not 0 <= at < @stock.tubes.size { fail :no_such_tube }
-  @stock.take_out_of_service(place, fault)
-}
 
 pub data Refill { tube: Int, piece: Piece, add: Count }
 
