@@ -25,8 +25,7 @@ export fn Till.start_charge(edit self, amount: Int) -> Charge fails Problem {
   if not 1 <= amount <= due { fail :bad_amount }
   if amount < due and not @stock.has_pieces_for(due - amount) { fail :rest_needs_rounding }
 
-  @last_ticket += 1
-  charge = Charge { ticket: @last_ticket, amount }
+  charge = Charge { ticket: issue_ticket(edit @last_ticket), amount }
   @phase = :charging(Charging { sale, charge })
   charge
 }
@@ -173,9 +172,9 @@ export fn Till.start_refund(edit self, sale: Int, ticket: Int) -> CardRefund fai
   OwedCharge { amount, awaits, .. } = account.charges.get(valid_ticket) else fail :not_refundable
   if awaits is not :refund { fail :not_refundable }
 
-  @last_ticket += 1
-  account.start_refund(valid_ticket, refund: @last_ticket)
-  CardRefund { ticket: @last_ticket, charge: Charge { ticket: valid_ticket, amount } }
+  refund = issue_ticket(edit @last_ticket)
+  account.start_refund(valid_ticket, refund)
+  CardRefund { ticket: refund, charge: Charge { ticket: valid_ticket, amount } }
 }
 
 // Records a refund's answer, at any stage. If it failed, it can be started again. If you aren't

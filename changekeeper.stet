@@ -301,3 +301,9 @@ export fn Till.report_fault(edit self, place: Place, fault: Fault) fails Problem
   if place is :tube(at) and not 0 <= at < @stock.tubes.size { fail :no_such_tube }
   @stock.take_out_of_service(place, fault)
 }
+
+// Returns a ticket that has never been given.
+fn issue_ticket(edit last_ticket: Ticket) -> Ticket {
+  last_ticket += 1
+  last_ticket
+}

@@ -102,8 +102,8 @@ export fn Till.pay_by_hand(edit self, sale: Int) -> HandPayment fails Problem {
 
   if @current_sale() == sale { fail :wrong_stage }
   if @payable_to(sale) == 0 { fail :nothing_payable }
-  @last_ticket += 1
-  HandPayment { ticket: @last_ticket, amount: @accounts[sale].start_hand_payment(@last_ticket) }
+  ticket = issue_ticket(edit @last_ticket)
+  HandPayment { ticket, amount: @accounts[sale].start_hand_payment(ticket) }
 }
 
 // Returns a sale's payments by hand that staff haven't answered, in no set order.

@@ -50,8 +50,7 @@ export fn Till.offer(edit self, form: Form, value: Int) -> Decision {
   piece = Piece { form, value: PieceValue.of(value) else return :give_back(:unknown_piece) }
   place = admit(@stock, @accounts[sale], piece) catch refusal { return :give_back(refusal) }
 
-  @last_ticket += 1
-  order = Order { ticket: @last_ticket, piece, place }
+  order = Order { ticket: issue_ticket(edit @last_ticket), piece, place }
   @phase = :storing(Intake { sale, order })
   :accept(order)
 }

@@ -65,10 +65,10 @@ export fn Till.next_payout(edit self) -> Step fails Problem {
     return :finished(account.receipt(sale))
   }
 
-  @last_ticket += 1
-  order = Order { ticket: @last_ticket, piece: @stock.tubes[tube].setup.piece, place: :tube(tube) }
+  ticket = issue_ticket(edit @last_ticket)
+  order = Order { ticket, piece: @stock.tubes[tube].setup.piece, place: :tube(tube) }
   account.put_in_doubt(order)
-  @phase = :dispensing(Payout { sale, ticket: @last_ticket, tube })
+  @phase = :dispensing(Payout { sale, ticket, tube })
   :dispense(order)
 }
 
