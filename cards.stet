@@ -69,10 +69,7 @@ export fn Till.report_charge(edit self, ticket: Int, outcome: ChargeOutcome) fai
 
   edit account = @accounts[sale]
   if outcome is not :declined { account.take_charge(charge, is_sure: outcome is :approved) }
-  is_paid = account.is_paid()
-  if is_paid { account.sell() }
-  is_over = is_paid or is_canceled or outcome is :unknown
-  @phase = if is_over { :paying(sale) } else { :collecting(sale) }
+  @phase = sell_if_paid(edit account, sale, is_canceled: is_canceled or outcome is :unknown)
 }
 
 // Says that the charge counts as taken. The sale is sold if it was approved and reaches the price,

@@ -211,8 +211,6 @@ export fn Till.report_intake(edit self, ticket: Int, outcome: IntakeOutcome) fai
     }
   }
 
-  is_paid = account.is_paid()
-  if is_paid { account.sell() }
-  is_over = is_paid or intake.is_canceled or outcome is :unknown
-  @phase = if is_over { :paying(intake.sale) } else { :collecting(intake.sale) }
+  is_canceled = intake.is_canceled or outcome is :unknown
+  @phase = sell_if_paid(edit account, intake.sale, is_canceled)
 }

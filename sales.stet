@@ -1,4 +1,4 @@
-// Begins a sale, and cancels it.
+// Begins a sale, and ends its taking of money by selling or canceling it.
 
 part of changekeeper
 
@@ -55,4 +55,15 @@ export fn Till.cancel(edit self) fails Problem {
     :charging(charging) => :charging(Charging { ..charging, is_canceled: true })
     else => fail :wrong_stage
   }
+}
+
+// Sells the sale if a piece or a charge has completed it, even after a cancel. Returns the phase
+// that the till goes on to.
+fn sell_if_paid(edit account: Account, sale: Int, is_canceled: Bool) -> Phase {
+  proved require account.sold == 0, account.returned == 0, account.cards.taken <= account.price
+  proved require account.cards.in_doubt == 0 or not account.is_paid()
+
+  is_paid = account.is_paid()
+  if is_paid { account.sell() }
+  if is_paid or is_canceled { :paying(sale) } else { :collecting(sale) }
 }
