@@ -65,24 +65,12 @@ pub fn plan(supplies: Supplies, amount: Amount) -> Plan {
   claim terminates
 
   counts = search(supplies, amount)
-  total = total_of(counts, supplies) else panic("a plan takes pieces that aren't there")
-  if total > amount { panic("a plan pays too much") }
-  Plan { counts, total }
-}
-
-// Returns none if the supplies don't hold these pieces.
-fn total_of(counts: [Count], supplies: Supplies) -> Size? {
-  claim if result is some(total) { pays(counts, supplies, total) }
-  claim if pays(counts, supplies, value_of(counts, supplies)) { result is not none }
-
-  if counts.size != supplies.size { return none }
   var total = 0
-  for i in 0..counts.size {
-    if counts[i] > supplies[i].count { return none }
-    total += counts[i] * supplies[i].value
-  }
+  for i in 0..counts.size { total += counts[i] * supplies[i].value }
 
-  total
+  // So `search`'s claims are about this total.
+  prove total == value_of(counts, supplies)
+  Plan { counts, total }
 }
 
 // What a tube's very last piece costs, where a plentiful piece costs 1. If scarcity always came

@@ -33,12 +33,6 @@ test "of two scarce tubes, the emptier is spared" {
   expect plan([supply(100, 2, 20), supply(100, 15, 20)], 300).counts == [0, 3]
 }
 
-test "the check rejects pieces that aren't there" {
-  expect total_of([2], [supply(5, 2)]) == 10
-  expect total_of([3], [supply(5, 2)]) is none
-  expect total_of([], [supply(5, 2)]) is none
-}
-
 // The cost that README.md gives, worked out a piece at a time.
 fn model_cost(from: Supply, count: Int) -> Int {
   var cost = 0
@@ -52,8 +46,14 @@ fn model_cost(from: Supply, count: Int) -> Int {
 
 fn shortfall_and_cost(supplies: Supplies, amount: Amount) -> (Int, Int) {
   found = plan(supplies, amount)
-  var cost = 0
-  for i, count in found.counts { cost += model_cost(supplies[i], count) }
+  var total = 0, cost = 0
+  for i, count in found.counts {
+    expect count <= supplies[i].count
+    total += count * supplies[i].value
+    cost += model_cost(supplies[i], count)
+  }
+
+  expect found.counts.size == supplies.size and found.total == total
   (amount - found.total, cost)
 }
 
