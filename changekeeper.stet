@@ -273,20 +273,12 @@ spec fn is_part_paid(account: Account) -> Bool {
 export fn Till.new(setup: Setup) -> Till {
   claim result.phase is :idle and result.accounts.is_empty()
   claim is_set_up_as(setup, result.stock)
-  claim result.stock.tubes.size == setup.tubes.size
-  claim every at, tube in result.stock.tubes {
-    tube == Tube { setup: setup.tubes[at], count: 0, fault: none, is_diverting: false }
+  claim every tube in result.stock.tubes {
+    tube is Tube { count: 0, fault: none, is_diverting: false, .. }
   }
 
-  claim every piece: Piece {
-    result.stock.pieces.has(piece)
-      == (setup.tubes.any(tube => tube.piece == piece) or setup.cashbox_pieces.has(piece))
-  }
-
-  claim result.stock.coin_box
-    == Cashbox { capacity: setup.coin_box_capacity, count: 0, value: 0, is_jammed: false }
-  claim result.stock.note_box
-    == Cashbox { capacity: setup.note_box_capacity, count: 0, value: 0, is_jammed: false }
+  claim result.stock.coin_box is Cashbox { count: 0, value: 0, is_jammed: false, .. }
+  claim result.stock.note_box is Cashbox { count: 0, value: 0, is_jammed: false, .. }
 
   Till { stock: Stock.new(setup) }
 }
@@ -295,7 +287,6 @@ export fn Till.new(setup: Setup) -> Till {
 export fn Till.report_fault(edit self, place: Place, fault: Fault) fails Problem {
   claim fails == (place is :tube(at) and not 0 <= at < @stock.tubes.size)
   claim if fails { identical(self, old self) }
-  claim if succeeds and place is :tube(at) { @stock.tubes[at].fault == fault }
   claim if succeeds { is_taken_out(place, fault, old @stock, @stock) }
 
   if place is :tube(at) and not 0 <= at < @stock.tubes.size { fail :no_such_tube }

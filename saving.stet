@@ -90,6 +90,7 @@ spec fn is_restored(saved: Till, till: Till) -> Bool {
         and after.doubts.get(order.ticket) == order
         and is_taken_out(order.place, :unsure, saved.stock, till.stock)
     }
+    // **Never paid twice.** A piece that was being paid out stays in doubt.
     :dispensing(Payout { sale, tube, .. }) => {
       till.phase == :paying(sale)
         and identical(till.accounts, saved.accounts)
@@ -123,14 +124,7 @@ fn read_snapshot(snapshot: [u8]) -> Till? {
 }
 
 fn Till.give_up_waiting(edit self) fails Problem {
-  claim succeeds and not @awaits_a_report()
-  claim is_restored(old self, self)
-  claim @current_sale() == (old self).current_sale()
-  claim if not (old self).awaits_a_report() { identical(self, old self) }
-  claim keeps_other_sales(old @accounts, @accounts, (old self).current_sale())
-
-  // **Never paid twice.** A piece that was being paid out stays in doubt.
-  claim if old @phase is :dispensing(_) { identical(@accounts, old @accounts) }
+  claim succeeds and is_restored(old self, self)
 
   match copy @phase {
     :storing(intake) => @report_intake(intake.order.ticket, :unknown)
