@@ -2,16 +2,55 @@ import codec
 import ./lira { coin, note, sample_setup, small_setup }
 
 // The counts are of 10, 25 and 50 kuruş, and 1, 5 and 10 TL.
-fn till_with(counts: [Int], box_capacity: Count = 50) -> Till {
+fn small_till(counts: [Int], box_capacity: Count = 50) -> Till {
   var till = Till.new(small_setup(box_capacity))
   for tube, count in counts { _ = till.count_tube(tube, count) }
   till
 }
 
-// Begins sale number 1.
-fn selling(price: Int, counts: [Int]) -> Till {
-  var till = till_with(counts)
+fn small_till_selling(price: Int, counts: [Int]) -> Till {
+  var till = small_till(counts)
   till.begin_sale(1, price)
+  till
+}
+
+// A small till's sale has been paid with 10 TL, and is due 1.50 TL.
+fn owing_change(counts: [Int] = [10, 10, 10, 10]) -> Till {
+  var till = small_till_selling(850, counts)
+  till.insert(note(1000))
+  till
+}
+
+// A small till's sale is owed 1 TL that's in doubt under this ticket, and 50 kuruş that the till
+// couldn't pay.
+fn with_debt() -> (Till, Ticket) {
+  var till = owing_change([0, 0, 1, 1])
+  order = till.ordered()
+  till.report_payout(order.ticket, :unknown)
+  expect till.pay_out([:stuck]) == [50]
+  (till, order.ticket)
+}
+
+// The sample checkout's till holds thirty 1 TL coins and nothing else.
+fn sample_till_selling(price: Int) -> Till {
+  var till = Till.new(sample_setup())
+  _ = till.count_tube(4, 30)
+  till.begin_sale(1, price)
+  till
+}
+
+// The sample till's sale is for 25 TL, and a 10 TL note is stored.
+fn part_paid() -> Till {
+  var till = sample_till_selling(2500)
+  till.insert(note(1000))
+  till
+}
+
+// The sample till has failed on the first of its sale's three coins of change.
+fn owing_three_lira(outcome: PayoutOutcome = :stuck) -> Till {
+  var till = sample_till_selling(700)
+  till.insert(note(1000))
+  expect till.pay_out([outcome]) == [100]
   till
 }
 
@@ -25,76 +64,10 @@ fn Till.insert(edit self, piece: Piece, outcome: IntakeOutcome = :stored) {
   @report_intake(order.ticket, outcome)
 }
 
-// Returns what the sale has taken, sold and returned, and what it owes.
-fn Till.figures(self, sale: Int = 1) -> (Int, Int, Int, Int) {
-  receipt = @receipt(sale) else panic("there's no such sale")
-  (receipt.taken, receipt.sold, receipt.returned, receipt.owed)
-}
-
-test "a sale is made once its price is reached" {
-  var till = selling(550, [0, 0, 1])
-  till.insert(note(500))
-  expect till.figures() == (500, 0, 0, 500)
-  till.insert(coin(100))
-  expect till.figures() == (600, 550, 0, 50)
-  expect till.offer(:coin, 100) == :give_back(:not_collecting)
-}
-
-test "a piece is given back if its change can't be made" {
-  var till = selling(70, [2, 9, 9, 9])
-  expect till.offer(:coin, 100) == :give_back(:no_change)
-  expect till.acceptable_pieces() == [coin(10), coin(25), coin(50)]
-}
-
-test "a piece that goes to a cashbox is given back if it couldn't be refunded" {
-  var poor = selling(5000, [0, 0, 0, 4, 1, 1]), rich = selling(5000, [0, 0, 0, 5, 1, 1])
-  expect poor.offer(:note, 2000) == :give_back(:no_refund)
-  expect rich.accepted(note(2000)).place == :cashbox(:note)
-}
-
-test "an empty till takes pieces that it can hand back, and the exact money" {
-  var till = selling(3000, [])
-  till.insert(note(1000))
-  till.insert(note(2000))
-  expect till.figures() == (3000, 3000, 0, 0)
-}
-
-test "a customer's own coins can be their change" {
-  var till = selling(100, [])
-  till.insert(coin(25))
-  till.insert(coin(100))
-  expect till.figures() == (125, 100, 0, 25)
-}
-
-test "a piece that the till doesn't take, or has no room for, is given back" {
-  var till = till_with([20], box_capacity: 0)
-  till.begin_sale(1, 10)
-  expect till.offer(:coin, each(-10, 0, 5, 1000, Int.max_value())) == :give_back(:unknown_piece)
-  expect till.offer(:coin, 10) == :give_back(:no_room)
-}
-
-test "one piece is stored at a time, and counted once" {
-  var till = selling(300, [])
-  order = till.accepted(coin(100))
-  expect till.offer(:coin, 100) == :give_back(:busy)
-  expect till.report_intake(order.ticket + 1, :stored) fails :wrong_ticket
-  till.report_intake(order.ticket, :stored)
-  expect till.report_intake(order.ticket, :stored) fails :wrong_ticket
-  expect till.figures() == (100, 0, 0, 100)
-}
-
-test "a piece that the mechanism hands back isn't counted" {
-  var till = selling(100, [])
-  till.insert(coin(100), :given_back)
-  expect till.figures() == (0, 0, 0, 0) and till.stock.tubes[3].count == 0
-}
-
-test "a sale needs an idle till, and a price that can be paid" {
-  var till = till_with([])
-  expect till.begin_sale(1, each(-5, 0, 10_000_000_005)) fails :bad_price
-  expect till.begin_sale(1, 1299) fails :price_needs_rounding
-  till.begin_sale(1, 1295)
-  expect till.begin_sale(2, 100) fails :wrong_stage
+fn Till.charge(edit self, amount: Int, outcome: ChargeOutcome = :approved) -> Ticket {
+  ticket = @start_charge(amount).ticket
+  @report_charge(ticket, outcome)
+  ticket
 }
 
 fn Till.ordered(edit self) -> Order {
@@ -114,16 +87,94 @@ fn Till.pay_out(edit self, outcomes: [PayoutOutcome] = []) -> List<Int> {
   values
 }
 
-// Sale number 1 has been paid with 10 TL, and is due 1.50 TL.
-fn owing_change(counts: [Int] = [10, 10, 10, 10]) -> Till {
-  var till = selling(850, counts)
+// Returns a receipt's figures, with the cards' share of each in brackets unless it's 0.
+fn Till.figures(self, sale: Int = 1) -> Text {
+  receipt = @receipt(sale) else panic("there's no such sale")
+  [
+    "taken {with_share(receipt.taken, receipt.cards.taken)}",
+    "sold {receipt.sold}",
+    "returned {with_share(receipt.returned, receipt.cards.returned)}",
+    "owed {with_share(receipt.owed, receipt.cards.owed)}",
+    "in doubt {with_share(receipt.in_doubt, receipt.cards.in_doubt)}",
+  ].join(", ")
+}
+
+fn with_share(whole: Int, share: Int) -> Text {
+  if share == 0 { "{whole}" } else { "{whole} ({share})" }
+}
+
+test "a sale is made once its price is reached" {
+  var till = small_till_selling(550, [0, 0, 1])
+  till.insert(note(500))
+  expect till.figures() == "taken 500, sold 0, returned 0, owed 500, in doubt 0"
+  till.insert(coin(100))
+  expect till.figures() == "taken 600, sold 550, returned 0, owed 50, in doubt 0"
+  expect till.offer(:coin, 100) == :give_back(:not_collecting)
+}
+
+test "a piece is given back if its change can't be made" {
+  var till = small_till_selling(70, [2, 9, 9, 9])
+  expect till.offer(:coin, 100) == :give_back(:no_change)
+  expect till.acceptable_pieces() == [coin(10), coin(25), coin(50)]
+}
+
+test "a piece that goes to a cashbox is given back if it couldn't be refunded" {
+  var poor = small_till_selling(5000, [0, 0, 0, 4, 1, 1])
+  var rich = small_till_selling(5000, [0, 0, 0, 5, 1, 1])
+  expect poor.offer(:note, 2000) == :give_back(:no_refund)
+  expect rich.accepted(note(2000)).place == :cashbox(:note)
+}
+
+test "an empty till takes pieces that it can hand back, and the exact money" {
+  var till = small_till_selling(3000, [])
   till.insert(note(1000))
-  till
+  till.insert(note(2000))
+  expect till.figures() == "taken 3000, sold 3000, returned 0, owed 0, in doubt 0"
+}
+
+test "a customer's own coins can be their change" {
+  var till = small_till_selling(100, [])
+  till.insert(coin(25))
+  till.insert(coin(100))
+  expect till.figures() == "taken 125, sold 100, returned 0, owed 25, in doubt 0"
+}
+
+test "a piece that the till doesn't take, or has no room for, is given back" {
+  var till = small_till([20], box_capacity: 0)
+  till.begin_sale(1, 10)
+  expect till.offer(:coin, each(-10, 0, 5, 1000, Int.max_value())) == :give_back(:unknown_piece)
+  expect till.offer(:coin, 10) == :give_back(:no_room)
+}
+
+test "one piece is stored at a time, and counted once" {
+  var till = small_till_selling(300, [])
+  order = till.accepted(coin(100))
+  expect till.offer(:coin, 100) == :give_back(:busy)
+  expect till.report_intake(order.ticket + 1, :stored) fails :wrong_ticket
+  till.report_intake(order.ticket, :stored)
+  expect till.report_intake(order.ticket, :stored) fails :wrong_ticket
+  expect till.figures() == "taken 100, sold 0, returned 0, owed 100, in doubt 0"
+}
+
+test "a piece that the mechanism hands back isn't counted" {
+  var till = small_till_selling(100, [])
+  till.insert(coin(100), :given_back)
+  expect till.figures() == "taken 0, sold 0, returned 0, owed 0, in doubt 0"
+  expect till.stock.tubes[3].count == 0
+}
+
+test "a sale needs an idle till, and a price that can be paid" {
+  var till = small_till([])
+  expect till.begin_sale(1, each(-5, 0, 10_000_000_005)) fails :bad_price
+  expect till.begin_sale(1, 1299) fails :price_needs_rounding
+  till.begin_sale(1, 1295)
+  expect till.begin_sale(2, 100) fails :wrong_stage
 }
 
 test "change is paid, and money paid in is the next customer's change" {
   var till = owing_change()
-  expect till.pay_out() == [100, 50] and till.figures() == (1000, 850, 150, 0)
+  expect till.pay_out() == [100, 50]
+  expect till.figures() == "taken 1000, sold 850, returned 150, owed 0, in doubt 0"
   expect till.begin_sale(1, 1000) fails :sale_number_in_use
 
   till.begin_sale(2, 1000)
@@ -157,14 +208,14 @@ test "scarce coins are kept in hoppers with large reserves too" {
 test "the rest of the change is planned around an empty or stuck tube" {
   var till = owing_change()
   expect till.pay_out([:dispensed, each(:empty, :stuck)]) == [100, 50, 25, 25]
-  expect till.figures() == (1000, 850, 150, 0)
+  expect till.figures() == "taken 1000, sold 850, returned 150, owed 0, in doubt 0"
 }
 
 test "what can't be paid after a jam is stated as owed, and isn't forgotten" {
   var till = owing_change([0, 1, 1, 1])
   expect till.pay_out([:stuck]) == [100, 50, 25]
   till.begin_sale(2, 100)
-  expect till.figures() == (1000, 850, 75, 75)
+  expect till.figures() == "taken 1000, sold 850, returned 75, owed 75, in doubt 0"
 }
 
 test "a piece with an unknown outcome isn't paid again, but the rest of the change is paid" {
@@ -184,22 +235,24 @@ test "an order is given once, and answered once" {
 }
 
 test "a canceled sale is refunded, in other pieces if it has to be" {
-  var till = selling(5000, [0, 0, 0, 0, 10, 10])
+  var till = small_till_selling(5000, [0, 0, 0, 0, 10, 10])
   till.insert(note(2000))
   till.cancel()
-  expect till.pay_out() == [1000, 1000] and till.figures() == (2000, 0, 2000, 0)
+  expect till.pay_out() == [1000, 1000]
+  expect till.figures() == "taken 2000, sold 0, returned 2000, owed 0, in doubt 0"
 }
 
 test "a cancel waits for the piece that's being stored" {
-  var till = selling(200, [])
+  var till = small_till_selling(200, [])
   order = till.accepted(coin(100))
   till.cancel()
   till.report_intake(order.ticket, :stored)
-  expect till.pay_out() == [100] and till.figures() == (100, 0, 100, 0)
+  expect till.pay_out() == [100]
+  expect till.figures() == "taken 100, sold 0, returned 100, owed 0, in doubt 0"
 }
 
 test "a cancel that came during storing holds, whatever becomes of the piece" {
-  var till = selling(300, [0, 0, 0, 5])
+  var till = small_till_selling(300, [0, 0, 0, 5])
   till.insert(coin(50))
   order = till.accepted(coin(100))
   for _ in 0..each(1, 2) { till.cancel() }
@@ -211,31 +264,33 @@ test "a cancel that came during storing holds, whatever becomes of the piece" {
 }
 
 test "a cancel is too late if the last piece has been accepted" {
-  var till = selling(20_000, [])
+  var till = small_till_selling(20_000, [])
   order = till.accepted(note(20_000))
   till.cancel()
   till.report_intake(order.ticket, :stored)
   expect till.cancel() fails :wrong_stage
-  expect till.pay_out().is_empty() and till.figures() == (20_000, 20_000, 0, 0)
+  expect till.pay_out().is_empty()
+  expect till.figures() == "taken 20000, sold 20000, returned 0, owed 0, in doubt 0"
 }
 
 test "a diverted piece counts toward the sale, but not as change" {
-  var till = selling(300, [0, 0, 0, 2])
+  var till = small_till_selling(300, [0, 0, 0, 2])
   till.insert(coin(100), :diverted)
   expect till.stock.coin_box.value == 100 and till.stock.tubes[3].count == 2
   expect till.accepted(coin(100)).place == :cashbox(:coin)
 }
 
 test "a refund that relied on a diverted piece is stated as owed" {
-  var till = selling(5000, [])
+  var till = small_till_selling(5000, [])
   till.insert(note(1000), :diverted)
   expect till.offer(:coin, 100) == :give_back(:no_refund)
   till.cancel()
-  expect till.pay_out().is_empty() and till.figures() == (1000, 0, 0, 1000)
+  expect till.pay_out().is_empty()
+  expect till.figures() == "taken 1000, sold 0, returned 0, owed 1000, in doubt 0"
 }
 
 test "a piece that jams on its way in is in doubt, and the earlier ones are refunded" {
-  var till = selling(1100, [])
+  var till = small_till_selling(1100, [])
   till.insert(coin(100))
   till.insert(note(1000), :unknown)
   expect till.pay_out() == [100]
@@ -245,7 +300,7 @@ test "a piece that jams on its way in is in doubt, and the earlier ones are refu
 }
 
 test "a cashbox that jams takes no more" {
-  var till = selling(2000, [])
+  var till = small_till_selling(2000, [])
   till.insert(note(2000), :unknown)
   expect till.pay_out().is_empty()
   till.begin_sale(2, 2000)
@@ -253,7 +308,7 @@ test "a cashbox that jams takes no more" {
 }
 
 test "a tube that reports a fault isn't counted on for change" {
-  var till = selling(50, [0, 0, 5])
+  var till = small_till_selling(50, [0, 0, 5])
   expect till.report_fault(:tube(each(-1, 6)), :stuck) fails :no_such_tube
   till.report_fault(:tube(2), :stuck)
   expect till.offer(:coin, 100) == :give_back(:no_change)
@@ -334,7 +389,7 @@ test "a failed tube stays out of service through other work, until it's counted"
 }
 
 test "a diverting tube takes pieces again once it's counted" {
-  var till = selling(300, [10, 10, 10, 10, 10, 10])
+  var till = small_till_selling(300, [10, 10, 10, 10, 10, 10])
   till.insert(coin(100), :diverted)
   expect till.requests() is [:inspect(Inspection { tube: 3, fault: none, .. })]
   expect till.count_tube(3, 10) == 0
@@ -342,7 +397,7 @@ test "a diverting tube takes pieces again once it's counted" {
 }
 
 test "a cashbox is asked for when it's nearly full, or jammed" {
-  var till = till_with([20, 10, 10, 10, 10, 10], box_capacity: 10)
+  var till = small_till([20, 10, 10, 10, 10, 10], box_capacity: 10)
   till.begin_sale(1, 1000)
   for _ in 0..8 { till.insert(coin(10)) }
   expect till.requests().is_empty()
@@ -354,7 +409,7 @@ test "a cashbox is asked for when it's nearly full, or jammed" {
 }
 
 test "a cashbox's value is what has gone into it since it was last emptied" {
-  var till = selling(4600, [0, 0, 0, 10, 10, 10])
+  var till = small_till_selling(4600, [0, 0, 0, 10, 10, 10])
   till.insert(coin(500))
   till.insert(note(2000), each(:stored, :diverted))
   expect till.empty_cashbox(:note) == 2000
@@ -365,7 +420,7 @@ test "a cashbox's value is what has gone into it since it was last emptied" {
 }
 
 test "a count that a tube can't hold is refused" {
-  var till = till_with([15])
+  var till = small_till([15])
   expect till.refill(0, each(-1, 6, Int.max_value())) fails :bad_count
   expect till.count_tube(0, each(-1, 21)) fails :bad_count
   expect till.refill(6, 1) fails :no_such_tube
@@ -373,21 +428,11 @@ test "a count that a tube can't hold is refused" {
 }
 
 test "staff can't change the stock under a moving piece" {
-  var till = if each(true, false) { owing_change() } else { selling(100, []) }
+  var till = if each(true, false) { owing_change() } else { small_till_selling(100, []) }
   if till.offer(:coin, 100) is :give_back(_) { _ = till.ordered() }
   expect till.refill(3, 1) fails :wrong_stage
   expect till.count_tube(3, 0) fails :wrong_stage
   expect till.empty_cashbox(:coin) fails :wrong_stage
-}
-
-// Sale number 1 is owed 1 TL that's in doubt, and 50 kuruş that the till couldn't pay.
-fn with_debt() -> (Till, Ticket) {
-  var till = selling(850, [0, 0, 1, 1])
-  till.insert(note(1000))
-  order = till.ordered()
-  till.report_payout(order.ticket, :unknown)
-  expect till.pay_out([:stuck]) == [50]
-  (till, order.ticket)
 }
 
 test "the till pays a debt after a refill, but not the part in doubt" {
@@ -414,7 +459,7 @@ test "staff pay a debt once, and not the part in doubt" {
 
   till.resolve_doubt(1, ticket, customer_has_it: true)
   expect till.resolve_doubt(1, ticket, customer_has_it: false) fails :wrong_ticket
-  expect till.figures() == (1000, 850, 150, 0)
+  expect till.figures() == "taken 1000, sold 850, returned 150, owed 0, in doubt 0"
 }
 
 test "a late answer that nothing came out lets the same payout make it up" {
@@ -435,7 +480,7 @@ test "a sale that's under way isn't a debt, and its moving piece isn't a doubt" 
 }
 
 test "the status follows a sale" {
-  var till = selling(150, [0, 0, 1])
+  var till = small_till_selling(150, [0, 0, 1])
   till.insert(coin(100))
   expect till.status() == Status { stage: :collecting, sale: 1, still_due: 50 }
   intake = till.accepted(coin(100))
@@ -478,11 +523,11 @@ test "a payout that a power cut interrupted isn't repeated" {
 }
 
 test "a piece that was being stored at a power cut is in doubt" {
-  var till = selling(100, [])
+  var till = small_till_selling(100, [])
   order = till.accepted(coin(100))
   var restored = Till.restore(till.snapshot())
   expect restored.pay_out().is_empty() and restored.doubts(1) == [order]
-  expect restored.figures() == (100, 0, 0, 100)
+  expect restored.figures() == "taken 100, sold 0, returned 0, owed 100, in doubt 100"
 }
 
 test "a snapshot that's damaged or cut short is refused" {
@@ -520,7 +565,8 @@ test "a snapshot from the first version is restored" {
   var till = Till.restore(snapshot)
   expect till.has_setup(small_setup())
   expect till.status() == Status { stage: :paying, sale: 2, still_due: 0 }
-  expect till.figures(1) == (1000, 850, 0, 150) and till.figures(2) == (2010, 0, 0, 2010)
+  expect till.figures(1) == "taken 1000, sold 850, returned 0, owed 150, in doubt 100"
+  expect till.figures(2) == "taken 2010, sold 0, returned 0, owed 2010, in doubt 1000"
   expect till.doubts(1) == [Order { ticket: 2, piece: coin(100), place: :tube(3) }]
   expect till.doubts(2) == [Order { ticket: 6, piece: note(1000), place: :tube(5) }]
   expect till.stock.tubes.map(tube => tube.count) == [7, 0, 1, 0, 0, 2]
@@ -586,21 +632,10 @@ test "a sale that the till doesn't know has nothing in doubt" {
 }
 
 test "staff can't pay out a customer's credit while a piece is being stored" {
-  var till = selling(300, [])
+  var till = small_till_selling(300, [])
   till.insert(coin(100))
   _ = till.accepted(coin(100))
   expect till.pay_by_hand(1) fails :wrong_stage
-}
-
-// The sample checkout's till has thirty 1 TL coins, and fails on the first of sale number 1's
-// three.
-fn owing_three_lira(outcome: PayoutOutcome = :stuck) -> Till {
-  var till = Till.new(sample_setup())
-  _ = till.count_tube(4, 30)
-  till.begin_sale(1, 700)
-  till.insert(note(1000))
-  expect till.pay_out([outcome]) == [100]
-  till
 }
 
 // Returns each debt's sale, what it's owed, and how much of that is in doubt.
@@ -626,13 +661,15 @@ test "a debt is paid by hand once staff say so, even one from before they had to
   saved = codec.from_hex(one_step_snapshot.join("")) else panic("it's hex")
   var till = if each(false, true) { Till.restore(saved) } else { owing_three_lira() }
   expect till.has_setup(sample_setup())
-  expect till.figures() == (1000, 700, 0, 300) and till.listed() == [(1, 300, 0)]
+  expect till.figures() == "taken 1000, sold 700, returned 0, owed 300, in doubt 0"
+  expect till.listed() == [(1, 300, 0)]
   payment = till.pay_by_hand(1)
   expect payment.amount == 300 and till.listed() == [(1, 300, 300)]
 
   till.report_hand_payment(1, payment.ticket, was_handed_over: true)
   expect till.report_hand_payment(1, payment.ticket, each(false, true)) fails :wrong_ticket
-  expect till.figures() == (1000, 700, 300, 0) and till.listed().is_empty()
+  expect till.figures() == "taken 1000, sold 700, returned 300, owed 0, in doubt 0"
+  expect till.listed().is_empty()
 }
 
 test "a payment by hand that a power cut interrupted is still owed" {
@@ -647,7 +684,8 @@ test "a payment by hand that a power cut interrupted is still owed" {
   expect till.listed() == [(1, 300, 0)] and till.hand_payments(1).is_empty()
   _ = till.count_tube(4, 30)
   till.resume_payout(1)
-  expect till.pay_out() == [100, 100, 100] and till.figures() == (1000, 700, 300, 0)
+  expect till.pay_out() == [100, 100, 100]
+  expect till.figures() == "taken 1000, sold 700, returned 300, owed 0, in doubt 0"
 }
 
 test "what becomes payable during a payment by hand is paid under another ticket" {
@@ -663,7 +701,8 @@ test "what becomes payable during a payment by hand is paid under another ticket
 
   till.report_hand_payment(1, first.ticket, was_handed_over: true)
   till.report_hand_payment(1, second.ticket, was_handed_over: false)
-  expect till.figures() == (1000, 700, 200, 100) and till.listed() == [(1, 100, 0)]
+  expect till.figures() == "taken 1000, sold 700, returned 200, owed 100, in doubt 0"
+  expect till.listed() == [(1, 100, 0)]
 }
 
 test "or the till pays it, and the payment by hand too if that comes to nothing" {
@@ -680,7 +719,7 @@ test "or the till pays it, and the payment by hand too if that comes to nothing"
   till.report_hand_payment(1, payment.ticket, was_handed_over)
   till.report_payout(order.ticket, :dispensed)
   expect till.pay_out().sum() == if was_handed_over { 0 } else { 200 }
-  expect till.figures() == (1000, 700, 300, 0)
+  expect till.figures() == "taken 1000, sold 700, returned 300, owed 0, in doubt 0"
 }
 
 test "a payment by hand holds up no other customer, and no mechanism answers for it" {
@@ -688,14 +727,16 @@ test "a payment by hand holds up no other customer, and no mechanism answers for
   ticket = till.pay_by_hand(1).ticket
   till.begin_sale(2, 1000)
   till.insert(note(1000))
-  expect till.pay_out().is_empty() and till.figures(2) == (1000, 1000, 0, 0)
+  expect till.pay_out().is_empty()
+  expect till.figures(2) == "taken 1000, sold 1000, returned 0, owed 0, in doubt 0"
 
   expect till.report_payout(ticket, :dispensed) fails :wrong_ticket
   expect till.resolve_doubt(1, ticket, customer_has_it: true) fails :wrong_ticket
   expect till.report_hand_payment(each(2, 3), ticket, true) fails :wrong_ticket
   expect till.listed() == [(1, 300, 300)]
   till.report_hand_payment(1, ticket, was_handed_over: true)
-  expect till.figures() == (1000, 700, 300, 0) and till.listed().is_empty()
+  expect till.figures() == "taken 1000, sold 700, returned 300, owed 0, in doubt 0"
+  expect till.listed().is_empty()
 }
 
 test "staff can start to pay by hand while another customer's note is being stored" {
@@ -709,7 +750,7 @@ test "staff can start to pay by hand while another customer's note is being stor
     expect till.doubts(2) == [order]
   } else {
     till.report_intake(order.ticket, :stored)
-    expect till.figures(2) == (1000, 1000, 0, 0)
+    expect till.figures(2) == "taken 1000, sold 1000, returned 0, owed 0, in doubt 0"
   }
 
   expect till.hand_payments(1) == [payment]

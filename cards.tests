@@ -1,64 +1,6 @@
-// Splits sales between cash and cards, and changes their prices, on the sample checkout's till.
-// It uses only the exports.
-
 import codec
-import ../account { CardShare, Charge, OwedCharge }
-import ../changekeeper { ChargeOutcome, IntakeOutcome, PayoutOutcome, Status, Till }
-import ../lira { note, sample_setup }
-import ../stock { Ticket }
-
-// Begins sale number 1, on a till with thirty 1 TL coins and nothing else.
-fn selling(price: Int) -> Till {
-  var till = Till.new(sample_setup())
-  _ = till.count_tube(4, 30)
-  till.begin_sale(1, price)
-  till
-}
-
-fn Till.insert_note(edit self, value: Int, outcome: IntakeOutcome = :stored) {
-  :accept(order) = @offer(:note, value) else panic("the note was given back")
-  @report_intake(order.ticket, outcome)
-}
-
-fn Till.charge(edit self, amount: Int, outcome: ChargeOutcome = :approved) -> Ticket {
-  ticket = @start_charge(amount).ticket
-  @report_charge(ticket, outcome)
-  ticket
-}
-
-// Pays out to the end, and returns how many pieces were ordered.
-fn Till.pay_out(edit self, outcome: PayoutOutcome = :dispensed) -> Int {
-  var count = 0
-  while @next_payout() is :dispense(order) {
-    @report_payout(order.ticket, outcome)
-    count += 1
-  }
-
-  count
-}
-
-fn with_share(whole: Int, share: Int) -> Text {
-  if share == 0 { "{whole}" } else { "{whole} ({share})" }
-}
-
-// Returns a receipt's figures, with the cards' share of each in brackets unless it's 0.
-fn Till.figures(self, sale: Int = 1) -> Text {
-  receipt = @receipt(sale) else panic("there's no such sale")
-  [
-    "taken {with_share(receipt.taken, receipt.cards.taken)}",
-    "sold {receipt.sold}",
-    "returned {with_share(receipt.returned, receipt.cards.returned)}",
-    "owed {with_share(receipt.owed, receipt.cards.owed)}",
-    "in doubt {with_share(receipt.in_doubt, receipt.cards.in_doubt)}",
-  ].join(", ")
-}
-
-// Sale number 1 is for 25 TL, and a 10 TL note is stored.
-fn part_paid() -> Till {
-  var till = selling(2500)
-  till.insert_note(1000)
-  till
-}
+import ./account { CardShare }
+import ./lira { note, sample_setup }
 
 // The last version without cards saved this, at the end of `part_paid`. Never write it afresh.
 const cash_only_snapshot: List<Text> = [
@@ -86,38 +28,38 @@ test "a card finishes a sale that cash can't, even one from before there were ca
 
   till.report_charge(charge.ticket, :approved)
   expect till.figures() == "taken 2500 (1500), sold 2500, returned 0, owed 0, in doubt 0"
-  expect till.pay_out() == 0
+  expect till.pay_out().is_empty()
   expect till.report_charge(charge.ticket, each(ChargeOutcome.all)) fails :wrong_ticket
   expect till.start_refund(1, charge.ticket) fails :not_refundable
 }
 
 test "card money counts toward the price, and change is paid in cash" {
-  var till = selling(15_000)
+  var till = sample_till_selling(15_000)
   expect till.offer(:note, 10_000) == :give_back(:no_refund)
   expect till.start_charge(each(0, 15_005, -5, Int.min_value(), Int.max_value())) fails :bad_amount
   expect till.start_charge(5002) fails :rest_needs_rounding
   _ = till.charge(5200)
   expect till.status() == Status { stage: :collecting, sale: 1, still_due: 9800 }
-  till.insert_note(10_000)
-  expect till.pay_out() == 2
+  till.insert(note(10_000))
+  expect till.pay_out().size == 2
   expect till.figures() == "taken 15200 (5200), sold 15000, returned 200, owed 0, in doubt 0"
 }
 
 test "a piece is accepted if the tubes could refund all of the cash, whatever is on cards" {
-  var till = selling(20_000)
+  var till = sample_till_selling(20_000)
   _ = till.charge(5000)
-  for _ in 0..3 { till.insert_note(1000) }
+  for _ in 0..3 { till.insert(note(1000)) }
   expect till.offer(:note, 1000) == :give_back(:no_refund)
   till.cancel()
-  expect till.pay_out() == 30
+  expect till.pay_out().size == 30
   expect till.figures() == "taken 8000 (5000), sold 0, returned 3000, owed 5000 (5000), in doubt 0"
 }
 
 test "cards alone can pay, up to the highest price" {
-  var till = selling(10_000_000_000)
+  var till = sample_till_selling(10_000_000_000)
   if each(false, true) { _ = till.charge(5) }
   _ = till.charge(till.status().still_due)
-  expect till.pay_out() == 0 and till.receipt(1)?.sold == 10_000_000_000
+  expect till.pay_out().is_empty() and till.receipt(1)?.sold == 10_000_000_000
   expect till.receipt(1)?.cards == CardShare { taken: 10_000_000_000 }
 }
 
@@ -131,11 +73,11 @@ test "a cancel waits for the charge, and the sale stands if that completes it" {
 
   if each(false, true) {
     till.report_charge(second, :approved)
-    expect till.pay_out() == 0
+    expect till.pay_out().is_empty()
     expect till.figures() == "taken 2500 (1500), sold 2500, returned 0, owed 0, in doubt 0"
   } else {
     till.report_charge(second, :declined)
-    expect till.pay_out() == 10
+    expect till.pay_out().size == 10
     expect till.figures() == "taken 1000, sold 0, returned 1000, owed 0, in doubt 0"
   }
 }
@@ -146,7 +88,7 @@ test "a cancel holds if the charge doesn't complete the sale" {
   till.cancel()
   till.report_charge(ticket, :approved)
   expect till.start_charge(5) fails :wrong_stage
-  expect till.pay_out() == 10
+  expect till.pay_out().size == 10
   expect till.figures() == "taken 2495 (1495), sold 0, returned 1000, owed 1495 (1495), in doubt 0"
 }
 
@@ -171,14 +113,14 @@ test "a charge whose outcome is unknown cancels the sale, and holds up nobody" {
   }
 
   expect till.report_charge(ticket, :approved) fails :wrong_ticket
-  expect till.pay_out() == 10
+  expect till.pay_out().size == 10
   in_doubt = "taken 2500 (1500), sold 0, returned 1000, owed 1500 (1500), in doubt 1500 (1500)"
   expect till.figures() == in_doubt
   expect till.start_refund(1, ticket) fails :not_refundable
 
   till.begin_sale(2, 1000)
-  till.insert_note(1000)
-  expect till.pay_out() == 0
+  till.insert(note(1000))
+  expect till.pay_out().is_empty()
   expect till.figures(2) == "taken 1000, sold 1000, returned 0, owed 0, in doubt 0"
   expect till.figures() == in_doubt
   expect till.owed_charges(1) == [OwedCharge { ticket, amount: 1500, awaits: :finding }]
@@ -202,7 +144,7 @@ test "a charge whose outcome is unknown cancels the sale, and holds up nobody" {
 }
 
 test "a charge is owed back only once its sale can't be completed" {
-  var till = selling(2500)
+  var till = sample_till_selling(2500)
   ticket = till.charge(1000)
   expect till.owed_charges(1).is_empty()
   second = till.start_charge(1500).ticket
@@ -218,12 +160,12 @@ test "a charge is owed back only once its sale can't be completed" {
 }
 
 test "a refund is in doubt until it's answered, and can be started again if it fails" {
-  var till = selling(10_000)
+  var till = sample_till_selling(10_000)
   ticket = till.charge(5000)
   expect till.start_refund(1, ticket) fails :wrong_stage
-  till.insert_note(1000)
+  till.insert(note(1000))
   till.cancel()
-  expect till.pay_out() == 10
+  expect till.pay_out().size == 10
   owed = "taken 6000 (5000), sold 0, returned 1000, owed 5000 (5000), in doubt"
   expect till.figures() == "{owed} 0"
   expect till.pay_by_hand(1) fails :nothing_payable
@@ -248,12 +190,12 @@ test "a refund is in doubt until it's answered, and can be started again if it f
 }
 
 test "each charge is refunded by itself, and staff pay only the cash" {
-  var till = selling(5000)
+  var till = sample_till_selling(5000)
   first = till.charge(1000)
   second = till.charge(2000)
-  till.insert_note(1000)
+  till.insert(note(1000))
   till.cancel()
-  expect till.pay_out(:stuck) == 1
+  expect till.pay_out([:stuck]).size == 1
   owed = "taken 4000 (3000), sold 0, returned 0, owed 4000 (3000), in doubt"
   expect till.figures() == "{owed} 0"
 
@@ -275,9 +217,9 @@ test "each charge is refunded by itself, and staff pay only the cash" {
 }
 
 test "a jam cancels the sale, and its charge is refunded without waiting for the note" {
-  var till = selling(2500)
+  var till = sample_till_selling(2500)
   ticket = till.charge(1500)
-  till.insert_note(1000, :unknown)
+  till.insert(note(1000), :unknown)
   expect till.figures() == "taken 2500 (1500), sold 0, returned 0, owed 2500 (1500), in doubt 1000"
   till.report_refund(1, till.start_refund(1, ticket).ticket, was_refunded: true)
   expect till.figures()
@@ -285,9 +227,9 @@ test "a jam cancels the sale, and its charge is refunded without waiting for the
 }
 
 test "a charge isn't refunded while a cancel waits for the note that completes the sale" {
-  var till = selling(2500)
+  var till = sample_till_selling(2500)
   ticket = till.charge(1500)
-  :accept(order) = till.offer(:note, 1000) else panic("it's the exact money")
+  order = till.accepted(note(1000))
   till.cancel()
   expect till.start_refund(1, ticket) fails :wrong_stage
   till.report_intake(order.ticket, :stored)
@@ -308,40 +250,40 @@ test "a sale goes on collecting at a lower price" {
   var till = part_paid()
   till.change_price(1, 2000)
   expect till.status() == Status { stage: :collecting, sale: 1, still_due: 1000 }
-  till.insert_note(1000)
-  expect till.pay_out() == 0
+  till.insert(note(1000))
+  expect till.pay_out().is_empty()
   expect till.figures() == "taken 2000, sold 2000, returned 0, owed 0, in doubt 0"
 }
 
 test "a price that's been reached sells the sale at once, and for good" {
   var till = part_paid()
-  till.insert_note(1000)
+  till.insert(note(1000))
   (price, coins) = each((1700, 3), (2000, 0))
   till.change_price(1, price)
   expect till.change_price(1, each(2500, price)) fails :sale_not_open
   expect till.cancel() fails :wrong_stage
-  expect till.pay_out() == coins
+  expect till.pay_out().size == coins
   expect till.change_price(1, 2500) fails :sale_not_open
   expect till.figures() == "taken 2000, sold {price}, returned {100 * coins}, owed 0, in doubt 0"
 }
 
 test "pieces are accepted by the latest price" {
-  var till = selling(2500)
+  var till = sample_till_selling(2500)
   expect till.acceptable_pieces().has(note(5000))
   till.change_price(1, 6000)
   expect not till.acceptable_pieces().has(note(5000))
   expect till.offer(:note, 5000) == :give_back(:no_refund)
   till.change_price(1, 4000)
-  till.insert_note(5000)
-  expect till.pay_out() == 10
+  till.insert(note(5000))
+  expect till.pay_out().size == 10
   expect till.figures() == "taken 5000, sold 4000, returned 1000, owed 0, in doubt 0"
 }
 
 // Sale number 1 is for 50 TL, and has taken 20 TL by card and a 10 TL note.
 fn split_paid() -> Till {
-  var till = selling(5000)
+  var till = sample_till_selling(5000)
   _ = till.charge(2000)
-  till.insert_note(1000)
+  till.insert(note(1000))
   till
 }
 
@@ -351,7 +293,7 @@ test "charges are started by the latest price" {
   expect till.status().still_due == 1000
   expect till.start_charge(2000) fails :bad_amount
   _ = till.charge(1000)
-  expect till.pay_out() == 0
+  expect till.pay_out().is_empty()
   expect till.figures() == "taken 4000 (3000), sold 4000, returned 0, owed 0, in doubt 0"
 }
 
@@ -359,7 +301,7 @@ test "card money counts toward a new price, and the change is cash" {
   var till = split_paid()
   (price, coins) = each((2800, 2), (2000, 10))
   till.change_price(1, price)
-  expect till.owed_charges(1).is_empty() and till.pay_out() == coins
+  expect till.owed_charges(1).is_empty() and till.pay_out().size == coins
   expect till.figures()
     == "taken 3000 (2000), sold {price}, returned {100 * coins}, owed 0, in doubt 0"
 }
@@ -371,7 +313,7 @@ test "a price below the charges is refused, so that card money never comes out a
   expect till.snapshot() == before
 
   till.cancel()
-  expect till.pay_out() == 10
+  expect till.pay_out().size == 10
   expect till.owed_charges(1) == [OwedCharge { ticket: 1, amount: 2000, awaits: :refund }]
 }
 
@@ -383,7 +325,7 @@ test "a price is refused until its change can be paid" {
 
   till.refill(3, 1)
   till.change_price(1, 750)
-  expect till.pay_out() == 3
+  expect till.pay_out().size == 3
   expect till.figures() == "taken 1000, sold 750, returned 250, owed 0, in doubt 0"
 }
 
@@ -392,12 +334,12 @@ test "a failed tube rules out only the prices that need change" {
   till.report_fault(:tube(4), :stuck)
   expect till.change_price(1, 900) fails :no_change
   for price in [10_000_000_000, 1005, 1000] { till.change_price(1, price) }
-  expect till.pay_out() == 0
+  expect till.pay_out().is_empty()
   expect till.figures() == "taken 1000, sold 1000, returned 0, owed 0, in doubt 0"
 }
 
 test "a new price needs a first one's limits, its sale's number, and nothing under way" {
-  var till = selling(2500)
+  var till = sample_till_selling(2500)
   before = till.snapshot()
   for price in [0, -5, 10_000_000_005, Int.min_value(), Int.max_value()] {
     expect till.change_price(1, price) fails :bad_price
@@ -408,7 +350,7 @@ test "a new price needs a first one's limits, its sale's number, and nothing und
   till.change_price(1, 2500)
   expect till.snapshot() == before and till.status().still_due == 2500
 
-  :accept(order) = till.offer(:note, 1000) else panic("the note was given back")
+  order = till.accepted(note(1000))
   expect till.change_price(1, 2000) fails :wrong_stage
   till.report_intake(order.ticket, :stored)
   expect till.status().still_due == 1500
@@ -420,7 +362,7 @@ test "a new price needs a first one's limits, its sale's number, and nothing und
 
   till.cancel()
   expect till.change_price(1, each(2000, 1000)) fails :sale_not_open
-  expect till.pay_out() == 10
+  expect till.pay_out().size == 10
   expect till.figures() == "taken 1000, sold 0, returned 1000, owed 0, in doubt 0"
 }
 
@@ -455,6 +397,6 @@ test "a new price lasts through a restart, even for a sale from before prices co
   till = Till.restore(till.snapshot())
   expect till.status() == Status { stage: :collecting, sale: 1, still_due: 2000 }
   till.cancel()
-  expect till.pay_out() == 10
+  expect till.pay_out().size == 10
   expect till.figures() == "taken 1000, sold 0, returned 1000, owed 0, in doubt 0"
 }
