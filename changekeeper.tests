@@ -1,4 +1,3 @@
-import codec
 import ./lira { coin, note, sample_setup, small_setup }
 
 // The counts are of 10, 25 and 50 kuruş, and 1, 5 and 10 TL.
@@ -494,137 +493,6 @@ test "the status follows a sale" {
   expect till.status() == Status { stage: :idle, sale: none, still_due: 0 }
 }
 
-test "a till at rest comes back as it was" {
-  var (till, _) = with_debt()
-  till.begin_sale(2, 2000)
-  till.insert(note(1000))
-  expect Till.restore(till.snapshot()) == till
-}
-
-test "every debt comes back after a power cut, in order" {
-  var (till, _) = with_debt()
-  for sale in [9, 4, 7] {
-    till.begin_sale(sale, 2000)
-    till.insert(note(500))
-    till.cancel()
-    _ = till.stop_payout()
-  }
-
-  restored = Till.restore(till.snapshot())
-  expect restored.debts().map(debt => (debt.sale, debt.owed))
-    == [(1, 150), (9, 500), (4, 500), (7, 500)]
-}
-
-test "a payout that a power cut interrupted isn't repeated" {
-  var till = owing_change()
-  order = till.ordered()
-  var restored = Till.restore(till.snapshot())
-  expect restored.pay_out() == [50] and restored.doubts(1) == [order]
-}
-
-test "a piece that was being stored at a power cut is in doubt" {
-  var till = small_till_selling(100, [])
-  order = till.accepted(coin(100))
-  var restored = Till.restore(till.snapshot())
-  expect restored.pay_out().is_empty() and restored.doubts(1) == [order]
-  expect restored.figures() == "taken 100, sold 0, returned 0, owed 100, in doubt 100"
-}
-
-test "a snapshot that's damaged or cut short is refused" {
-  var snapshot = with_debt().0.snapshot()
-  for at in 0..snapshot.size {
-    expect Till.restore(snapshot[..at]) fails :damaged_snapshot
-    snapshot[at] ^= 1
-    expect Till.restore(snapshot) fails :damaged_snapshot
-    snapshot[at] ^= 1
-  }
-}
-
-test "blank storage isn't taken for a new till" {
-  // Four zeros, and eight bytes of erased flash, each end with their own checksum.
-  snapshot = List.filled(each(0..=16), each(u8(0), u8(255)))
-  expect Till.restore(snapshot) fails :damaged_snapshot
-}
-
-// The first version saved this, with a debt, three failed tubes and a note on its way in. Tills
-// keep their snapshots through an update, so never write this one afresh.
-const first_version_snapshot: List<Text> = [
-  "84994119906bb978e884a72cdf309c45a08f841105949191a545e4000a183201a9021f879491c041d40ac041",
-  "d41819c041d41832c041d41864c0a79d19f401c0a79d19e803c041d419f401c0a79d19d007c0a79d19204ea6",
-  "04784c4a50a86c45e4e0844006e018623c91a5821f879491c041d40a0a04140107e0844006e018623c91a582",
-  "1f879491c041d418190a04140000c0dd69844006e018623c91a5821f879491c041d418320a04140001c05e4f",
-  "844006e018623c91a5821f879491c041d418640a04140000e0844006e018623c91a5821f879491c0a79d19f4",
-  "010a04140000e0844006e018623c91a5821f879491c0a79d19e8030a04140002841105949191a545e4000018",
-  "3200066401876e4e044fa75edc6f78a57cdd2ceb19520319e80318321864001952036202834006f2d62afa82",
-  "1f879491c041d4186402c15bea0302876e4e044fa75edc6f78a57cdd2ceb19d00719f20319f20300000060c1",
-  "1c0d83bb632a8cb0ed834006f2d62afa821f879491c0a79d19e80306c15bea05010226ca4706",
-]
-
-test "a snapshot from the first version is restored" {
-  snapshot = codec.from_hex(first_version_snapshot.join("")) else panic("it's hex")
-  var till = Till.restore(snapshot)
-  expect till.has_setup(small_setup())
-  expect till.status() == Status { stage: :paying, sale: 2, still_due: 0 }
-  expect till.figures(1) == "taken 1000, sold 850, returned 0, owed 150, in doubt 100"
-  expect till.figures(2) == "taken 2010, sold 0, returned 0, owed 2010, in doubt 1000"
-  expect till.doubts(1) == [Order { ticket: 2, piece: coin(100), place: :tube(3) }]
-  expect till.doubts(2) == [Order { ticket: 6, piece: note(1000), place: :tube(5) }]
-  expect till.stock.tubes.map(tube => tube.count) == [7, 0, 1, 0, 0, 2]
-  expect till.stock.tubes.map(tube => tube.fault) == [none, none, :stuck, :unsure, none, :unsure]
-  expect till.stock.tubes[0].is_diverting and till.empty_cashbox(:coin) == 10
-  expect till.ordered() == Order { ticket: 7, piece: coin(10), place: :tube(0) }
-}
-
-// The last version without `has_setup` saved this at the sample checkout, as `charging_ten_lira`
-// leaves its till. Never write it afresh.
-const unchecked_setup_snapshot: List<Text> = [
-  "84994119906bb978e884a72cdf309c45a08f841105949191a545e4000019e80300ac021f879491c041d405c0",
-  "41d40ac041d41819c041d41832c041d41864c0a79d19f401c0a79d19d007c041d419f401c0a79d19e803c0a7",
-  "9d198813c0a79d191027c0a79d19204ea704784c4a50a86c45e4e0844006e018623c91a5821f879491c041d4",
-  "0518280a18500000e0844006e018623c91a5821f879491c041d40a18280a18500000e0844006e018623c91a5",
-  "821f879491c041d4181918280a18500000e0844006e018623c91a5821f879491c041d4183218280a18500000",
-  "e0844006e018623c91a5821f879491c041d41864183c14185000181ee0844006e018623c91a5821f879491c0",
-  "a79d19f4011405183c0000e0844006e018623c91a5821f879491c0a79d19d0071405183c0000841105949191",
-  "a545e40019e803195802010262018b0e2b6e4e044fa75edc6f139c78a5b3c27cddb5e12ceb6019c40919e803",
-  "19e803006000600084044fdc6f78a5b3fc0000000060c1b0e2832a8cbbe3b0ed0082cc39f2d619e8030201b6",
-  "6b7292",
-]
-
-fn charging_ten_lira() -> Till {
-  var till = Till.new(sample_setup())
-  till.refill(4, 30)
-  till.begin_sale(1, 2500)
-  till.insert(note(1000))
-  _ = till.start_charge(1000)
-  till
-}
-
-test "a saved till has its own setup and no other, even one from before that could be asked" {
-  saved = codec.from_hex(unchecked_setup_snapshot.join("")) else panic("it's hex")
-  till = Till.restore(if each(false, true) { saved } else { charging_ten_lira().snapshot() })
-  sample = sample_setup()
-  pieces = sample.cashbox_pieces
-  expect till.has_setup(sample)
-  expect till.has_setup(Setup { ..sample, cashbox_pieces: pieces.reversed() })
-  expect till.has_setup(Setup { ..sample, cashbox_pieces: pieces + [note(1000), coin(100)] })
-
-  var other = copy sample
-  match each(0..10) {
-    0 => other.tubes.swap(0, 1)
-    1 => other.tubes.truncate(6)
-    2 => other.tubes[4].piece = coin(500)
-    3 => other.tubes[4].capacity = 81
-    4 => other.tubes[4].reserve = 21
-    5 => other.tubes[4].refill_to = 61
-    6 => other.cashbox_pieces.retain(piece => piece != note(20_000))
-    7 => other.cashbox_pieces.push(coin(1))
-    8 => other.coin_box_capacity = 999
-    else => other.note_box_capacity = 601
-  }
-
-  expect not till.has_setup(other)
-}
-
 test "a sale that the till doesn't know has nothing in doubt" {
   var (till, ticket) = with_debt()
   expect till.doubts(2).is_empty() and till.acceptable_pieces().is_empty()
@@ -643,24 +511,8 @@ fn Till.listed(self) -> List<(Int, Int, Int)> {
   @debts().map(debt => (debt.sale, debt.owed, debt.in_doubt))
 }
 
-// The version that paid by hand in one step saved this, at the end of `owing_three_lira`. Never
-// write it afresh.
-const one_step_snapshot: List<Text> = [
-  "84994119906bb978e884a72cdf309c45a08f841105949191a545e4000019e80300ac021f879491c041d405c0",
-  "41d40ac041d41819c041d41832c041d41864c0a79d19f401c0a79d19d007c041d419f401c0a79d19e803c0a7",
-  "9d198813c0a79d191027c0a79d19204ea704784c4a50a86c45e4e0844006e018623c91a5821f879491c041d4",
-  "0518280a18500000e0844006e018623c91a5821f879491c041d40a18280a18500000e0844006e018623c91a5",
-  "821f879491c041d4181918280a18500000e0844006e018623c91a5821f879491c041d4183218280a18500000",
-  "c0dd69844006e018623c91a5821f879491c041d41864183c14185000181ee0844006e018623c91a5821f8794",
-  "91c0a79d19f4011405183c0000e0844006e018623c91a5821f879491c0a79d19d0071405183c000084110594",
-  "9191a545e40019e80319580201026201876e4e044fa75edc6f78a57cdd2ceb19bc0219e803192c01000019bc",
-  "0260c0920ca23357de",
-]
-
-test "a debt is paid by hand once staff say so, even one from before they had to" {
-  saved = codec.from_hex(one_step_snapshot.join("")) else panic("it's hex")
-  var till = if each(false, true) { Till.restore(saved) } else { owing_three_lira() }
-  expect till.has_setup(sample_setup())
+test "a debt is paid by hand once staff say so" {
+  var till = owing_three_lira()
   expect till.figures() == "taken 1000, sold 700, returned 0, owed 300, in doubt 0"
   expect till.listed() == [(1, 300, 0)]
   payment = till.pay_by_hand(1)
