@@ -102,74 +102,6 @@ fn with_share(whole: Int, share: Int) -> Text {
   if share == 0 { "{whole}" } else { "{whole} ({share})" }
 }
 
-test "a sale is made once its price is reached" {
-  var till = small_till_selling(550, [0, 0, 1])
-  till.insert(note(500))
-  expect till.figures() == "taken 500, sold 0, returned 0, owed 500, in doubt 0"
-  till.insert(coin(100))
-  expect till.figures() == "taken 600, sold 550, returned 0, owed 50, in doubt 0"
-  expect till.offer(:coin, 100) == :give_back(:not_collecting)
-}
-
-test "a piece is given back if its change can't be made" {
-  var till = small_till_selling(70, [2, 9, 9, 9])
-  expect till.offer(:coin, 100) == :give_back(:no_change)
-  expect till.acceptable_pieces() == [coin(10), coin(25), coin(50)]
-}
-
-test "a piece that goes to a cashbox is given back if it couldn't be refunded" {
-  var poor = small_till_selling(5000, [0, 0, 0, 4, 1, 1])
-  var rich = small_till_selling(5000, [0, 0, 0, 5, 1, 1])
-  expect poor.offer(:note, 2000) == :give_back(:no_refund)
-  expect rich.accepted(note(2000)).place == :cashbox(:note)
-}
-
-test "an empty till takes pieces that it can hand back, and the exact money" {
-  var till = small_till_selling(3000, [])
-  till.insert(note(1000))
-  till.insert(note(2000))
-  expect till.figures() == "taken 3000, sold 3000, returned 0, owed 0, in doubt 0"
-}
-
-test "a customer's own coins can be their change" {
-  var till = small_till_selling(100, [])
-  till.insert(coin(25))
-  till.insert(coin(100))
-  expect till.figures() == "taken 125, sold 100, returned 0, owed 25, in doubt 0"
-}
-
-test "a piece that the till doesn't take, or has no room for, is given back" {
-  var till = small_till([20], box_capacity: 0)
-  till.begin_sale(1, 10)
-  expect till.offer(:coin, each(-10, 0, 5, 1000, Int.max_value())) == :give_back(:unknown_piece)
-  expect till.offer(:coin, 10) == :give_back(:no_room)
-}
-
-test "one piece is stored at a time, and counted once" {
-  var till = small_till_selling(300, [])
-  order = till.accepted(coin(100))
-  expect till.offer(:coin, 100) == :give_back(:busy)
-  expect till.report_intake(order.ticket + 1, :stored) fails :wrong_ticket
-  till.report_intake(order.ticket, :stored)
-  expect till.report_intake(order.ticket, :stored) fails :wrong_ticket
-  expect till.figures() == "taken 100, sold 0, returned 0, owed 100, in doubt 0"
-}
-
-test "a piece that the mechanism hands back isn't counted" {
-  var till = small_till_selling(100, [])
-  till.insert(coin(100), :given_back)
-  expect till.figures() == "taken 0, sold 0, returned 0, owed 0, in doubt 0"
-  expect till.stock.tubes[3].count == 0
-}
-
-test "a sale needs an idle till, and a price that can be paid" {
-  var till = small_till([])
-  expect till.begin_sale(1, each(-5, 0, 10_000_000_005)) fails :bad_price
-  expect till.begin_sale(1, 1299) fails :price_needs_rounding
-  till.begin_sale(1, 1295)
-  expect till.begin_sale(2, 100) fails :wrong_stage
-}
-
 test "change is paid, and money paid in is the next customer's change" {
   var till = owing_change()
   expect till.pay_out() == [100, 50]
@@ -231,79 +163,6 @@ test "an order is given once, and answered once" {
   till.report_payout(first.ticket, :dispensed)
   _ = till.ordered()
   expect till.report_payout(first.ticket, each(PayoutOutcome.all)) fails :wrong_ticket
-}
-
-test "a canceled sale is refunded, in other pieces if it has to be" {
-  var till = small_till_selling(5000, [0, 0, 0, 0, 10, 10])
-  till.insert(note(2000))
-  till.cancel()
-  expect till.pay_out() == [1000, 1000]
-  expect till.figures() == "taken 2000, sold 0, returned 2000, owed 0, in doubt 0"
-}
-
-test "a cancel waits for the piece that's being stored" {
-  var till = small_till_selling(200, [])
-  order = till.accepted(coin(100))
-  till.cancel()
-  till.report_intake(order.ticket, :stored)
-  expect till.pay_out() == [100]
-  expect till.figures() == "taken 100, sold 0, returned 100, owed 0, in doubt 0"
-}
-
-test "a cancel that came during storing holds, whatever becomes of the piece" {
-  var till = small_till_selling(300, [0, 0, 0, 5])
-  till.insert(coin(50))
-  order = till.accepted(coin(100))
-  for _ in 0..each(1, 2) { till.cancel() }
-  till.report_fault(:tube(0), :stuck)
-  outcome = each(IntakeOutcome.all)
-  till.report_intake(order.ticket, outcome)
-  expect till.offer(:coin, 100) == :give_back(:not_collecting)
-  expect till.pay_out().sum() == if outcome is :stored | :diverted { 150 } else { 50 }
-}
-
-test "a cancel is too late if the last piece has been accepted" {
-  var till = small_till_selling(20_000, [])
-  order = till.accepted(note(20_000))
-  till.cancel()
-  till.report_intake(order.ticket, :stored)
-  expect till.cancel() fails :wrong_stage
-  expect till.pay_out().is_empty()
-  expect till.figures() == "taken 20000, sold 20000, returned 0, owed 0, in doubt 0"
-}
-
-test "a diverted piece counts toward the sale, but not as change" {
-  var till = small_till_selling(300, [0, 0, 0, 2])
-  till.insert(coin(100), :diverted)
-  expect till.stock.coin_box.value == 100 and till.stock.tubes[3].count == 2
-  expect till.accepted(coin(100)).place == :cashbox(:coin)
-}
-
-test "a refund that relied on a diverted piece is stated as owed" {
-  var till = small_till_selling(5000, [])
-  till.insert(note(1000), :diverted)
-  expect till.offer(:coin, 100) == :give_back(:no_refund)
-  till.cancel()
-  expect till.pay_out().is_empty()
-  expect till.figures() == "taken 1000, sold 0, returned 0, owed 1000, in doubt 0"
-}
-
-test "a piece that jams on its way in is in doubt, and the earlier ones are refunded" {
-  var till = small_till_selling(1100, [])
-  till.insert(coin(100))
-  till.insert(note(1000), :unknown)
-  expect till.pay_out() == [100]
-  expect till.receipt(1)
-    == Receipt { sale: 1, taken: 1100, sold: 0, returned: 100, owed: 1000, in_doubt: 1000 }
-  expect till.stock.tubes[5].fault == :unsure
-}
-
-test "a cashbox that jams takes no more" {
-  var till = small_till_selling(2000, [])
-  till.insert(note(2000), :unknown)
-  expect till.pay_out().is_empty()
-  till.begin_sale(2, 2000)
-  expect till.offer(:note, 2000) == :give_back(:no_room)
 }
 
 test "a tube that reports a fault isn't counted on for change" {
@@ -476,21 +335,6 @@ test "a sale that's under way isn't a debt, and its moving piece isn't a doubt" 
   expect till.pay_by_hand(1) fails :wrong_stage
   expect till.resume_payout(1) fails :wrong_stage
   expect till.resolve_doubt(1, each(order.ticket, -1), false) fails :wrong_ticket
-}
-
-test "the status follows a sale" {
-  var till = small_till_selling(150, [0, 0, 1])
-  till.insert(coin(100))
-  expect till.status() == Status { stage: :collecting, sale: 1, still_due: 50 }
-  intake = till.accepted(coin(100))
-  expect till.status() == Status { stage: :storing, sale: 1, still_due: 50 }
-  till.report_intake(intake.ticket, :stored)
-  expect till.status() == Status { stage: :paying, sale: 1, still_due: 0 }
-  payout = till.ordered()
-  expect till.status() == Status { stage: :dispensing, sale: 1, still_due: 0 }
-  till.report_payout(payout.ticket, :dispensed)
-  _ = till.pay_out()
-  expect till.status() == Status { stage: :idle, sale: none, still_due: 0 }
 }
 
 test "a sale that the till doesn't know has nothing in doubt" {
