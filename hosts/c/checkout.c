@@ -230,7 +230,12 @@ static void show_staff_screen(void) {
   ck_drop_ReceiptList(&debts);
 }
 
-static void refuse(ck_Problem problem) { printf("refused: %s\n", problems[problem]); }
+static void print_refusal(ck_Problem problem) { printf("refused: %s\n", problems[problem]); }
+
+// Says whether a result of this type is a refusal, and prints it if so. A call that's refused
+// changes nothing, so there's nothing to save.
+#define WAS_REFUSED(type, result) \
+  ((result).kind == type##_failed ? (print_refusal((result).failed), true) : false)
 
 // Takes the next step of the sale. The till has to be saved first.
 static void carry_on(void) {
@@ -253,10 +258,7 @@ static void carry_on(void) {
 }
 
 static void after(ck_NothingOrProblem result) {
-  if (result.kind == ck_NothingOrProblem_failed) {
-    refuse(result.failed);
-    return;
-  }
+  if (WAS_REFUSED(ck_NothingOrProblem, result)) return;
 
   save();
   carry_on();
@@ -265,10 +267,7 @@ static void after(ck_NothingOrProblem result) {
 // If the power fails just after the save, staff find the refund on their screen.
 static void refund(int64_t sale, int64_t charge) {
   ck_CardRefundOrProblem result = ck_Till_start_refund(&till, sale, charge);
-  if (result.kind == ck_CardRefundOrProblem_failed) {
-    refuse(result.failed);
-    return;
-  }
+  if (WAS_REFUSED(ck_CardRefundOrProblem, result)) return;
 
   save();
   printf("refund %" PRId64 " to the card of charge %" PRId64 " (sale %" PRId64 ", ticket %" PRId64 ")\n",
@@ -290,10 +289,7 @@ static void refund_cards(void) {
 // Follows each call that can cancel a sale. None of them succeeds once the sale has stopped taking
 // money, so a refund that fails isn't started again from here.
 static void after_possible_cancel(ck_NothingOrProblem result) {
-  if (result.kind == ck_NothingOrProblem_failed) {
-    refuse(result.failed);
-    return;
-  }
+  if (WAS_REFUSED(ck_NothingOrProblem, result)) return;
 
   save();
   refund_cards();
@@ -306,10 +302,7 @@ static void record_work(void) {
 }
 
 static void after_work(ck_NothingOrProblem result) {
-  if (result.kind == ck_NothingOrProblem_failed) {
-    refuse(result.failed);
-    return;
-  }
+  if (WAS_REFUSED(ck_NothingOrProblem, result)) return;
 
   record_work();
   carry_on();
@@ -317,10 +310,7 @@ static void after_work(ck_NothingOrProblem result) {
 
 // The save erases what the figure was worked out from, so staff have to get the figure first.
 static void after_figure(const char *label, ck_IntOrProblem result) {
-  if (result.kind == ck_IntOrProblem_failed) {
-    refuse(result.failed);
-    return;
-  }
+  if (WAS_REFUSED(ck_IntOrProblem, result)) return;
 
   printf("%s %" PRId64 "\n", label, result.ok);
   check_printed();
@@ -340,10 +330,7 @@ static void offer(ck_Form form, int64_t value) {
 
 static void charge_card(int64_t amount) {
   ck_ChargeOrProblem result = ck_Till_start_charge(&till, amount);
-  if (result.kind == ck_ChargeOrProblem_failed) {
-    refuse(result.failed);
-    return;
-  }
+  if (WAS_REFUSED(ck_ChargeOrProblem, result)) return;
 
   save();
   printf("charge %" PRId64 " (ticket %" PRId64 ")\n", result.ok.amount, result.ok.ticket);
@@ -352,10 +339,7 @@ static void charge_card(int64_t amount) {
 // If the power fails just after the save, staff find the payment on their screen.
 static void pay_by_hand(int64_t sale) {
   ck_HandPaymentOrProblem result = ck_Till_pay_by_hand(&till, sale);
-  if (result.kind == ck_HandPaymentOrProblem_failed) {
-    refuse(result.failed);
-    return;
-  }
+  if (WAS_REFUSED(ck_HandPaymentOrProblem, result)) return;
 
   save();
   print_hand_payment("hand over", result.ok);
