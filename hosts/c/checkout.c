@@ -237,7 +237,7 @@ static void print_refusal(ck_Problem problem) { printf("refused: %s\n", problems
 #define WAS_REFUSED(type, result) \
   ((result).kind == type##_failed ? (print_refusal((result).failed), true) : false)
 
-// Takes the next step of the sale. The till has to be saved first.
+// Takes the next step of the sale. The caller has to have saved the till.
 static void carry_on(void) {
   ck_Status status = ck_Till_status(&till);
   if (status.stage == ck_Stage_collecting) printf("%" PRId64 " to pay\n", status.still_due);
@@ -250,14 +250,16 @@ static void carry_on(void) {
     return;
   }
 
-  // The receipt's figures were saved above. Its sale is saved as over only once it has been printed,
-  // so a power cut can repeat a receipt, but can't lose one.
+  // The caller's save holds the receipt's figures, since this step moved no money. The sale is saved
+  // as over only once they've been printed, so a power cut can repeat a receipt, but can't lose one.
   print_receipt(step.finished);
   check_printed();
   save();
 }
 
-static void after(ck_NothingOrProblem result) {
+// This and the others that are named like it follow a call that may have changed the till. Each name
+// gives its steps in order, since that order decides what a power cut can lose or repeat.
+static void save_and_carry_on(ck_NothingOrProblem result) {
   if (WAS_REFUSED(ck_NothingOrProblem, result)) return;
 
   save();
@@ -288,7 +290,7 @@ static void refund_cards(void) {
 
 // Follows each call that can cancel a sale. None of them succeeds once the sale has stopped taking
 // money, so a refund that fails isn't started again from here.
-static void after_possible_cancel(ck_NothingOrProblem result) {
+static void save_refund_and_carry_on(ck_NothingOrProblem result) {
   if (WAS_REFUSED(ck_NothingOrProblem, result)) return;
 
   save();
@@ -296,25 +298,26 @@ static void after_possible_cancel(ck_NothingOrProblem result) {
   carry_on();
 }
 
-static void record_work(void) {
+// Staff are told that their work is recorded only once it is.
+static void save_and_confirm(void) {
   save();
   puts("recorded");
 }
 
-static void after_work(ck_NothingOrProblem result) {
+static void save_confirm_and_carry_on(ck_NothingOrProblem result) {
   if (WAS_REFUSED(ck_NothingOrProblem, result)) return;
 
-  record_work();
+  save_and_confirm();
   carry_on();
 }
 
 // The save erases what the figure was worked out from, so staff have to get the figure first.
-static void after_figure(const char *label, ck_IntOrProblem result) {
+static void show_save_and_confirm(const char *label, ck_IntOrProblem result) {
   if (WAS_REFUSED(ck_IntOrProblem, result)) return;
 
   printf("%s %" PRId64 "\n", label, result.ok);
   check_printed();
-  record_work();
+  save_and_confirm();
 }
 
 static void offer(ck_Form form, int64_t value) {
@@ -375,19 +378,35 @@ static bool is_whole(const char *line, size_t size) {
 }
 
 static void report_intake(int64_t ticket, ck_IntakeOutcome outcome) {
-  after_possible_cancel(ck_Till_report_intake(&till, ticket, outcome));
+  save_refund_and_carry_on(ck_Till_report_intake(&till, ticket, outcome));
 }
 
 static void report_charge(int64_t ticket, ck_ChargeOutcome outcome) {
-  after_possible_cancel(ck_Till_report_charge(&till, ticket, outcome));
+  save_refund_and_carry_on(ck_Till_report_charge(&till, ticket, outcome));
 }
 
 static void report_payout(int64_t ticket, ck_PayoutOutcome outcome) {
-  after(ck_Till_report_payout(&till, ticket, outcome));
+  save_and_carry_on(ck_Till_report_payout(&till, ticket, outcome));
+}
+
+static void report_refund(int64_t sale, int64_t ticket, bool was_refunded) {
+  save_confirm_and_carry_on(ck_Till_report_refund(&till, sale, ticket, was_refunded));
+}
+
+static void resolve_doubt(int64_t sale, int64_t ticket, bool customer_has_it) {
+  save_confirm_and_carry_on(ck_Till_resolve_doubt(&till, sale, ticket, customer_has_it));
+}
+
+static void resolve_charge(int64_t sale, int64_t ticket, bool was_charged) {
+  save_confirm_and_carry_on(ck_Till_resolve_charge(&till, sale, ticket, was_charged));
+}
+
+static void empty_cashbox(ck_Form form) {
+  show_save_and_confirm("expect", ck_Till_empty_cashbox(&till, form));
 }
 
 static void report_hand_payment(int64_t sale, int64_t ticket, bool was_handed_over) {
-  after_work(ck_Till_report_hand_payment(&till, sale, ticket, was_handed_over));
+  save_confirm_and_carry_on(ck_Till_report_hand_payment(&till, sale, ticket, was_handed_over));
 }
 
 static void handle(const char *line) {
@@ -395,12 +414,12 @@ static void handle(const char *line) {
 
 #define IS(form) has_form(line, form, n)
   if (IS("")) return;
-  if (IS("sale # #")) after(ck_Till_begin_sale(&till, n[0], n[1]));
-  else if (IS("price # #")) after(ck_Till_change_price(&till, n[0], n[1]));
+  if (IS("sale # #")) save_and_carry_on(ck_Till_begin_sale(&till, n[0], n[1]));
+  else if (IS("price # #")) save_and_carry_on(ck_Till_change_price(&till, n[0], n[1]));
   else if (IS("coin #")) offer(ck_Form_coin, n[0]);
   else if (IS("note #")) offer(ck_Form_note, n[0]);
   else if (IS("card #")) charge_card(n[0]);
-  else if (IS("cancel")) after_possible_cancel(ck_Till_cancel(&till));
+  else if (IS("cancel")) save_refund_and_carry_on(ck_Till_cancel(&till));
   else if (IS("stored ticket #")) report_intake(n[0], ck_IntakeOutcome_stored);
   else if (IS("given_back ticket #")) report_intake(n[0], ck_IntakeOutcome_given_back);
   else if (IS("diverted ticket #")) report_intake(n[0], ck_IntakeOutcome_diverted);
@@ -412,21 +431,21 @@ static void handle(const char *line) {
   else if (IS("approved ticket #")) report_charge(n[0], ck_ChargeOutcome_approved);
   else if (IS("declined ticket #")) report_charge(n[0], ck_ChargeOutcome_declined);
   else if (IS("no_answer ticket #")) report_charge(n[0], ck_ChargeOutcome_unknown);
-  else if (IS("refunded # #")) after_work(ck_Till_report_refund(&till, n[0], n[1], true));
-  else if (IS("refund_failed # #")) after_work(ck_Till_report_refund(&till, n[0], n[1], false));
+  else if (IS("refunded # #")) report_refund(n[0], n[1], true);
+  else if (IS("refund_failed # #")) report_refund(n[0], n[1], false);
   else if (IS("requests")) show_staff_screen();
-  else if (IS("refill # #")) after_work(ck_Till_refill(&till, n[0], n[1]));
-  else if (IS("count # #")) after_figure("surplus", ck_Till_count_tube(&till, n[0], n[1]));
-  else if (IS("emptied_coins")) after_figure("expect", ck_Till_empty_cashbox(&till, ck_Form_coin));
-  else if (IS("emptied_notes")) after_figure("expect", ck_Till_empty_cashbox(&till, ck_Form_note));
-  else if (IS("customer_has # #")) after_work(ck_Till_resolve_doubt(&till, n[0], n[1], true));
-  else if (IS("customer_lacks # #")) after_work(ck_Till_resolve_doubt(&till, n[0], n[1], false));
-  else if (IS("resume #")) after(ck_Till_resume_payout(&till, n[0]));
+  else if (IS("refill # #")) save_confirm_and_carry_on(ck_Till_refill(&till, n[0], n[1]));
+  else if (IS("count # #")) show_save_and_confirm("surplus", ck_Till_count_tube(&till, n[0], n[1]));
+  else if (IS("emptied_coins")) empty_cashbox(ck_Form_coin);
+  else if (IS("emptied_notes")) empty_cashbox(ck_Form_note);
+  else if (IS("customer_has # #")) resolve_doubt(n[0], n[1], true);
+  else if (IS("customer_lacks # #")) resolve_doubt(n[0], n[1], false);
+  else if (IS("resume #")) save_and_carry_on(ck_Till_resume_payout(&till, n[0]));
   else if (IS("by_hand #")) pay_by_hand(n[0]);
   else if (IS("handed_over # #")) report_hand_payment(n[0], n[1], true);
   else if (IS("not_handed_over # #")) report_hand_payment(n[0], n[1], false);
-  else if (IS("charged # #")) after_work(ck_Till_resolve_charge(&till, n[0], n[1], true));
-  else if (IS("not_charged # #")) after_work(ck_Till_resolve_charge(&till, n[0], n[1], false));
+  else if (IS("charged # #")) resolve_charge(n[0], n[1], true);
+  else if (IS("not_charged # #")) resolve_charge(n[0], n[1], false);
   else if (IS("refund # #")) refund(n[0], n[1]);
   else puts("unknown event");
 }
