@@ -119,41 +119,45 @@ static void check_printed(void) {
   if (fflush(stdout) || ferror(stdout)) die("can't print", strerror(errno));
 }
 
-// Only a missing file means a new till. Starting afresh after any other error would forget debts.
-// Returns whether this restart has canceled a sale.
-static bool load(void) {
-  // This checks the setup too, so it's done even if a saved till then takes the new one's place.
+// This checks the setup too, so it's done even if a saved till then takes the new one's place.
+static void make_new_till(void) {
   if (ck_TRY(NULL, ck_Till_new(&setup, &till)) != ck_RETURNED) die("bad setup", ck_stopped());
+}
 
+// Returns the saved till's bytes for the caller to free, or NULL if there's no such file. Any other
+// error stops the checkout, since starting afresh would forget debts.
+static uint8_t *read_snapshot(size_t *size) {
   // A save would replace a link, and leave its target with debts that have since been paid.
   int descriptor = open("till.state", O_RDONLY | O_NOFOLLOW);
-  if (descriptor < 0 && errno == ENOENT) return false;
+  if (descriptor < 0 && errno == ENOENT) return NULL;
   if (descriptor < 0) die("can't load", errno == ELOOP ? "till.state is a link" : strerror(errno));
 
   FILE *file = fdopen(descriptor, "rb");
   struct stat info;
   if (!file || fstat(descriptor, &info)) die("can't load", strerror(errno));
-  size_t size = (size_t)info.st_size;
-  uint8_t *data = malloc(size + 1);
-  if (!data || fread(data, 1, size, file) != size) die("can't load", strerror(errno));
+  *size = (size_t)info.st_size;
+  uint8_t *data = malloc(*size + 1);
+  if (!data || fread(data, 1, *size, file) != *size) die("can't load", strerror(errno));
   fclose(file);
+  return data;
+}
 
-  ck_TillOrProblem restored = ck_Till_restore((ck_Bytes){data, size});
+// Puts the saved till in the new one's place.
+static void restore_till(ck_Bytes snapshot) {
+  ck_TillOrProblem restored = ck_Till_restore(snapshot);
   if (restored.kind == ck_TillOrProblem_failed) die("can't load", problems[restored.failed]);
 
   // A till goes by the setup that it was saved with, so under another it would move the wrong pieces.
   if (!ck_Till_has_setup(&restored.ok, &setup)) die("can't load", "the setup has changed");
   ck_drop_Till(&till);
   till = restored.ok;
+}
 
-  bool has_canceled = false;
-  if (ck_Till_status(&till).stage == ck_Stage_paying) {
-    ck_Stage saved = ck_Till_saved_stage((ck_Bytes){data, size}).value;
-    has_canceled = saved == ck_Stage_storing || saved == ck_Stage_charging;
-  }
-
-  free(data);
-  return has_canceled;
+// Says whether restoring the till from this snapshot is what canceled its sale.
+static bool was_canceled_by_restore(ck_Bytes snapshot) {
+  if (ck_Till_status(&till).stage != ck_Stage_paying) return false;
+  ck_Stage saved = ck_Till_saved_stage(snapshot).value;
+  return saved == ck_Stage_storing || saved == ck_Stage_charging;
 }
 
 static void print_order(const char *verb, ck_Order order) {
@@ -450,14 +454,30 @@ static void handle(const char *line) {
   else puts("unknown event");
 }
 
-int main(void) {
-  setvbuf(stdout, NULL, _IOLBF, 0);
+// Picks up where the saved till left off, or begins with a new one if none is saved.
+static void start_up(void) {
   lock_folder();
-  bool has_canceled = load();
+  make_new_till();
+
+  bool has_canceled = false;
+  size_t size;
+  uint8_t *data = read_snapshot(&size);
+  if (data) {
+    ck_Bytes snapshot = {data, size};
+    restore_till(snapshot);
+    has_canceled = was_canceled_by_restore(snapshot);
+    free(data);
+  }
+
   save();
   if (has_canceled) refund_cards();
   carry_on();
   check_printed();
+}
+
+int main(void) {
+  setvbuf(stdout, NULL, _IOLBF, 0);
+  start_up();
 
   char *line = NULL;
   size_t capacity = 0;
