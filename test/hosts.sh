@@ -9,8 +9,8 @@ compile() {
 }
 
 compile checkout
-sh hosts/c/test_checkout.sh "$PWD/dist/checkout"
-sh hosts/c/test_loading.sh "$PWD/dist/checkout" "$PWD"
+sh hosts/c/test_checkout.sh
+sh hosts/c/test_loading.sh
 
 compile power_cut
 sh hosts/c/test_mishaps.sh "$PWD/dist/checkout" "$PWD/dist/power_cut"

@@ -1,10 +1,6 @@
 #!/bin/sh
-# Plays scenes to the checkout program, whose full path is the argument.
-set -eu
-checkout=$1
-folder=$(mktemp -d)
-trap 'rm -rf "$folder"' EXIT
-cd "$folder"
+# Plays scenes to the checkout. Each carries on with the till before it, unless it makes a new one.
+. hosts/c/helpers.sh
 
 # Runs the checkout once. Lines that begin with > are its input, and the others are what it must
 # print. The end of the scene is a power cut.
@@ -12,15 +8,6 @@ play() {
   cat > scene
   sed -n 's/^> //p' scene | "$checkout" > printed
   grep -v '^> ' scene | diff -u - printed
-}
-
-# Must fail with this message, before it has told a mechanism to do anything.
-stops() {
-  status=0
-  echo "note 500" | "$checkout" > printed 2> errors || status=$?
-  test "$status" = 1
-  test ! -s printed
-  grep -q "$1" errors
 }
 
 # A sale, with a tube that sticks partway through the change.
@@ -658,12 +645,6 @@ recorded
 refused: no such charge awaits a refund
 END
 
-# Makes a new till, with 15 TL of a sale left to pay.
-start() {
-  rm till.state
-  printf '%s\n' 'refill 4 30' 'sale 1 2500' 'note 1000' 'stored ticket 1' | "$checkout" > printed
-}
-
 # Runs the checkout on the input that printf makes of the first argument. It must print the others.
 replies() {
   printf "$1" | "$checkout" > printed
@@ -672,30 +653,11 @@ replies() {
 }
 
 # No part of a line with a NUL in it counts.
-start
+start > printed
 replies 'price 1 200\0000\n\000cancel\ncancel\000\n\000\nprice 1 2000\n' \
   '1500 to pay' 'unknown event' 'unknown event' 'unknown event' 'unknown event' '1000 to pay'
 
 # Nor does a last line with no newline. A line can still be empty, or have a carriage return.
-start
+start > printed
 replies 'price 1 200' '1500 to pay' 'unknown event'
 replies '\nprice 1 2000\r\n' '1500 to pay' '1000 to pay'
-
-# A second checkout can't use the till while the first is running.
-mkfifo keyboard
-"$checkout" < keyboard > screen &
-exec 3> keyboard 4< screen
-echo cancel >&3
-read -r _ <&4
-stops "in use"
-exec 3>&-
-cat <&4 > printed  # Closing the screen any sooner would kill a checkout that's still printing.
-exec 4<&-
-wait $!
-
-mkdir till.new
-stops "can't save"
-rmdir till.new
-
-printf x >> till.state
-stops "till.state is damaged"

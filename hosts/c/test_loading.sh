@@ -1,12 +1,6 @@
 #!/bin/sh
-# Starts checkouts on saved tills that they mustn't use. The arguments are the full path of the
-# checkout program, and of the package's folder, where the library has been built.
-set -eu
-checkout=$1
-package=$2
-folder=$(mktemp -d)
-trap 'rm -rf "$folder"' EXIT
-cd "$folder"
+# Starts checkouts on saved tills, and checks which they use, and that they leave the others alone.
+. hosts/c/helpers.sh
 
 # Builds a checkout of this name, from checkout.c as changed by a script for sed.
 rebuild() {
@@ -15,12 +9,11 @@ rebuild() {
   cc -I"$package/dist/c" "$1.c" "$package/dist/c/ck_rt.c" "$package/dist/c/libck.a" -pthread -o "$1"
 }
 
-# Makes a new till in the folder shop. 15 TL of a sale is left to pay, and then come these events.
-start() {
+# Does `start` in the folder shop, beside an empty folder called safe.
+open_shop() {
   rm -rf shop safe
   mkdir shop safe
-  printf '%s\n' 'refill 4 30' 'sale 1 2500' 'note 1000' 'stored ticket 1' "$@" |
-    (cd shop && "$checkout") > printed
+  (cd shop && start "$@") > printed
 }
 
 # The checkout must print just this line when it's started in that folder.
@@ -35,7 +28,7 @@ list_files() {
   find shop safe -type f -exec cksum {} +
 }
 
-# The program must stop with this message, and neither print nor save anything else.
+# The program must stop in the shop with this message, and neither print nor save anything else.
 stops() {
   list_files > before
   status=0
@@ -47,20 +40,24 @@ stops() {
 }
 
 # The power fails during a charge, and tube 4 is then given 5 TL coins.
-rebuild five_lira 's/COIN(100)/COIN(500)/'
-start 'card 1000'
-tail -n 1 printed | grep -qx 'charge 1000 (ticket 2)'
-stops "$folder/five_lira" "can't load: the setup has changed"
-resumes shop 'dispense coin 100 (tube 4, ticket 3)'
+only_the_old_setup_carries_on() {
+  rebuild five_lira 's/COIN(100)/COIN(500)/'
+  open_shop 'card 1000'
+  tail -n 1 printed | grep -qx 'charge 1000 (ticket 2)'
+  stops ../five_lira "can't load: the setup has changed"
+  resumes shop 'dispense coin 100 (tube 4, ticket 3)'
+}
+check only_the_old_setup_carries_on
 
 # Wherever the power failed, a checkout that differs in any part of its setup leaves the till alone.
-while read -r change; do
-  rebuild changed "$change"
-  for events in '' 'coin 100' 'card 1000' cancel 'card 1500|approved ticket 2'; do
-    start "$(echo "$events" | tr '|' '\n')"
-    stops "$folder/changed" "can't load: the setup has changed"
-  done
-done <<'END'
+any_change_of_setup_stops() {
+  while read -r change; do
+    rebuild changed "$change"
+    for events in '' 'coin 100' 'card 1000' cancel 'card 1500|approved ticket 2'; do
+      open_shop "$(echo "$events" | tr '|' '\n')"
+      stops ../changed "can't load: the setup has changed"
+    done
+  done <<'END'
 s/COIN(5)/COIN(10)/; t; s/COIN(10)/COIN(5)/
 /NOTE(20),/d
 /NOTE(20),/p
@@ -73,55 +70,70 @@ s/NOTE(200)/NOTE(200), COIN(1)/
 s/coin_box_capacity = 1000/coin_box_capacity = 999/
 s/note_box_capacity = 600/note_box_capacity = 601/
 END
+}
+check any_change_of_setup_stops
 
 # A checkout that only lists the same pieces in another way carries on.
-while read -r change; do
-  rebuild same "$change"
-  start
-  (cd shop && ../same) < /dev/null > printed
-  echo '1500 to pay' | diff -u - printed
-done <<'END'
+the_same_pieces_carry_on() {
+  while read -r change; do
+    rebuild same "$change"
+    open_shop
+    (cd shop && ../same) < /dev/null > printed
+    echo '1500 to pay' | diff -u - printed
+  done <<'END'
 s/{COIN(500), .*}/{NOTE(200), NOTE(100), NOTE(50), NOTE(10), COIN(500)}/
 s/NOTE(200)/NOTE(200), NOTE(200), COIN(100)/
 END
+}
+check the_same_pieces_carry_on
 
 # A setup that breaks the library's rules is reported, just as it is for a new till.
-rebuild bad '/COIN(100)/s/reserve = 20/reserve = 61/'
-if (cd safe && ../bad) < /dev/null 2> errors; then exit 1; fi
-grep -q '^bad setup: ' errors
-start
-stops "$folder/bad" "$(cat errors)"
+a_bad_setup_stops() {
+  rebuild bad '/COIN(100)/s/reserve = 20/reserve = 61/'
+  open_shop
+  if (cd safe && ../bad) < /dev/null 2> errors; then exit 1; fi
+  grep -q '^bad setup: ' errors
+  stops ../bad "$(cat errors)"
+}
+check a_bad_setup_stops
 
 # The till is moved to another folder, and a link takes its place. Its target may be missing.
-start
-mv shop/till.state safe
-ln -s ../safe/till.state shop/till.state
-stops "$checkout" "can't load: till.state is a link"
-mv safe unmounted
-mkdir safe
-stops "$checkout" "can't load: till.state is a link"
+a_moved_till_loads_only_in_its_folder() {
+  open_shop
+  mv shop/till.state safe
+  ln -s ../safe/till.state shop/till.state
+  stops "$checkout" "can't load: till.state is a link"
+  mv safe unmounted
+  mkdir safe
+  stops "$checkout" "can't load: till.state is a link"
 
-# The checkout runs in the folder that keeps the till, even if that's reached through a link.
-resumes unmounted '1500 to pay'
-ln -s unmounted shortcut
-resumes shortcut '1500 to pay'
+  # That folder may itself be reached through a link.
+  resumes unmounted '1500 to pay'
+  ln -s unmounted shortcut
+  resumes shortcut '1500 to pay'
+}
+check a_moved_till_loads_only_in_its_folder
 
 # A till with a second hard link loads, and the second name keeps the bytes that it had.
-start
-ln shop/till.state safe/till.state
-cp shop/till.state before.state
-echo 'price 1 2000' | (cd shop && "$checkout") > printed
-printf '%s\n' '1500 to pay' '1000 to pay' | diff -u - printed
-cmp before.state safe/till.state
+a_hard_link_loads() {
+  open_shop
+  ln shop/till.state safe/till.state
+  cp shop/till.state before.state
+  echo 'price 1 2000' | (cd shop && "$checkout") > printed
+  printf '%s\n' '1500 to pay' '1000 to pay' | diff -u - printed
+  cmp before.state safe/till.state
+}
+check a_hard_link_loads
 
 # Whatever else stands in the till's place, the checkout neither starts afresh nor saves over it.
-while IFS='|' read -r mishap why; do
-  start
-  mv shop/till.state safe
-  (cd shop && eval "$mishap")
-  stops "$checkout" "can't load: $why"
-done <<'END'
-ln -s "$folder/safe/till.state" till.state|till.state is a link
+a_link_or_a_damaged_till_stops() {
+  while IFS='|' read -r mishap why; do
+    open_shop
+    mv shop/till.state safe
+    (cd shop && eval "$mishap")
+    stops "$checkout" "can't load: $why"
+  done <<'END'
+ln -s "$PWD/../safe/till.state" till.state|till.state is a link
 cp ../safe/till.state kept && ln -s kept till.state|till.state is a link
 ln -s ../safe/till.state hop && ln -s hop till.state|till.state is a link
 ln -s ../nowhere/till.state till.state|till.state is a link
@@ -130,20 +142,51 @@ ln -s ../safe till.state|till.state is a link
 ln -s /dev/null till.state|till.state is a link
 touch till.state|till.state is damaged
 head -c 100 ../safe/till.state > till.state|till.state is damaged
+cp ../safe/till.state . && printf x >> till.state|till.state is damaged
 END
+}
+check a_link_or_a_damaged_till_stops
 
-# Whatever has been left in till.new, a save changes no other file, and the till is found again.
-while read -r leftover; do
-  start
-  echo 'another till' > safe/till.state
-  cksum safe/* > before
-  (cd shop && eval "$leftover" && printf '%s\n' 'price 1 2000' | "$checkout") > printed
-  cksum safe/* | diff -u before -
-  resumes shop '1000 to pay'
-done <<'END'
+# Whatever file has been left in till.new, a save changes no other, and the till is found again.
+a_leftover_file_is_replaced() {
+  while read -r leftover; do
+    open_shop
+    echo 'another till' > safe/till.state
+    cksum safe/* > before
+    (cd shop && eval "$leftover" && printf '%s\n' 'price 1 2000' | "$checkout") > printed
+    cksum safe/* | diff -u before -
+    resumes shop '1000 to pay'
+  done <<'END'
 cat till.state till.state > till.new
 ln -s ../safe/till.state till.new
 ln -s ../safe/absent till.new
 ln -s till.state till.new
 ln ../safe/till.state till.new
 END
+}
+check a_leftover_file_is_replaced
+
+# A checkout that can't save stops before it prints anything.
+a_failed_save_stops() {
+  open_shop
+  mkdir shop/till.new
+  stops "$checkout" "can't save: Is a directory"
+}
+check a_failed_save_stops
+
+# A second checkout can't use the till while the first is running, and the first carries on.
+a_second_checkout_stops() {
+  open_shop
+  mkfifo keyboard screen
+  (cd shop && "$checkout") < keyboard > screen &
+  exec 3> keyboard 4< screen
+  read -r _ <&4  # The first has now saved, and waits for an event.
+  stops "$checkout" "can't load: the till is in use"
+
+  echo cancel >&3
+  exec 3>&-
+  cat <&4 > printed  # Closing the screen any sooner would kill a checkout that's still printing.
+  wait $!
+  echo 'dispense coin 100 (tube 4, ticket 2)' | diff -u - printed
+}
+check a_second_checkout_stops
