@@ -11,9 +11,10 @@ compile() {
 compile checkout
 sh hosts/c/test_checkout.sh
 sh hosts/c/test_loading.sh
+sh hosts/c/test_bad_lines.sh
 
 compile power_cut
-sh hosts/c/test_mishaps.sh "$PWD/dist/checkout" "$PWD/dist/power_cut"
+sh hosts/c/test_mishaps.sh
 
 compile test_sizes
 dist/test_sizes

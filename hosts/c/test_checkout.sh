@@ -152,14 +152,6 @@ play <<'END'
 sale 6: taken 1000, sold 1000, returned 0, owed 0, of which in doubt 0
 END
 
-# A price in lira isn't read as 10 kuruş, nor a count of 1,200 as 1.
-play <<'END'
-> sale 7 10.50
-unknown event
-> count 3 1,200
-unknown event
-END
-
 # The power fails during a payment by hand, on a new till. Staff find it on their screen.
 rm till.state
 play <<'END'
@@ -644,20 +636,3 @@ recorded
 > refund 1 1
 refused: no such charge awaits a refund
 END
-
-# Runs the checkout on the input that printf makes of the first argument. It must print the others.
-replies() {
-  printf "$1" | "$checkout" > printed
-  shift
-  printf '%s\n' "$@" | diff -u - printed
-}
-
-# No part of a line with a NUL in it counts.
-start > printed
-replies 'price 1 200\0000\n\000cancel\ncancel\000\n\000\nprice 1 2000\n' \
-  '1500 to pay' 'unknown event' 'unknown event' 'unknown event' 'unknown event' '1000 to pay'
-
-# Nor does a last line with no newline. A line can still be empty, or have a carriage return.
-start > printed
-replies 'price 1 200' '1500 to pay' 'unknown event'
-replies '\nprice 1 2000\r\n' '1500 to pay' '1000 to pay'

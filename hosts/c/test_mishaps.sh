@@ -1,172 +1,8 @@
 #!/bin/sh
-# Plays the same events to the checkout, with a mishap at each point where one could happen. The
-# arguments are the full paths of the programs from checkout.c and power_cut.c.
-set -eu
-checkout=$1
-power_cut=$2
-folder=$(mktemp -d)
-trap 'rm -rf "$folder"' EXIT
-cd "$folder"
-
-# Each order is answered by the next event, and each kind of answer is here.
-cat > events <<'END'
-refill 2 12
-refill 3 12
-count 4 22
-sale 1 850
-note 500
-stored ticket 1
-note 500
-stored ticket 2
-dispensed ticket 3
-stuck ticket 4
-timeout ticket 5
-sale 2 5000
-coin 100
-given_back ticket 6
-coin 100
-diverted ticket 7
-note 500
-jammed ticket 8
-empty ticket 9
-customer_has 1 5
-customer_lacks 2 8
-emptied_coins
-count 3 12
-resume 2
-stuck ticket 10
-by_hand 2
-not_handed_over 2 11
-by_hand 2
-handed_over 2 12
-sale 3 300
-coin 10
-stored ticket 13
-cancel
-dispensed ticket 14
-sale 4 1000
-note 1000
-stored ticket 15
-emptied_notes
-sale 5 2500
-card 500
-approved ticket 16
-card 700
-declined ticket 17
-card 1000
-approved ticket 18
-card 300
-no_answer ticket 19
-refunded 5 20
-refund_failed 5 21
-refund 5 18
-charged 5 19
-sale 6 1500
-card 500
-approved ticket 23
-note 1000
-stored ticket 24
-sale 7 900
-card 900
-no_answer ticket 25
-not_charged 7 25
-sale 8 1000
-price 8 3000
-card 1000
-approved ticket 26
-price 8 2500
-coin 10
-stored ticket 27
-price 8 1000
-dispensed ticket 28
-END
-
-last_ticket=28
-"$checkout" < events > usual
-mv till.state usual.state
-if grep -E '^(refused|give back|unknown event)' usual; then exit 1; fi
-
-# The file `noisy` has the events with more lines among them. Each of those must get this reply, and
-# change nothing.
-ignores_noise() {
-  "$checkout" < noisy > printed
-  grep -vx "$1" printed | diff -u usual -
-  test "$(grep -cx "$1" printed)" -eq $(($(wc -l < noisy) - $(wc -l < events)))
-  cmp usual.state till.state
-  rm till.state
-}
-
-# An answer counts only for its own piece, payment or card, and only once, however early or late it comes.
-awk -v last="$last_ticket" '
-  BEGIN {
-    split("stored given_back diverted jammed dispensed empty stuck timeout approved declined no_answer", answers)
-  }
-  {
-    for (ticket = 0; ticket <= last; ticket++) {
-      if ($2 != "ticket" || $3 != ticket) for (i in answers) print answers[i], "ticket", ticket
-      for (sale = 1; sale <= 8; sale++) {
-        key = sale " " ticket
-        if ($1 !~ /handed_over/ || $2 " " $3 != key) print "handed_over", key "\nnot_handed_over", key
-
-        # These wait through other events for their answers, and the refund of ticket 22 gets none.
-        if (key !~ /^(5 19|7 25)$/) print "charged", key "\nnot_charged", key
-        if (key !~ /^5 2[012]$/) print "refunded", key "\nrefund_failed", key
-      }
-    }
-    print
-  }' events > noisy
-ignores_noise "refused: no such ticket is waiting"
-
-# A line counts only if all of it is understood. Each word of each event is spoiled in turn.
-awk '
-  BEGIN { split(".50|,200|x|-1| x| 1 1 1|00000000000000000000", endings, "|") }
-  {
-    event = $0
-    for (word = 1; word <= NF; word++) {
-      for (i in endings) {
-        $word = $word endings[i]
-        print
-        $0 = event
-      }
-    }
-    print
-  }' events > noisy
-ignores_noise "unknown event"
-
-# Nor does it count with a stray byte anywhere in it. Each byte that isn't printable ASCII, a tab or
-# a line's ending is tried at each place. An @ stands for a NUL, which not every awk can print.
-LC_ALL=C awk '
-  {
-    for (byte = 0; byte < 256; byte++) {
-      stray = byte ? sprintf("%c", byte) : "@"
-      if (byte && stray ~ /[ -~\t\r\n]/) continue
-      for (at = 0; at <= length($0); at++) print substr($0, 1, at) stray substr($0, at + 1)
-    }
-    print
-  }' events | tr @ '\000' > noisy
-ignores_noise "unknown event"
-
-# Nor does it count until all of it has arrived. The input ends after each byte of each event, and
-# after a carriage return, and the checkout does just what it would have done without that line.
-line=0
-while read -r event; do
-  head -n "$line" events | "$checkout" > printed
-  cp till.state before.state
-  "$checkout" < /dev/null > reply
-  echo "unknown event" >> reply
-  mv till.state after.state
-
-  part=$(printf '%s\r' "$event")
-  while [ -n "$part" ]; do
-    cp before.state till.state
-    printf %s "$part" | "$checkout" > printed
-    diff -u reply printed && cmp after.state till.state || { echo "cut off at \"$part\""; exit 1; }
-    part=${part%?}
-  done
-
-  rm till.state
-  line=$((line + 1))
-done < events
+# Cuts the checkout's power at each save, and has staff settle each kind of piece in doubt.
+. hosts/c/helpers.sh
+. "$package/hosts/c/day.sh"
+power_cut=$package/dist/power_cut
 
 # After a power cut the customer gives up, the tubes pay what they're told to, and another customer
 # begins.
@@ -178,7 +14,7 @@ done < events
 
 # Staff then answer for the terminal from its records, and start each refund that's left. It made
 # every charge and refund that it was told to, except those that the events say it didn't.
-failures='^(17|21|25)$'
+failures="^($(echo "$never_made" | tr ' ' '|'))\$"
 tend_cards() {
   echo requests | "$checkout" > screen
   tr -d '():' < screen | awk -v failures="$failures" '
@@ -194,7 +30,7 @@ tend_cards() {
 # Wherever the power fails, no order is forgotten, and the customer gets a receipt that stays true.
 # Each card ends up charged once if its sale was sold, and otherwise not at all.
 step=1
-until CUT_AT=$step "$power_cut" < events > printed; do
+until CUT_AT=$step "$power_cut" < "$events" > printed; do
   test $? = 3
   "$checkout" < recovery >> printed
   cp printed orders
@@ -230,8 +66,8 @@ until CUT_AT=$step "$power_cut" < events > printed; do
 done
 
 # The last run outlasted every step.
-diff -u usual printed
-test "$step" -gt "$(wc -l < events)"
+diff -u "$usual_output" printed
+test "$step" -gt "$(wc -l < "$events")"
 
 # Wherever the power fails in any of staff's work, they get all of its figures, at the latest by
 # asking again. They're told that it's recorded once it is, and no sooner.
@@ -241,8 +77,8 @@ fail() {
   status=1
 }
 
-for line in $(grep -nEv '^(sale|price|coin|note|card|cancel|resume|refund |.* ticket)' events | cut -d: -f1); do
-  event=$(sed -n "${line}p" events)
+for line in $(grep -nEv '^(sale|price|coin|note|card|cancel|resume|refund |.* ticket)' "$events" | cut -d: -f1); do
+  event=$(sed -n "${line}p" "$events")
   rm till.state
   head -n $((line - 1)) events | "$checkout" > printed
   cp till.state before.state
