@@ -12,9 +12,10 @@ compile checkout
 sh hosts/c/test_checkout.sh
 sh hosts/c/test_loading.sh
 sh hosts/c/test_bad_lines.sh
+sh hosts/c/test_doubts.sh
 
 compile power_cut
-sh hosts/c/test_mishaps.sh
+sh hosts/c/test_power_cuts.sh
 
 compile test_sizes
 dist/test_sizes

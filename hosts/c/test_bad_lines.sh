@@ -1,5 +1,5 @@
 #!/bin/sh
-# Sends the checkout lines that it mustn't act on: stray answers, and lines that are garbled or cut off.
+# Sends the checkout lines that it mustn't act on, since they're stray answers, garbled or cut off.
 . hosts/c/helpers.sh
 . "$package/hosts/c/day.sh"
 
@@ -34,7 +34,7 @@ stray_answers_are_refused() {
           key = sale " " ticket
           if ($1 !~ /handed_over/ || $2 " " $3 != key) print "handed_over", key "\nnot_handed_over", key
 
-          # An answer to one of those that wait through other events might be no stray.
+          # These wait through other events, so an answer to one might be taken, and rightly.
           listed = " " sale ":" ticket " "
           if (!index(unanswered_charges, listed)) print "charged", key "\nnot_charged", key
           if (!index(refunds, listed)) print "refunded", key "\nrefund_failed", key
@@ -47,10 +47,10 @@ stray_answers_are_refused() {
 check stray_answers_are_refused
 
 # A price in lira isn't read as 10 kuruş, nor a count of 1,200 as 1.
-a_number_is_only_digits() {
+a_number_has_no_point_or_comma() {
   replies 'sale 7 10.50\ncount 3 1,200\n' 'unknown event' 'unknown event'
 }
-check a_number_is_only_digits
+check a_number_has_no_point_or_comma
 
 # A line counts only if all of it is understood. Each word of each event is spoiled in turn.
 a_spoiled_word_spoils_its_line() {
